@@ -1,26 +1,65 @@
 // Who is calling, and which tables they may change. A statement takes each table from one of these
 // functions, so a handler can't write to one without the right kind of caller.
 
+import error
+import json { Json }
 import keys
-import sql
+import sql { Row }
 import server/auth
-import server/http { SignedIn }
+import server/http { SignedIn, Staff }
 import server/tables
+import server/verbs { NoDatabase }
 
-// The admin's token is a setting.
+// ## Callers
+
+// The library knows a role by its position. The admin comes last, as its only staff.
+pub type Role = platform | finance | admin
+pub Role is Json
+pub Role is Row
+
+data TokenOwner is Row { name: Text, role: Role }
+
+// The first admin's token is a setting. Every other is stored, as its hash.
 pub fn sign_in(request: http.SignInRequest, admin_token: keys.Key) -> auth.SignIn<Text> {
   proof = auth.verify_key("ADMIN_TOKEN", request.bearer(), admin_token) catch e {
     return auth.key_unavailable(e)
   }
 
-  auth.by_proof_lookup(proof, _ => :found("admin", 0))
+  if proof is not none {
+    return auth.by_proof_lookup(proof, _ => :found("ADMIN_TOKEN", Int(Role.admin)))
+  }
+
+  auth.by_hash(request.bearer(), hash => {
+    owner = Accounts.whole().find_by_token<TokenOwner>("token_hash", hash) else return :unknown
+    :found(owner.name, Int(owner.role))
+  })
+}
+
+fn require_role(caller: SignedIn<Text>, role: Role) {
+  claim succeeds == (caller.role == Int(role) or caller.role == Int(Role.admin))
+
+  if caller.role != Int(role) and caller.role != Int(Role.admin) { fail error.forbidden() }
+}
+
+// Someone who may record the infrastructure.
+pub check Platform {}
+
+pub Platform is verbs.Caller<Text> {
+  checks = ["not finance"]
+  fn admit(take by: SignedIn<Text>, _given: (), edit _tx: NoDatabase) -> Platform {
+    require_role(by, :platform)
+    Platform {}
+  }
 }
 
 // ## Tables
 
+pub type Accounts {}
+Accounts is tables.Shared { name = "account" }
+
+pub fn accounts(_: Staff<Text>) -> sql.Writable<Accounts, sql.Everyone> { Accounts.rows() }
+
 pub type Clusters {}
 Clusters is tables.Shared { name = "cluster" }
 
-pub fn clusters_to_edit(_: SignedIn<Text>) -> sql.Writable<Clusters, sql.Everyone> {
-  Clusters.rows()
-}
+pub fn clusters_to_edit(_: Platform) -> sql.Writable<Clusters, sql.Everyone> { Clusters.rows() }

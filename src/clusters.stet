@@ -2,9 +2,9 @@
 import json { Json }
 import sql { Row }
 import server/db { Tx }
-import server/http { SignedIn }
+import server/http
 import server/verbs { Verbs }
-import ./access
+import ./access { Platform }
 import ./names { Name }
 
 pub fn add_routes(edit router: http.Router<Text>) {
@@ -13,7 +13,7 @@ pub fn add_routes(edit router: http.Router<Text>) {
 
 pub data Cluster is Json, Row { name: Name }
 
-fn put_cluster(caller: SignedIn<Text>, edit tx: Tx, name: Name) -> Cluster {
+fn put_cluster(caller: Platform, edit tx: Tx, name: Name) -> Cluster {
   tx.execute("""
     insert into {access.clusters_to_edit(caller)} (name) values ({name})
     on conflict (name) do nothing

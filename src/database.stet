@@ -10,5 +10,14 @@ pub Migrations is db.Schema {
     // Another app has another id, so neither starts on the other's database.
     db.app_id("2aae7aefce8dfdfc"),
     db.step("create_cluster", `create table cluster (name text collate "C" primary key)`),
+    db.step(
+      "create_account",
+      """
+        create table account (
+          name text collate "C" primary key,
+          role text not null check (role in ('platform', 'finance', 'admin')),
+          token_hash bytea not null unique)
+        """,
+    ),
   ]
 }

@@ -9,15 +9,17 @@ import system
 import server/config
 import server/db { Db }
 import server/http
-import ./access
+import ./access { Role }
 import ./clusters
 import ./database
+import ./accounts
 
 fn add_routes(edit router: http.Router<Text>) {
   // Every write is a PUT or a DELETE by name, so repeating one is harmless.
   router.ignore_idempotency_keys()
 
   clusters.add_routes(edit router)
+  accounts.add_routes(edit router)
   router.health("/healthz", () => true)
 }
 
@@ -31,7 +33,7 @@ fn main() {
     fail config.invalid("ADMIN_TOKEN", "it's under 16 bytes, so it could be guessed")
   }
 
-  http_config = http.Config { max_body: 65_536 }
+  http_config = http.Config { max_body: 65_536, staff_role: Int(Role.admin) }
 
   // Check the settings first, since a migration can't be undone.
   http_config.validate(host)

@@ -20,6 +20,26 @@ fn with_token(name: Str, token: Str) -> TestClient {
 
 fn admin() -> TestClient { with_token("admin", admin_token) }
 
+fn add_account(name: Str, role: Str) -> TestClient {
+  with_token(name, admin().put("/accounts/{name}", `{"role":"` + role + `"}`).text_at("token"))
+}
+
+test "only admins hand out tokens, and a token ends when it's replaced or its account is deleted" {
+  with_server(() => {
+    pat = add_account("pat", "platform")
+    expect pat.put("/accounts/pat", `{"role":"admin"}`).status() == 403
+    expect pat.get("/accounts").status() == 403 and pat.delete("/accounts/pat").status() == 403
+    expect admin().get("/accounts").json_at("items") == `[{"name":"pat","role":"platform"}]`
+    expect pat.put("/clusters/prod", "").status() == 200
+
+    pat_in_finance = add_account("pat", "finance")
+    expect pat.put("/clusters/prod", "").status() == 401
+    expect pat_in_finance.put("/clusters/prod", "").status() == 403
+    expect add_account("ada", "admin").delete("/accounts/pat").status() == 204
+    expect pat_in_finance.put("/clusters/prod", "").status() == 401
+  })
+}
+
 test "a cluster is recorded once, however often it's put" {
   with_server(() => {
     expect anonymous().put("/clusters/prod", "").status() == 401
