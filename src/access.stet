@@ -62,4 +62,11 @@ pub fn accounts(_: Staff<Text>) -> sql.Writable<Accounts, sql.Everyone> { Accoun
 pub type Clusters {}
 Clusters is tables.Shared { name = "cluster" }
 
+pub fn clusters(_: SignedIn<Text>) -> sql.Rows<Clusters> { Clusters.rows().read_only() }
 pub fn clusters_to_edit(_: Platform) -> sql.Writable<Clusters, sql.Everyone> { Clusters.rows() }
+
+pub type Hosts {}
+Hosts is tables.Shared { name = "host" }
+
+pub fn hosts(_: SignedIn<Text>) -> sql.Rows<Hosts> { Hosts.rows().read_only() }
+pub fn hosts_to_edit(_: Platform) -> sql.Writable<Hosts, sql.Everyone> { Hosts.rows() }

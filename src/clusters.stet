@@ -1,17 +1,24 @@
 // Platform teams record their clusters.
 import json { Json }
 import sql { Row }
-import server/db { Tx }
-import server/http
+import server/db { Page, Tx }
+import server/http { SignedIn }
 import server/verbs { Verbs }
 import ./access { Platform }
+import ./lists { Paging }
 import ./names { Name }
 
 pub fn add_routes(edit router: http.Router<Text>) {
+  router.read("GET /clusters", list_clusters)
   router.change("PUT /clusters/:name", put_cluster)
+  router.change("DELETE /clusters/:name", delete_cluster)
 }
 
 pub data Cluster is Json, Row { name: Name }
+
+fn list_clusters(caller: SignedIn<Text>, paging: Paging) -> Page<Cluster> {
+  db.page<Cluster>(access.clusters(caller), "name", paging.page())
+}
 
 fn put_cluster(caller: Platform, edit tx: Tx, name: Name) -> Cluster {
   tx.execute("""
@@ -19,4 +26,8 @@ fn put_cluster(caller: Platform, edit tx: Tx, name: Name) -> Cluster {
     on conflict (name) do nothing
     """)
   Cluster { name }
+}
+
+fn delete_cluster(caller: Platform, edit tx: Tx, name: Name) {
+  tx.must_change("delete from {access.clusters_to_edit(caller)} where name = {name}")
 }

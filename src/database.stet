@@ -1,5 +1,6 @@
 // The tables, and the rules that the database itself keeps.
 import server/db
+import server/db_rules
 
 pub type Migrations {}
 
@@ -18,6 +19,30 @@ pub Migrations is db.Schema {
           role text not null check (role in ('platform', 'finance', 'admin')),
           token_hash bytea not null unique)
         """,
+    ),
+    db.step(
+      "create_host",
+      """
+        create table host (
+          name text collate "C" primary key,
+          cores integer not null check (cores between 1 and 10000),
+          cluster text collate "C" references cluster);
+        create index on host (cluster)
+        """,
+    ),
+
+    // A bill is worked out in memory from all of the records, so each table has a quota.
+    db_rules.on_insert(
+      "cluster_quota",
+      "cluster",
+      "(select count(*) from cluster) <= 2000",
+      message: "There can be at most 2,000 clusters.",
+    ),
+    db_rules.on_insert(
+      "host_quota",
+      "host",
+      "(select count(*) from host) <= 5000",
+      message: "There can be at most 5,000 hosts.",
     ),
   ]
 }

@@ -12,6 +12,8 @@ import server/http
 import ./access { Role }
 import ./clusters
 import ./database
+import ./errors
+import ./hosts
 import ./accounts
 
 fn add_routes(edit router: http.Router<Text>) {
@@ -20,6 +22,7 @@ fn add_routes(edit router: http.Router<Text>) {
 
   clusters.add_routes(edit router)
   accounts.add_routes(edit router)
+  hosts.add_routes(edit router)
   router.health("/healthz", () => true)
 }
 
@@ -52,7 +55,7 @@ fn main() {
         port,
         http_config,
         request => access.sign_in(request, admin_token),
-        http.json_errors,
+        errors.respond,
         add_routes,
       )
     }

@@ -1,7 +1,7 @@
 // These tests run the real server beside an empty database, on a simulated network and clock.
 import keys { FakeKeys }
 import server/db { Schema }
-import server/scenarios { TestClient, anonymous, as_user }
+import server/scenarios { Reply, TestClient, anonymous, as_user }
 import server/test_db
 
 with scenarios
@@ -22,6 +22,14 @@ fn admin() -> TestClient { with_token("admin", admin_token) }
 
 fn add_account(name: Str, role: Str) -> TestClient {
   with_token(name, admin().put("/accounts/{name}", `{"role":"` + role + `"}`).text_at("token"))
+}
+
+fn put(path: Str, body: Str) { expect admin().put(path, body).status() == 200 }
+
+// The code of a 409.
+fn refusal(reply: Reply) -> Text {
+  expect reply.status() == 409
+  reply.text_at("code")
 }
 
 test "only admins hand out tokens, and a token ends when it's replaced or its account is deleted" {
@@ -49,5 +57,36 @@ test "a cluster is recorded once, however often it's put" {
 
     expect admin().put("/clusters/Prod", "").status() == 404
     expect test_db.rows("select name from cluster").size == 1
+  })
+}
+
+test "hosts are replaced by name, listed a page at a time, and deleted" {
+  with_server(() => {
+    put("/clusters/prod", "")
+    put("/hosts/b", `{"cores":8,"cluster":"prod"}`)
+    put("/hosts/a", `{"cores":4,"cluster":"prod"}`)
+    put("/hosts/a", `{"cores":16}`)
+
+    first = admin().get("/hosts?limit=1")
+    expect first.json_at("items") == `[{"name":"a","cores":16}]`
+    expect admin().get("/hosts?after={first.text_at("next")}").json_at("items")
+      == `[{"name":"b","cores":8,"cluster":"prod"}]`
+
+    expect admin().delete("/hosts/b").status() == 204 and admin().delete("/hosts/b").status() == 404
+    expect admin().delete("/clusters/prod").status() == 204
+    expect admin().get("/clusters").int_at("items.size") == 0
+  })
+}
+
+test "a host needs cores, and its cluster has to exist for as long as it does" {
+  with_server(() => {
+    for body in [`{}`, `{"cores":0}`, `{"cores":10001}`, `{"cores":1,"clustre":"prod"}`] {
+      expect admin().put("/hosts/a", body).status() == 400
+    }
+
+    expect refusal(admin().put("/hosts/a", `{"cores":1,"cluster":"prod"}`)) == "not_recorded"
+    put("/clusters/prod", "")
+    put("/hosts/a", `{"cores":1,"cluster":"prod"}`)
+    expect refusal(admin().delete("/clusters/prod")) == "in_use"
   })
 }

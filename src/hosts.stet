@@ -1,0 +1,37 @@
+// Platform teams record their physical machines.
+import json { Json }
+import sql { Row }
+import server/db { Page, Tx }
+import server/http { SignedIn }
+import server/verbs { Verbs }
+import ./access { Platform }
+import ./lists { Paging }
+import ./names { Name }
+
+pub fn add_routes(edit router: http.Router<Text>) {
+  router.read("GET /hosts", list_hosts)
+  router.change("PUT /hosts/:name", put_host)
+  router.change("DELETE /hosts/:name", delete_host)
+}
+
+pub type Cores = Int where 1 <= it <= 10_000
+
+data HostSettings is Json { cores: Cores, cluster: Name? = none }
+pub data Host is Json, Row { name: Name, cores: Cores, cluster: Name? }
+
+fn list_hosts(caller: SignedIn<Text>, paging: Paging) -> Page<Host> {
+  db.page<Host>(access.hosts(caller), "name", paging.page())
+}
+
+fn put_host(caller: Platform, edit tx: Tx, name: Name, new: HostSettings) -> Host {
+  tx.execute("""
+    insert into {access.hosts_to_edit(caller)} (name, cores, cluster)
+    values ({name}, {new.cores}, {new.cluster})
+    on conflict (name) do update set cores = excluded.cores, cluster = excluded.cluster
+    """)
+  Host { name, cores: new.cores, cluster: new.cluster }
+}
+
+fn delete_host(caller: Platform, edit tx: Tx, name: Name) {
+  tx.must_change("delete from {access.hosts_to_edit(caller)} where name = {name}")
+}
