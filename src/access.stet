@@ -70,3 +70,9 @@ Hosts is tables.Shared { name = "host" }
 
 pub fn hosts(_: SignedIn<Text>) -> sql.Rows<Hosts> { Hosts.rows().read_only() }
 pub fn hosts_to_edit(_: Platform) -> sql.Writable<Hosts, sql.Everyone> { Hosts.rows() }
+
+pub type Links {}
+Links is tables.Shared { name = "link" }
+
+pub fn links(_: SignedIn<Text>) -> sql.Rows<Links> { Links.rows().read_only() }
+pub fn links_to_edit(_: Platform) -> sql.Writable<Links, sql.Everyone> { Links.rows() }

@@ -44,5 +44,30 @@ pub Migrations is db.Schema {
       "(select count(*) from host) <= 5000",
       message: "There can be at most 5,000 hosts.",
     ),
+    db.step(
+      "create_link",
+      """
+        create table link (
+          name text collate "C" primary key,
+          kind text not null check (kind in ('migration', 'recovery')),
+          from_host text collate "C" references host,
+          from_cluster text collate "C" references cluster,
+          to_host text collate "C" references host,
+          to_cluster text collate "C" references cluster,
+          two_way boolean not null,
+          check (num_nonnulls(from_host, from_cluster) = 1),
+          check (num_nonnulls(to_host, to_cluster) = 1));
+        create index on link (from_host);
+        create index on link (from_cluster);
+        create index on link (to_host);
+        create index on link (to_cluster)
+        """,
+    ),
+    db_rules.on_insert(
+      "link_quota",
+      "link",
+      "(select count(*) from link) <= 10000",
+      message: "There can be at most 10,000 links.",
+    ),
   ]
 }

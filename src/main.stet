@@ -12,6 +12,7 @@ import server/http
 import ./access { Role }
 import ./clusters
 import ./database
+import ./links
 import ./errors
 import ./hosts
 import ./accounts
@@ -23,6 +24,7 @@ fn add_routes(edit router: http.Router<Text>) {
   clusters.add_routes(edit router)
   accounts.add_routes(edit router)
   hosts.add_routes(edit router)
+  links.add_routes(edit router)
   router.health("/healthz", () => true)
 }
 

@@ -32,6 +32,13 @@ fn refusal(reply: Reply) -> Text {
   reply.text_at("code")
 }
 
+fn host(name: Str) -> Text { `{"host":"` + name + `"}` }
+fn cluster(name: Str) -> Text { `{"cluster":"` + name + `"}` }
+
+fn link(kind: Str, from: Str, to: Str, two_way: Bool = false) -> Text {
+  "\{\"kind\":\"{kind}\",\"from\":{from},\"to\":{to},\"two_way\":{two_way}}"
+}
+
 test "only admins hand out tokens, and a token ends when it's replaced or its account is deleted" {
   with_server(() => {
     pat = add_account("pat", "platform")
@@ -88,5 +95,24 @@ test "a host needs cores, and its cluster has to exist for as long as it does" {
     put("/clusters/prod", "")
     put("/hosts/a", `{"cores":1,"cluster":"prod"}`)
     expect refusal(admin().delete("/clusters/prod")) == "in_use"
+  })
+}
+
+test "a link joins two different places that exist" {
+  with_server(() => {
+    put("/clusters/a", "")
+    put("/hosts/a", `{"cores":1}`)
+    expect admin().put("/links/l", link("cluster", host("a"), cluster("a"))).status() == 400
+    expect admin().put("/links/l", link("recovery", host("a"), host("a"))).status() == 400
+    expect refusal(admin().put("/links/l", link("recovery", host("a"), host("b"))))
+      == "not_recorded"
+
+    put("/links/l", link("recovery", host("a"), cluster("a")))
+    put("/links/l", link("migration", cluster("a"), host("a"), two_way: true))
+    expect admin().get("/links").json_at("items")
+      == `[{"name":"l","kind":"migration","from":{"cluster":"a"},"to":{"host":"a"},"two_way":true}]`
+
+    expect refusal(admin().delete("/hosts/a")) == "in_use"
+    expect admin().delete("/links/l").status() == 204 and admin().delete("/hosts/a").status() == 204
   })
 }
