@@ -52,6 +52,17 @@ pub Platform is verbs.Caller<Text> {
   }
 }
 
+// Someone who may enter contracts.
+pub check Finance {}
+
+pub Finance is verbs.Caller<Text> {
+  checks = ["not platform"]
+  fn admit(take by: SignedIn<Text>, _given: (), edit _tx: NoDatabase) -> Finance {
+    require_role(by, :finance)
+    Finance {}
+  }
+}
+
 // ## Tables
 
 pub type Accounts {}
@@ -76,3 +87,9 @@ Links is tables.Shared { name = "link" }
 
 pub fn links(_: SignedIn<Text>) -> sql.Rows<Links> { Links.rows().read_only() }
 pub fn links_to_edit(_: Platform) -> sql.Writable<Links, sql.Everyone> { Links.rows() }
+
+pub type Contracts {}
+Contracts is tables.Shared { name = "contract" }
+
+pub fn contracts(_: SignedIn<Text>) -> sql.Rows<Contracts> { Contracts.rows().read_only() }
+pub fn contracts_to_edit(_: Finance) -> sql.Writable<Contracts, sql.Everyone> { Contracts.rows() }

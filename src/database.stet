@@ -69,5 +69,20 @@ pub Migrations is db.Schema {
       "(select count(*) from link) <= 10000",
       message: "There can be at most 10,000 links.",
     ),
+    db.step(
+      "create_contract",
+      """
+        create table contract (
+          product text collate "C" primary key,
+          price_per_core numeric(9, 2) not null check (price_per_core between 0 and 1000000),
+          counts text[] not null check (counts <@ array['cluster', 'migration', 'recovery']))
+        """,
+    ),
+    db_rules.on_insert(
+      "contract_quota",
+      "contract",
+      "(select count(*) from contract) <= 100",
+      message: "There can be at most 100 contracts.",
+    ),
   ]
 }

@@ -12,6 +12,7 @@ import server/http
 import ./access { Role }
 import ./clusters
 import ./database
+import ./contracts
 import ./links
 import ./errors
 import ./hosts
@@ -25,6 +26,7 @@ fn add_routes(edit router: http.Router<Text>) {
   accounts.add_routes(edit router)
   hosts.add_routes(edit router)
   links.add_routes(edit router)
+  contracts.add_routes(edit router)
   router.health("/healthz", () => true)
 }
 

@@ -1,5 +1,6 @@
 // These tests run the real server beside an empty database, on a simulated network and clock.
 import keys { FakeKeys }
+import tasks
 import server/db { Schema }
 import server/scenarios { Reply, TestClient, anonymous, as_user }
 import server/test_db
@@ -114,5 +115,34 @@ test "a link joins two different places that exist" {
 
     expect refusal(admin().delete("/hosts/a")) == "in_use"
     expect admin().delete("/links/l").status() == 204 and admin().delete("/hosts/a").status() == 204
+  })
+}
+
+test "finance staff enter a contract, whose price is never rounded" {
+  with_server(() => {
+    (fay, pat) = (add_account("fay", "finance"), add_account("pat", "platform"))
+    terms = `{"price_per_core":19.99,"counts":["recovery","cluster","recovery"]}`
+    expect pat.put("/contracts/db", terms).status() == 403
+    expect fay.put("/contracts/db", terms).status() == 200
+    expect pat.get("/contracts").json_at("items")
+      == `[{"product":"db","price_per_core":19.99,"counts":["cluster","recovery"]}]`
+
+    for price in ["19.999", "-0.01", "1000000.01"] {
+      expect fay.put("/contracts/db", terms.replace("19.99", price)).status() == 400
+    }
+
+    expect fay.put("/contracts/db", `{"price_per_core":1}`).status() == 400
+    expect pat.delete("/contracts/db").status() == 403
+    expect fay.delete("/contracts/db").status() == 204
+  })
+}
+
+test "at its quota, a table refuses a new record and still takes changes" {
+  with_server(() => {
+    terms = `{"price_per_core":1,"counts":[]}`
+    for n in 0..99 { put("/contracts/p{n}", terms) }
+    statuses = tasks.map_index(2, n => admin().put("/contracts/last{n}", terms).status())
+    expect statuses.sorted() == [200, 409]
+    put("/contracts/p0", terms)
   })
 }

@@ -1,0 +1,41 @@
+// Finance staff enter each product's price, and the kinds of link that its contract counts.
+import json { Json }
+import sql { Row }
+import server/db { Page, Tx }
+import server/http { SignedIn }
+import server/verbs { Verbs }
+import ./access { Finance }
+import ./links { Kind }
+import ./lists { Paging }
+import ./names { Name }
+
+pub fn add_routes(edit router: http.Router<Text>) {
+  router.read("GET /contracts", list_contracts)
+  router.change("PUT /contracts/:product", put_contract)
+  router.change("DELETE /contracts/:product", delete_contract)
+}
+
+pub type Money = Decimal(2)
+pub type Price = Money where 0 <= it <= 1_000_000
+
+data Terms is Json { price_per_core: Price, counts: List<Kind> }
+pub data Contract is Json, Row { product: Name, price_per_core: Price, counts: List<Kind> }
+
+fn list_contracts(caller: SignedIn<Text>, paging: Paging) -> Page<Contract> {
+  db.page<Contract>(access.contracts(caller), "product", paging.page())
+}
+
+fn put_contract(caller: Finance, edit tx: Tx, product: Name, terms: Terms) -> Contract {
+  counts = Kind.all.filter(kind => terms.counts.has(kind))
+  tx.execute("""
+    insert into {access.contracts_to_edit(caller)} (product, price_per_core, counts)
+    values ({product}, {terms.price_per_core}, {counts}::text[])
+    on conflict (product) do update
+    set price_per_core = excluded.price_per_core, counts = excluded.counts
+    """)
+  Contract { product, price_per_core: terms.price_per_core, counts }
+}
+
+fn delete_contract(caller: Finance, edit tx: Tx, product: Name) {
+  tx.must_change("delete from {access.contracts_to_edit(caller)} where product = {product}")
+}
