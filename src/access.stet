@@ -93,3 +93,20 @@ Contracts is tables.Shared { name = "contract" }
 
 pub fn contracts(_: SignedIn<Text>) -> sql.Rows<Contracts> { Contracts.rows().read_only() }
 pub fn contracts_to_edit(_: Finance) -> sql.Writable<Contracts, sql.Everyone> { Contracts.rows() }
+
+pub type Workloads {}
+Workloads is tables.Shared { name = "workload" }
+
+pub fn workloads(_: SignedIn<Text>) -> sql.Rows<Workloads> { Workloads.rows().read_only() }
+pub fn workloads_to_edit(_: Platform) -> sql.Writable<Workloads, sql.Everyone> { Workloads.rows() }
+
+pub type Installations {}
+Installations is tables.Shared { name = "installation" }
+
+pub fn installations(_: SignedIn<Text>) -> sql.Rows<Installations> {
+  Installations.rows().read_only()
+}
+
+pub fn installations_to_edit(_: Platform) -> sql.Writable<Installations, sql.Everyone> {
+  Installations.rows()
+}

@@ -84,5 +84,30 @@ pub Migrations is db.Schema {
       "(select count(*) from contract) <= 100",
       message: "There can be at most 100 contracts.",
     ),
+    db.step(
+      "create_workload",
+      """
+        create table workload (
+          name text collate "C" primary key,
+          host text collate "C" not null references host,
+          site_host text collate "C" references host,
+          site_cluster text collate "C" references cluster,
+          check (num_nonnulls(site_host, site_cluster) <= 1));
+        create index on workload (host);
+        create index on workload (site_host);
+        create index on workload (site_cluster);
+        create table installation (
+          workload text collate "C" references workload on delete cascade,
+          product text collate "C" references contract,
+          primary key (workload, product));
+        create index on installation (product)
+        """,
+    ),
+    db_rules.on_insert(
+      "workload_quota",
+      "workload",
+      "(select count(*) from workload) <= 10000",
+      message: "There can be at most 10,000 workloads.",
+    ),
   ]
 }

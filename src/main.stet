@@ -12,6 +12,7 @@ import server/http
 import ./access { Role }
 import ./clusters
 import ./database
+import ./workloads
 import ./contracts
 import ./links
 import ./errors
@@ -27,6 +28,7 @@ fn add_routes(edit router: http.Router<Text>) {
   hosts.add_routes(edit router)
   links.add_routes(edit router)
   contracts.add_routes(edit router)
+  workloads.add_routes(edit router)
   router.health("/healthz", () => true)
 }
 

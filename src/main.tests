@@ -1,4 +1,5 @@
 // These tests run the real server beside an empty database, on a simulated network and clock.
+import json
 import keys { FakeKeys }
 import tasks
 import server/db { Schema }
@@ -38,6 +39,10 @@ fn cluster(name: Str) -> Text { `{"cluster":"` + name + `"}` }
 
 fn link(kind: Str, from: Str, to: Str, two_way: Bool = false) -> Text {
   "\{\"kind\":\"{kind}\",\"from\":{from},\"to\":{to},\"two_way\":{two_way}}"
+}
+
+fn workload(on_host: Str, products: [Str], site: Str = "null") -> Text {
+  "\{\"host\":\"{on_host}\",\"products\":{json.encode(products)},\"recovery_site\":{site}}"
 }
 
 test "only admins hand out tokens, and a token ends when it's replaced or its account is deleted" {
@@ -144,5 +149,25 @@ test "at its quota, a table refuses a new record and still takes changes" {
     statuses = tasks.map_index(2, n => admin().put("/contracts/last{n}", terms).status())
     expect statuses.sorted() == [200, 409]
     put("/contracts/p0", terms)
+  })
+}
+
+test "a workload is saved with all of its installations, or not at all" {
+  with_server(() => {
+    put("/hosts/h", `{"cores":1}`)
+    for product in ["db", "etl"] {
+      put("/contracts/{product}", `{"price_per_core":1,"counts":[]}`)
+    }
+
+    put("/workloads/w", workload("h", ["etl", "db", "etl"]))
+    expect refusal(admin().put("/workloads/w", workload("h", ["db", "crm"]))) == "not_recorded"
+    expect admin().get("/workloads").json_at("items")
+      == `[{"name":"w","host":"h","products":["db","etl"]}]`
+
+    put("/workloads/w", workload("h", ["db"]))
+    expect admin().delete("/contracts/etl").status() == 204
+    expect refusal(admin().delete("/contracts/db")) == "in_use"
+    expect admin().delete("/workloads/w").status() == 204
+    expect admin().delete("/contracts/db").status() == 204
   })
 }

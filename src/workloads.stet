@@ -1,0 +1,80 @@
+// Platform teams record their virtual machines, and the products that are installed on each.
+import json { Json }
+import sql { Row }
+import server/db { Page, Tx }
+import server/http { SignedIn }
+import server/verbs { Verbs }
+import ./access { Platform }
+import ./lists { Paging }
+import ./names { Name }
+import ./places { PlaceName }
+
+pub fn add_routes(edit router: http.Router<Text>) {
+  router.read("GET /workloads", list_workloads)
+  router.change("PUT /workloads/:name", put_workload)
+  router.change("DELETE /workloads/:name", delete_workload)
+}
+
+type Products = List<Name> where it.size <= 10, "can list at most 10 products"
+
+data WorkloadSettings is Json { host: Name, products: Products, recovery_site: PlaceName? = none }
+data Workload is Json { name: Name, host: Name, products: List<Name>, recovery_site: PlaceName? }
+
+pub data WorkloadRow is Row {
+  name: Name,
+  host: Name,
+  products: List<Name>,
+  site_host: Name?,
+  site_cluster: Name?,
+}
+
+pub fn WorkloadRow.recovery_site(self) -> PlaceName? {
+  places.from_columns(@site_host, @site_cluster)
+}
+
+pub fn with_products(caller: SignedIn<Text>) -> sql.Rows<WorkloadRow> {
+  """
+    select name, host, site_host, site_cluster, array(
+      select product from {access.installations(caller)}
+      where installation.workload = workload.name order by product) as products
+    from {access.workloads(caller)}
+    """
+}
+
+fn list_workloads(caller: SignedIn<Text>, paging: Paging) -> Page<Workload> {
+  page = db.page<WorkloadRow>(with_products(caller), "name", paging.page())
+  items = page.items.map(row => Workload {
+    name: row.name,
+    host: row.host,
+    products: row.products,
+    recovery_site: row.recovery_site(),
+  })
+
+  Page { items, next: page.next }
+}
+
+data Installation is Row { workload: Name, product: Name }
+
+fn put_workload(caller: Platform, edit tx: Tx, name: Name, new: WorkloadSettings) -> Workload {
+  tx.execute("""
+    insert into {access.workloads_to_edit(caller)} (name, host, site_host, site_cluster)
+    values (
+      {name}, {new.host}, {new.recovery_site?.host_column()}, {new.recovery_site?.cluster_column()})
+    on conflict (name) do update
+    set host = excluded.host, site_host = excluded.site_host, site_cluster = excluded.site_cluster
+    """)
+
+  products = Set.of(new.products).keys().sorted()
+  installations = access.installations_to_edit(caller)
+  tx.execute("delete from {installations} where workload = {name}")
+  _ = tx.insert_all(installations, products.map(product => Installation {
+    workload: name,
+    product,
+  }))
+
+  Workload { name, host: new.host, products, recovery_site: new.recovery_site }
+}
+
+fn delete_workload(caller: Platform, edit tx: Tx, name: Name) {
+  tx.must_change("delete from {access.workloads_to_edit(caller)} where name = {name}")
+}
