@@ -109,5 +109,35 @@ pub Migrations is db.Schema {
       "(select count(*) from workload) <= 10000",
       message: "There can be at most 10,000 workloads.",
     ),
+
+    // Changing a host, a link or a workload can break this, so it's kept here for all of them.
+    db_rules.always(
+      "workload_has_recovery_site",
+      "workload",
+      """
+        (site_host is null and site_cluster is null) or exists (
+          select 1 from host here, link
+          where here.name = workload.host
+            and (here.name = workload.site_host or here.cluster = workload.site_cluster) is not true
+            and link.kind = 'recovery'
+            and (
+              ((link.from_host = here.name or link.from_cluster = here.cluster)
+                and (link.to_host = workload.site_host or link.to_cluster = coalesce(
+                  workload.site_cluster,
+                  (select site.cluster from host site where site.name = workload.site_host))))
+              or (link.two_way
+                and (link.to_host = here.name or link.to_cluster = here.cluster)
+                and (link.from_host = workload.site_host or link.from_cluster = coalesce(
+                  workload.site_cluster,
+                  (select site.cluster from host site where site.name = workload.site_host))))))
+        """,
+      message: "A workload has to run outside its recovery site, with a recovery link to all of it.",
+    ),
+    db_rules.always(
+      "recovery_site_has_a_host",
+      "workload",
+      "site_cluster is null or exists (select 1 from host where cluster = workload.site_cluster)",
+      message: "A workload's recovery site has to have a host.",
+    ),
   ]
 }

@@ -171,3 +171,66 @@ test "a workload is saved with all of its installations, or not at all" {
     expect admin().delete("/contracts/db").status() == 204
   })
 }
+
+// Two clusters of one host each, and no links.
+fn put_prod_and_dr() {
+  for name in ["prod", "dr"] {
+    put("/clusters/{name}", "")
+    put("/hosts/{name}-1", `{"cores":8,"cluster":"` + name + `"}`)
+  }
+}
+
+fn is_refused_for_recovery(reply: Reply) -> Bool {
+  reply.status() == 409 and reply.contains("recovery site")
+}
+
+test "a workload can only require a site that a recovery link leads to" {
+  with_server(() => {
+    put_prod_and_dr()
+    (prod, dr) = (cluster("prod"), cluster("dr"))
+    for (body, site, is_allowed) in [
+      (link("recovery", prod, dr), dr, true),
+      (link("recovery", host("prod-1"), dr), host("dr-1"), true),
+      (link("recovery", dr, prod, two_way: true), host("dr-1"), true),
+      (link("recovery", host("dr-1"), host("prod-1"), two_way: true), host("dr-1"), true),
+      (link("recovery", dr, prod), dr, false),
+      (link("migration", prod, dr, two_way: true), dr, false),
+      (link("recovery", prod, host("dr-1")), dr, false),
+      (link("recovery", host("prod-1"), prod), prod, false),
+      (link("recovery", host("prod-1"), prod), host("prod-1"), false),
+    ] {
+      put("/links/l", body)
+      reply = admin().put("/workloads/w", workload("prod-1", [], site))
+      expect if is_allowed { reply.status() == 200 } else { is_refused_for_recovery(reply) }
+      _ = admin().delete("/workloads/w")
+    }
+  })
+}
+
+test "no write takes away a workload's recovery site" {
+  with_server(() => {
+    put_prod_and_dr()
+    recovery = link("recovery", cluster("prod"), cluster("dr"))
+    put("/links/l", recovery)
+    put("/workloads/w", workload("prod-1", [], cluster("dr")))
+    for reply in [
+      admin().delete("/links/l"),
+      admin().put("/links/l", link("migration", cluster("prod"), cluster("dr"))),
+      admin().put("/hosts/prod-1", `{"cores":8}`),
+      admin().put("/hosts/dr-1", `{"cores":8}`),
+      admin().delete("/hosts/dr-1"),
+      admin().put("/workloads/w", workload("dr-1", [], cluster("dr"))),
+    ] {
+      expect is_refused_for_recovery(reply)
+    }
+
+    put("/workloads/w", workload("prod-1", [], host("dr-1")))
+    expect is_refused_for_recovery(admin().put("/hosts/dr-1", `{"cores":8}`))
+
+    // Either of two links can go, but not both, even at the same moment.
+    put("/links/m", recovery)
+    names = ["l", "m"]
+    expect tasks.map_index(2, i => admin().delete("/links/{names[i]}").status()).sorted()
+      == [204, 409]
+  })
+}
