@@ -1,11 +1,10 @@
 // Finance staff enter each product's price, and the kinds of link that its contract counts.
 import json { Json }
-import sql { Row }
 import server/db { Page, Tx }
 import server/http { SignedIn }
 import server/verbs { Verbs }
 import ./access { Finance }
-import ./links { Kind }
+import ./estate { Contract, Kind, Price }
 import ./lists { Paging }
 import ./names { Name }
 
@@ -15,11 +14,7 @@ pub fn add_routes(edit router: http.Router<Text>) {
   router.change("DELETE /contracts/:product", delete_contract)
 }
 
-pub type Money = Decimal(2)
-pub type Price = Money where 0 <= it <= 1_000_000
-
 data Terms is Json { price_per_core: Price, counts: List<Kind> }
-pub data Contract is Json, Row { product: Name, price_per_core: Price, counts: List<Kind> }
 
 fn list_contracts(caller: SignedIn<Text>, paging: Paging) -> Page<Contract> {
   db.page<Contract>(access.contracts(caller), "product", paging.page())

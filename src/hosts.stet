@@ -5,6 +5,7 @@ import server/db { Page, Tx }
 import server/http { SignedIn }
 import server/verbs { Verbs }
 import ./access { Platform }
+import ./estate { Cores }
 import ./lists { Paging }
 import ./names { Name }
 
@@ -13,8 +14,6 @@ pub fn add_routes(edit router: http.Router<Text>) {
   router.change("PUT /hosts/:name", put_host)
   router.change("DELETE /hosts/:name", delete_host)
 }
-
-pub type Cores = Int where 1 <= it <= 10_000
 
 data HostSettings is Json { cores: Cores, cluster: Name? = none }
 pub data Host is Json, Row { name: Name, cores: Cores, cluster: Name? }

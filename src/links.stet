@@ -6,6 +6,7 @@ import server/db { Page, Tx }
 import server/http { SignedIn }
 import server/verbs { Verbs }
 import ./access { Platform }
+import ./estate { Kind }
 import ./lists { Paging }
 import ./names { Name }
 import ./places { PlaceName }
@@ -15,11 +16,6 @@ pub fn add_routes(edit router: http.Router<Text>) {
   router.change("PUT /links/:name", put_link)
   router.change("DELETE /links/:name", delete_link)
 }
-
-// Hosts that share a cluster are joined by the kind `cluster`, without a link being recorded.
-pub type Kind = cluster | migration | recovery
-pub Kind is Json
-pub Kind is Row
 
 // `two_way` has no default, since a wrong guess would change the bill.
 pub data LinkSettings is Json { kind: Kind, from: PlaceName, to: PlaceName, two_way: Bool }

@@ -1,0 +1,105 @@
+// A slow, plain version of the spec, and small random estates to compare the code with it on.
+// It calls none of the code that it checks.
+import random
+import ./estate { Contract, Estate, Host, Kind, Link, Money, Place, Workload }
+
+pub fn hosts_in(estate: Estate, place: Place) -> List<Size> {
+  var hosts = List<Size>()
+  for at, host in estate.hosts {
+    if place == :host(at) or (host.cluster is some(cluster) and place == :cluster(cluster)) {
+      hosts.push(at)
+    }
+  }
+
+  hosts
+}
+
+// Every pair of hosts that one move of these kinds leads between.
+pub fn moves(estate: Estate, kinds: [Kind]) -> List<(Size, Size)> {
+  var ends = List<(Place, Place)>()
+  if kinds.has(:cluster) {
+    for at in 0..estate.clusters.size { ends.push((:cluster(at), :cluster(at))) }
+  }
+
+  for link in estate.links {
+    if not kinds.has(link.kind) { continue }
+    ends.push((link.from, link.to))
+    if link.two_way { ends.push((link.to, link.from)) }
+  }
+
+  var pairs = List<(Size, Size)>()
+  for (from, to) in ends {
+    for a in hosts_in(estate, from) {
+      for b in hosts_in(estate, to) { pairs.push((a, b)) }
+    }
+  }
+
+  pairs
+}
+
+pub fn reached(estate: Estate, product: Size) -> Set<Size> {
+  var hosts = Set<Size>()
+  for workload in estate.workloads {
+    if workload.products.has(product) { hosts.add(workload.host) }
+  }
+
+  pairs = moves(estate, estate.contracts[product].counts)
+  for _ in estate.hosts {
+    for (from, to) in pairs {
+      if hosts.has(from) { hosts.add(to) }
+    }
+  }
+
+  hosts
+}
+
+// ## Random estates
+
+fn pick(edit rng: random.Rng, count: Size) -> Size { rng.below(count) }
+
+fn random_place(edit rng: random.Rng, hosts: Size, clusters: Size) -> Place {
+  if rng.below(2) == 0 { :host(pick(edit rng, hosts)) } else { :cluster(pick(edit rng, clusters)) }
+}
+
+pub fn random_link(edit rng: random.Rng, name: Str, hosts: Size, clusters: Size) -> Link {
+  from = random_place(edit rng, hosts, clusters)
+  var to = from
+  while to == from { to = random_place(edit rng, hosts, clusters) }
+  kind: Kind = if rng.below(2) == 0 { :migration } else { :recovery }
+  Link { name, kind, from, to, two_way: rng.below(3) == 0 }
+}
+
+// It may have empty clusters, lone hosts, cycles, parallel links, free products and tied prices.
+pub fn random_estate(edit rng: random.Rng) -> Estate {
+  clusters = List.filled_by(1 + rng.below(4), at => "c{at}")
+  hosts = List.filled_by(1 + rng.below(9), at => Host {
+    name: "h{at}",
+    cores: 1 + rng.below(8),
+    cluster: if rng.below(4) == 0 { none } else { pick(edit rng, clusters.size) },
+  })
+
+  links =
+    List.filled_by(rng.below(9), at => random_link(edit rng, "l{at}", hosts.size, clusters.size))
+  contracts = List.filled_by(1 + rng.below(3), at => Contract {
+    product: "p{at}",
+    price_per_core: Money.units(333 * rng.below(5)),
+    counts: Kind.all.filter(_ => rng.below(3) > 0),
+  })
+
+  var workloads = List<Workload>()
+  for at in 0..rng.below(5) {
+    var products = List<Size>()
+    for product in 0..contracts.size {
+      if rng.below(2) == 0 { products.push(product) }
+    }
+
+    workloads.push(Workload {
+      name: "w{at}",
+      host: pick(edit rng, hosts.size),
+      products,
+      recovery_site: none,
+    })
+  }
+
+  Estate { clusters, hosts, links, contracts, workloads }
+}

@@ -1,0 +1,57 @@
+// The spec's rules, written as plainly as they can be. Claims are stated in these terms, and none
+// of this runs. Keep it apart from the code, so that one slip can't change both.
+import ./estate { Estate, Kind, Link, Place }
+
+// ## Where a product could run
+
+pub spec fn is_in(estate: Estate, host: Int, place: Place) -> Bool {
+  0 <= host < estate.hosts.size and match place {
+    :host(only) => host == only
+    :cluster(cluster) => estate.hosts[host].cluster is some(own) and own == cluster
+  }
+}
+
+pub spec fn share_a_cluster(estate: Estate, a: Int, b: Int) -> Bool {
+  0 <= a < estate.hosts.size
+    and estate.hosts[a].cluster is some(cluster)
+    and is_in(estate, b, :cluster(cluster))
+}
+
+pub spec fn carries(estate: Estate, link: Link, from: Int, to: Int) -> Bool {
+  (is_in(estate, from, link.from) and is_in(estate, to, link.to))
+    or (link.two_way and is_in(estate, from, link.to) and is_in(estate, to, link.from))
+}
+
+pub spec fn is_counted(estate: Estate, product: Int, kind: Kind) -> Bool {
+  0 <= product < estate.contracts.size and estate.contracts[product].counts.has(kind)
+}
+
+// Whether one move of a kind that the product's contract counts leads from one host to another.
+pub spec fn can_move(estate: Estate, product: Int, from: Int, to: Int) -> Bool {
+  (is_counted(estate, product, :cluster) and share_a_cluster(estate, from, to))
+    or any link in estate.links {
+      is_counted(estate, product, link.kind) and carries(estate, link, from, to)
+    }
+}
+
+pub spec fn is_installed(estate: Estate, product: Int, host: Int) -> Bool {
+  any workload in estate.workloads {
+    workload.host == host and any installed in workload.products { installed == product }
+  }
+}
+
+pub spec data Moves { count: Int }
+
+pub spec fn could_run_within(estate: Estate, product: Int, host: Int, moves: Int) -> Bool {
+  decreases moves
+
+  if moves <= 0 { return is_installed(estate, product, host) }
+  could_run_within(estate, product, host, moves - 1) or any from in 0..estate.hosts.size {
+    could_run_within(estate, product, from, moves - 1) and can_move(estate, product, from, host)
+  }
+}
+
+// Whether any number of counted moves, or none, leads to the host from an installation.
+pub spec fn could_run(estate: Estate, product: Int, host: Int) -> Bool {
+  any moves: Moves { could_run_within(estate, product, host, moves.count) }
+}
