@@ -12,6 +12,7 @@ import server/http
 import ./access { Role }
 import ./clusters
 import ./database
+import ./reports
 import ./workloads
 import ./contracts
 import ./links
@@ -29,6 +30,7 @@ fn add_routes(edit router: http.Router<Text>) {
   links.add_routes(edit router)
   contracts.add_routes(edit router)
   workloads.add_routes(edit router)
+  reports.add_routes(edit router)
   router.health("/healthz", () => true)
 }
 

@@ -3,7 +3,7 @@ import json
 import keys { FakeKeys }
 import tasks
 import server/db { Schema }
-import server/scenarios { Reply, TestClient, anonymous, as_user }
+import server/scenarios { Reply, TestClient, anonymous, as_user, kill, start }
 import server/test_db
 
 with scenarios
@@ -232,5 +232,71 @@ test "no write takes away a workload's recovery site" {
     names = ["l", "m"]
     expect tasks.map_index(2, i => admin().delete("/links/{names[i]}").status()).sorted()
       == [204, 409]
+  })
+}
+
+// ## Bills
+
+// A database on an 8-core host. Its cluster has 40 cores, its recovery site 16, and the lab that it
+// can migrate to 200. There's also a lone host of 2.
+fn put_sample_estate() {
+  put_prod_and_dr()
+  put("/clusters/lab", "")
+  put("/hosts/prod-2", `{"cores":32,"cluster":"prod"}`)
+  put("/hosts/dr-2", `{"cores":8,"cluster":"dr"}`)
+  put("/hosts/lab-1", `{"cores":200,"cluster":"lab"}`)
+  put("/hosts/lone", `{"cores":2}`)
+  put("/links/prod-dr", link("recovery", cluster("prod"), cluster("dr")))
+  put("/links/lab-prod", link("migration", cluster("lab"), cluster("prod"), two_way: true))
+  put_contract(`"cluster","migration","recovery"`)
+  put("/workloads/orders", workload("prod-1", ["db"], cluster("dr")))
+}
+
+fn put_contract(counts: Str) {
+  put("/contracts/db", `{"price_per_core":100.01,"counts":[` + counts + "]}")
+}
+
+fn total() -> Text { admin().get("/bill").json_at("total") }
+
+test "one small database is charged for hundreds of cores, even after a restart" {
+  with_server(() => {
+    expect admin().get("/bill").body == `{"total":0.00,"products":[]}`
+    put_sample_estate()
+    kill()
+    start([])
+    expect admin().get("/bill").body
+      == `{"total":25602.56,"products":[{"product":"db","price_per_core":100.01,`
+        + `"installed_cores":8,"charged_cores":256,"cost":25602.56}]}`
+  })
+}
+
+test "only the kinds of link that a contract counts are followed" {
+  with_server(() => {
+    put_sample_estate()
+    for (counts, cores) in [
+      ("", 8),
+      (`"cluster"`, 40),
+      (`"recovery"`, 24),
+      (`"cluster","recovery"`, 56),
+      (`"migration"`, 240),  // It can come back from the lab to any host of its cluster.
+    ] {
+      put_contract(counts)
+      expect admin().get("/bill").int_at("products.0.charged_cores") == cores
+    }
+  })
+}
+
+test "a host is charged once for each product, however many installations reach it" {
+  with_server(() => {
+    put_sample_estate()
+    put("/workloads/stock", workload("prod-1", ["db"]))
+    put("/workloads/trial", workload("lab-1", ["db"]))
+    expect total() == "25602.56"
+    expect admin().get("/bill").int_at("products.0.installed_cores") == 208
+
+    put("/contracts/etl", `{"price_per_core":1,"counts":["cluster"]}`)
+    expect total() == "25602.56"
+    put("/workloads/stock", workload("prod-1", ["db", "etl"]))
+    expect total() == "25642.56"
   })
 }

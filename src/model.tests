@@ -53,6 +53,17 @@ pub fn reached(estate: Estate, product: Size) -> Set<Size> {
   hosts
 }
 
+pub fn cents(estate: Estate) -> Int {
+  var total = 0
+  for product, contract in estate.contracts {
+    for host in reached(estate, product) {
+      total += estate.hosts[host].cores * contract.price_per_core.units
+    }
+  }
+
+  total
+}
+
 // ## Random estates
 
 fn pick(edit rng: random.Rng, count: Size) -> Size { rng.below(count) }

@@ -55,3 +55,27 @@ pub spec fn could_run_within(estate: Estate, product: Int, host: Int, moves: Int
 pub spec fn could_run(estate: Estate, product: Int, host: Int) -> Bool {
   any moves: Moves { could_run_within(estate, product, host, moves.count) }
 }
+
+// ## What that costs
+
+pub spec fn cores_owed_for(estate: Estate, product: Int, host: Int) -> Int {
+  if estate.hosts.get(host) is some(machine) and could_run(estate, product, host) {
+    machine.cores
+  } else {
+    0
+  }
+}
+
+// The sum is over hosts, and not over installations, so each host counts once.
+pub spec fn cores_owed(estate: Estate, product: Int) -> Int {
+  range_list(0, estate.hosts.size).sum(host => cores_owed_for(estate, product, host))
+}
+
+pub spec fn cents_owed_for(estate: Estate, product: Int) -> Int {
+  contract = estate.contracts.get(product) else return 0
+  contract.price_per_core.units * cores_owed(estate, product)
+}
+
+pub spec fn cents_owed(estate: Estate) -> Int {
+  range_list(0, estate.contracts.size).sum(product => cents_owed_for(estate, product))
+}

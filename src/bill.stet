@@ -1,0 +1,60 @@
+// Prices the hosts that each product could run on.
+import ./estate { Estate, Money }
+import ./reach { Network }
+import ./rules { cents_owed, cents_owed_for, cores_owed, cores_owed_for, could_run }
+
+// What one product costs. `is_charged` has an item for each host.
+pub data Charge { is_charged: List<Bool>, cores: Int, cost: Money }
+
+// There's a charge for each contract, in the same order.
+pub data Bill { charges: List<Charge>, total: Money }
+
+pub spec fn is_right(charge: Charge, estate: Estate, product: Int) -> Bool {
+  charge.is_charged.size == estate.hosts.size
+    and (every host, is_charged in charge.is_charged {
+      is_charged == could_run(estate, product, host)
+    })
+    and charge.cores == cores_owed(estate, product)
+    and charge.cost.units == cents_owed_for(estate, product)
+}
+
+pub fn charge_for(network: Network, product: Size) -> Charge {
+  claim is_right(result, network.estate, product)
+
+  // However many installations and routes there are, no more cores are charged than exist.
+  claim 0 <= result.cores <= network.estate.hosts.sum(host => host.cores)
+
+  estate = network.estate
+  causes = network.search(product)
+  is_charged = List.filled_by(estate.hosts.size, host => causes[host] is not none)
+  var cores = 0
+  for at, host in estate.hosts {
+    invariant cores == range_list(0, at).sum(done => cores_owed_for(estate, product, done))
+    invariant 0 <= cores <= estate.hosts[..at].sum(done => done.cores)
+
+    if is_charged[at] { cores += host.cores }
+  }
+
+  price: Money = estate.contracts[product].price_per_core
+  Charge { is_charged, cores, cost: price * cores }
+}
+
+pub fn bill_for(estate: Estate) -> Bill {
+  claim result.total.units == cents_owed(estate)
+  claim result.charges.size == estate.contracts.size
+  claim every product, charge in result.charges { is_right(charge, estate, product) }
+
+  network = Network(estate)
+  var charges = List<Charge>(), total: Money = 0
+  for product in 0..estate.contracts.size {
+    invariant total.units == range_list(0, product).sum(done => cents_owed_for(estate, done))
+    invariant charges.size == product
+    invariant every done, charge in charges { is_right(charge, estate, done) }
+
+    charge = charge_for(network, product)
+    total += charge.cost
+    charges.push(charge)
+  }
+
+  Bill { charges, total }
+}

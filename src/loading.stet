@@ -1,0 +1,80 @@
+// Reads the whole estate from the database, as it was at one moment.
+import server/db
+import server/http { SignedIn }
+import ./access
+import ./clusters { Cluster }
+import ./estate { Contract, Estate, Host, Link, Place, Workload }
+import ./hosts
+import ./links { LinkRow }
+import ./places { PlaceName }
+import ./workloads { WorkloadRow }
+
+// Each list is in order of name, which is what breaks ties later.
+pub data Records {
+  clusters: List<Cluster>,
+  hosts: List<hosts.Host>,
+  links: List<LinkRow>,
+  contracts: List<Contract>,
+  workloads: List<WorkloadRow>,
+}
+
+pub fn read_records(caller: SignedIn<Text>) -> Records {
+  db.snapshot(tx => Records {
+    clusters: tx.all<Cluster>("select * from {access.clusters(caller)} order by name"),
+    hosts: tx.all<hosts.Host>("select * from {access.hosts(caller)} order by name"),
+    links: tx.all<LinkRow>("select * from {access.links(caller)} order by name"),
+    contracts: tx.all<Contract>("select * from {access.contracts(caller)} order by product"),
+    workloads: tx.all<WorkloadRow>("select * from {workloads.with_products(caller)} order by name"),
+  })
+}
+
+type Positions { of_name: Map<Text, Size> }
+
+fn Positions.new(names: [Text]) -> Positions {
+  var of_name = Map<Text, Size>()
+  for at, name in names { of_name[name] = at }
+  Positions { of_name }
+}
+
+fn Positions.of(self, name: Str) -> Size {
+  @of_name.get(name) else panic("a foreign key covers each name that a record has")
+}
+
+fn place_of(name: PlaceName, hosts: Positions, clusters: Positions) -> Place {
+  match name {
+    :host(host) => :host(hosts.of(host))
+    :cluster(cluster) => :cluster(clusters.of(cluster))
+  }
+}
+
+pub fn Records.estate(self) -> Estate {
+  cluster_names: List<Text> = @clusters.map(cluster => cluster.name)
+  cluster_at = Positions(cluster_names)
+  host_at = Positions(@hosts.map(host => host.name))
+  product_at = Positions(@contracts.map(contract => contract.product))
+  Estate {
+    clusters: cluster_names,
+    hosts: @hosts.map(host => Host {
+      name: host.name,
+      cores: host.cores,
+      cluster: host.cluster.map(name => cluster_at.of(name)),
+    }),
+    links: @links.map(row => {
+      link = row.link()
+      Link {
+        name: link.name,
+        kind: link.kind,
+        from: place_of(link.from, host_at, cluster_at),
+        to: place_of(link.to, host_at, cluster_at),
+        two_way: link.two_way,
+      }
+    }),
+    contracts: @contracts,
+    workloads: @workloads.map(row => Workload {
+      name: row.name,
+      host: host_at.of(row.host),
+      products: row.products.map(name => product_at.of(name)),
+      recovery_site: row.recovery_site().map(site => place_of(site, host_at, cluster_at)),
+    }),
+  }
+}
