@@ -300,3 +300,18 @@ test "a host is charged once for each product, however many installations reach 
     expect total() == "25642.56"
   })
 }
+
+test "a product's bill says how each host is reached" {
+  with_server(() => {
+    put_sample_estate()
+    reply = admin().get("/bill/db")
+    expect reply.json_at("cost") == "25602.56" and reply.int_at("hosts.size") == 5
+    expect reply.json_at("hosts.2")
+      == `{"host":"lab-1","cores":200,"cost":20002.00,"workload":"orders",`
+        + `"reached_by":{"link":"lab-prod"},"from_host":"prod-1"}`
+    expect reply.json_at("hosts.3")
+      == `{"host":"prod-1","cores":8,"cost":800.08,"workload":"orders","reached_by":"installation"}`
+    expect reply.json_at("hosts.4.reached_by") == `{"cluster":"prod"}`
+    expect admin().get("/bill/crm").status() == 404
+  })
+}

@@ -1,13 +1,21 @@
 // The routes that price the estate. Each reads it once, and then computes without holding a
 // connection or keeping other requests waiting.
+import error
+import format
 import json { Json }
 import server/http { Request, SignedIn }
 import server/verbs { Verbs }
 import ./bill { Charge }
 import ./estate { Estate, Money }
 import ./loading
+import ./names { Name }
+import ./reach { Network }
+import ./reasons { Reason }
 
-pub fn add_routes(edit router: http.Router<Text>) { router.read("GET /bill", show_bill) }
+pub fn add_routes(edit router: http.Router<Text>) {
+  router.read("GET /bill", show_bill)
+  router.read("GET /bill/:product", explain_product)
+}
 
 // `installed_cores` are those of the hosts that the product is on today, for comparison.
 data ProductLine is Json {
@@ -43,5 +51,49 @@ fn show_bill(caller: SignedIn<Text>, request: Request) -> BillReply {
     products =
       List.filled_by(priced.charges.size, at => product_line(estate, at, priced.charges[at]))
     BillReply { total: priced.total, products }
+  })
+}
+
+// In JSON, it's "installation", {"cluster":"prod"} or {"link":"prod-dr"}.
+type ReachedBy = installation | cluster(Text) | link(Text)
+
+data HostLine is Json {
+  host: Text,
+  cores: Int,
+  cost: Money,
+  workload: Text,
+  reached_by: ReachedBy,
+  from_host: Text?,
+}
+
+fn host_line(estate: Estate, price: Money, reason: Reason) -> HostLine {
+  host = estate.hosts[reason.host]
+  HostLine {
+    host: host.name,
+    cores: host.cores,
+    cost: price * host.cores,
+    workload: estate.workloads[reason.workload].name,
+    reached_by: match reason.step?.via {
+      none => :installation
+      some(:cluster(cluster)) => :cluster(estate.clusters[cluster])
+      some(:link(link)) => :link(estate.links[link].name)
+      some(:membership) => panic("a move between hosts is within a cluster or over a link")
+    },
+    from_host: reason.step.map(step => estate.hosts[step.from].name),
+  }
+}
+
+data ProductReply is Json { summary: format.Flat<ProductLine>, hosts: List<HostLine> }
+
+fn explain_product(caller: SignedIn<Text>, request: Request, product: Name) -> ProductReply {
+  records = loading.read_records(caller)
+  at = error.found(records.contracts.find_where(contract => contract.product == product))
+  request.compute(() => {
+    estate = records.estate()
+    network = Network(estate)
+    summary = product_line(estate, at, bill.charge_for(network, at))
+    hosts = reasons.reasons_for(network, at)
+      .map(reason => host_line(estate, summary.price_per_core, reason))
+    ProductReply { summary: format.Flat(summary), hosts }
   })
 }
