@@ -10,8 +10,12 @@ pub fn respond(request: http.Request, failure: error.Error) -> http.Response {
   reworded = if request.method == "DELETE" {
     error.conflict("Another record still names this one.", code: "in_use")
   } else {
-    error.conflict("This names something that hasn't been recorded.", code: "not_recorded")
+    not_recorded()
   }
 
   http.json_errors(request, reworded)
+}
+
+pub fn not_recorded() -> error.Error {
+  error.conflict("This names something that hasn't been recorded.", code: "not_recorded")
 }

@@ -1,6 +1,7 @@
 // Everything that a bill depends on, as one value. Records name each other by their positions.
 import json { Json }
 import sql { Row }
+import ./places { PlaceName }
 
 // Hosts that share a cluster are joined by the kind `cluster`, without a link being recorded.
 pub type Kind = cluster | migration | recovery
@@ -39,5 +40,12 @@ pub fn Place.is_among(self, host_count: Size, cluster_count: Size) -> Bool {
   match self {
     :host(host) => host < host_count
     :cluster(cluster) => cluster < cluster_count
+  }
+}
+
+pub fn Estate.find_place(self, name: PlaceName) -> Place? {
+  match name {
+    :host(wanted) => :host(try @hosts.find_where(host => host.name == wanted))
+    :cluster(wanted) => :cluster(try @clusters.find_where(cluster => cluster == wanted))
   }
 }

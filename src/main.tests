@@ -315,3 +315,34 @@ test "a product's bill says how each host is reached" {
     expect admin().get("/bill/crm").status() == 404
   })
 }
+
+test "a preview saves nothing, and shows the bill that the link then gives" {
+  with_server(() => {
+    put_sample_estate()
+    put("/contracts/etl", `{"price_per_core":1,"counts":["recovery"]}`)
+    put("/workloads/loader", workload("dr-1", ["etl"]))
+    new_link = link("migration", cluster("dr"), host("lone"))
+    expect add_account("fay", "finance").post("/preview", new_link).body
+      == `{"total_before":25610.56,"total_after":25810.58,"increase":200.02,"products":`
+        + `[{"product":"db","increase":200.02,"added_cores":2,"added_hosts":["lone"]}]}`
+
+    expect total() == "25610.56"
+    put("/links/new", new_link)
+    expect total() == "25810.58"
+    expect admin().post("/preview", new_link).json_at("increase") == "0.00"
+  })
+}
+
+test "a preview follows a link's direction, and refuses a link that couldn't be saved" {
+  with_server(() => {
+    put_sample_estate()
+    for (two_way, increase) in [(false, "0.00"), (true, "200.02")] {
+      new_link = link("recovery", host("lone"), cluster("dr"), two_way)
+      expect admin().post("/preview", new_link).json_at("increase") == increase
+    }
+
+    expect admin().post("/preview", link("cluster", host("lone"), cluster("dr"))).status() == 400
+    expect refusal(admin().post("/preview", link("recovery", host("dr"), cluster("dr"))))
+      == "not_recorded"
+  })
+}

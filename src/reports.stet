@@ -6,15 +6,19 @@ import json { Json }
 import server/http { Request, SignedIn }
 import server/verbs { Verbs }
 import ./bill { Charge }
-import ./estate { Estate, Money }
+import ./errors
+import ./estate { Estate, Link, Money }
+import ./links { LinkSettings }
 import ./loading
 import ./names { Name }
+import ./preview { Preview }
 import ./reach { Network }
 import ./reasons { Reason }
 
 pub fn add_routes(edit router: http.Router<Text>) {
   router.read("GET /bill", show_bill)
   router.read("GET /bill/:product", explain_product)
+  router.read("POST /preview", preview_link)
 }
 
 // `installed_cores` are those of the hosts that the product is on today, for comparison.
@@ -95,5 +99,58 @@ fn explain_product(caller: SignedIn<Text>, request: Request, product: Name) -> P
     hosts = reasons.reasons_for(network, at)
       .map(reason => host_line(estate, summary.price_per_core, reason))
     ProductReply { summary: format.Flat(summary), hosts }
+  })
+}
+
+data ProductIncrease is Json {
+  product: Text,
+  increase: Money,
+  added_cores: Int,
+  added_hosts: List<Text>,
+}
+
+// `products` has those that would reach more hosts.
+data PreviewReply is Json {
+  total_before: Money,
+  total_after: Money,
+  increase: Money,
+  products: List<ProductIncrease>,
+}
+
+fn preview_reply(estate: Estate, priced: Preview) -> PreviewReply {
+  var products = List<ProductIncrease>()
+  for product, contract in estate.contracts {
+    (before, after) = (priced.before.charges[product], priced.after.charges[product])
+    var added_hosts = List<Text>()
+    for at, host in estate.hosts {
+      if after.is_charged[at] and not before.is_charged[at] { added_hosts.push(host.name) }
+    }
+
+    if added_hosts.is_empty() { continue }
+    products.push(ProductIncrease {
+      product: contract.product,
+      increase: after.cost - before.cost,
+      added_cores: after.cores - before.cores,
+      added_hosts,
+    })
+  }
+
+  PreviewReply {
+    total_before: priced.before.total,
+    total_after: priced.after.total,
+    increase: priced.increase,
+    products,
+  }
+}
+
+fn preview_link(caller: SignedIn<Text>, request: Request, new: LinkSettings) -> PreviewReply {
+  new.validate()
+  records = loading.read_records(caller)
+  request.compute(() => {
+    estate = records.estate()
+    from = estate.find_place(new.from) else fail errors.not_recorded()
+    to = estate.find_place(new.to) else fail errors.not_recorded()
+    link = Link { name: "preview", kind: new.kind, from, to, two_way: new.two_way }
+    preview_reply(estate, preview.preview_link(estate, link))
   })
 }

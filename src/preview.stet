@@ -1,0 +1,37 @@
+// What the bill would be with one more link.
+import ./bill { Bill }
+import ./estate { Estate, Link, Money }
+import ./rules { can_move, cents_owed, cents_owed_for, cores_owed_for, could_run, could_run_within }
+
+part proofs/preview
+
+pub data Preview { before: Bill, after: Bill, increase: Money }
+
+pub spec fn has_link_added(before: Estate, link: Link, after: Estate) -> Bool {
+  after.links == before.links + [link]
+    and after.clusters == before.clusters
+    and after.hosts == before.hosts
+    and after.contracts == before.contracts
+    and after.workloads == before.workloads
+}
+
+fn with_link(estate: Estate, link: Link) -> Estate {
+  claim has_link_added(estate, link, result)
+
+  Estate { ..estate, links: estate.links + [link] }
+}
+
+pub fn preview_link(estate: Estate, link: Link) -> Preview {
+  claim result.before.total.units == cents_owed(estate)
+  claim result.after.total.units == cents_owed(with_link(estate, link))
+  claim result.increase.units == result.after.total.units - result.before.total.units
+
+  // A new link is never shown as a way to save money.
+  claim result.increase >= 0
+
+  linked = with_link(estate, link)
+  proof a_link_never_lowers_the_bill(estate, link, linked)
+  (before, after) = (bill.bill_for(estate), bill.bill_for(linked))
+  increase = after.total - before.total
+  Preview { before, after, increase }
+}
