@@ -64,6 +64,36 @@ pub fn cents(estate: Estate) -> Int {
   total
 }
 
+fn with_cluster(estate: Estate, place: Place) -> List<Place> {
+  if place is :host(host) and estate.hosts[host].cluster is some(cluster) {
+    [place, :cluster(cluster)]
+  } else {
+    [place]
+  }
+}
+
+pub fn can_recover(estate: Estate, host: Size, site: Place) -> Bool {
+  if hosts_in(estate, site).has(host) { return false }
+  (starts, ends) = (with_cluster(estate, :host(host)), with_cluster(estate, site))
+  estate.links.any(link => {
+    is_forward = starts.has(link.from) and ends.has(link.to)
+    is_backward = link.two_way and starts.has(link.to) and ends.has(link.from)
+    link.kind == :recovery and (is_forward or is_backward)
+  })
+}
+
+pub fn has_recovery_sites(estate: Estate) -> Bool {
+  estate.workloads.all(workload => {
+    can_recover(estate, workload.host, workload.recovery_site else return true)
+  })
+}
+
+pub fn without_link(estate: Estate, link: Size) -> Estate {
+  var links = copy estate.links
+  _ = links.remove(link)
+  Estate { ..estate, links }
+}
+
 // ## Random estates
 
 fn pick(edit rng: random.Rng, count: Size) -> Size { rng.below(count) }
@@ -112,5 +142,17 @@ pub fn random_estate(edit rng: random.Rng) -> Estate {
     })
   }
 
-  Estate { clusters, hosts, links, contracts, workloads }
+  // Most workloads that could have a recovery site require one.
+  without_sites = Estate { clusters, hosts, links, contracts, workloads }
+  for edit workload in workloads {
+    for _ in 0..6 {
+      site = random_place(edit rng, hosts.size, clusters.size)
+      if can_recover(without_sites, workload.host, site)
+          and not hosts_in(without_sites, site).is_empty() {
+        workload.recovery_site = site
+      }
+    }
+  }
+
+  Estate { ..without_sites, workloads }
 }

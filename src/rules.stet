@@ -1,6 +1,6 @@
 // The spec's rules, written as plainly as they can be. Claims are stated in these terms, and none
 // of this runs. Keep it apart from the code, so that one slip can't change both.
-import ./estate { Estate, Kind, Link, Place }
+import ./estate { Estate, Kind, Link, Place, Workload }
 
 // ## Where a product could run
 
@@ -78,4 +78,41 @@ pub spec fn cents_owed_for(estate: Estate, product: Int) -> Int {
 
 pub spec fn cents_owed(estate: Estate) -> Int {
   range_list(0, estate.contracts.size).sum(product => cents_owed_for(estate, product))
+}
+
+// ## Recovery
+
+// Whether the workload runs outside its required site, and can fail over straight to each host
+// there.
+pub spec fn has_recovery_site(estate: Estate, workload: Workload) -> Bool {
+  site = workload.recovery_site else return true
+  not is_in(estate, workload.host, site) and every host in 0..estate.hosts.size {
+    if is_in(estate, host, site) {
+      any link in estate.links {
+        link.kind is :recovery and carries(estate, link, workload.host, host)
+      }
+    }
+  }
+}
+
+pub spec fn keeps_recovery_sites(before: Estate, after: Estate) -> Bool {
+  after.workloads.size == before.workloads.size and every at, workload in before.workloads {
+    after.workloads[at].recovery_site == workload.recovery_site
+      and if has_recovery_site(before, workload) {
+        has_recovery_site(after, after.workloads[at])
+      } else {
+        true
+      }
+  }
+}
+
+// ## Changes
+
+pub spec fn has_link_cut(before: Estate, link: Int, after: Estate) -> Bool {
+  0 <= link < before.links.size
+    and after.links == before.links.without(link)
+    and after.clusters == before.clusters
+    and after.hosts == before.hosts
+    and after.contracts == before.contracts
+    and after.workloads == before.workloads
 }

@@ -1,0 +1,97 @@
+// Decides whether a change would take away a workload's required recovery site. The database keeps
+// the same rule for the changes that are really made.
+import ./estate { Estate, Link, Place, Workload }
+import ./rules { carries, is_in }
+
+// Whether `inner` is `outer`, or one of its hosts.
+fn encloses(estate: Estate, outer: Place, inner: Place) -> Bool {
+  outer == inner
+    or (inner is :host(host)
+      and outer is :cluster(cluster)
+      and estate.hosts[host].cluster == cluster)
+}
+
+fn overlaps(estate: Estate, a: Place, b: Place) -> Bool {
+  encloses(estate, a, b) or encloses(estate, b, a)
+}
+
+fn fails_over(estate: Estate, link: Link, host: Size, site: Place) -> Bool {
+  here = Place.host(host)
+  link.kind is :recovery
+    and ((encloses(estate, link.from, here) and encloses(estate, link.to, site))
+      or (link.two_way and encloses(estate, link.to, here) and encloses(estate, link.from, site)))
+}
+
+// Whether the link is a way to any part of the workload's site.
+fn may_need(estate: Estate, workload: Workload, link: Link) -> Bool {
+  site = workload.recovery_site else return false
+  here = Place.host(workload.host)
+  link.kind is :recovery
+    and ((encloses(estate, link.from, here) and overlaps(estate, link.to, site))
+      or (link.two_way and encloses(estate, link.to, here) and overlaps(estate, link.from, site)))
+}
+
+// Whether every workload that the link protects has another link that would do.
+pub fn can_cut(estate: Estate, cut: Size) -> Bool {
+  require cut < estate.links.size
+  claim if result {
+    every after: Estate {
+      if rules.has_link_cut(estate, cut, after) { rules.keeps_recovery_sites(estate, after) }
+    }
+  }
+
+  for at, workload in estate.workloads {
+    invariant every done in estate.workloads[..at] { can_spare(estate, done, cut) }
+
+    if may_need(estate, workload, estate.links[cut]) and not has_other_link(estate, workload, cut) {
+      return false
+    }
+  }
+
+  prove every after: Estate {
+    if rules.has_link_cut(estate, cut, after) { rules.keeps_recovery_sites(estate, after) }
+  } by {
+    cut_keeps_sites(estate, cut, after)
+  }
+
+  true
+}
+
+fn has_other_link(estate: Estate, workload: Workload, cut: Size) -> Bool {
+  require workload.host < estate.hosts.size
+  claim if result { can_spare(estate, workload, cut) }
+
+  site = workload.recovery_site else return true
+  for at, link in estate.links {
+    if at != cut and fails_over(estate, link, workload.host, site) { return true }
+  }
+
+  false
+}
+
+// Whether each host of the site that the link leads to has another link too.
+spec fn can_spare(estate: Estate, workload: Workload, cut: Int) -> Bool {
+  site = workload.recovery_site else return true
+  link = estate.links.get(cut) else return true
+  every host in 0..estate.hosts.size {
+    if is_in(estate, host, site)
+        and link.kind is :recovery
+        and carries(estate, link, workload.host, host) {
+      any at, other in estate.links {
+        at != cut and other.kind is :recovery and carries(estate, other, workload.host, host)
+      }
+    }
+  }
+}
+
+proof fn cut_keeps_sites(before: Estate, cut: Int, after: Estate) {
+  require rules.has_link_cut(before, cut, after)
+  require every workload in before.workloads { can_spare(before, workload, cut) }
+  claim rules.keeps_recovery_sites(before, after)
+
+  prove every at, link in before.links {
+    if at != cut {
+      after.links[if at < cut { at } else { at - 1 }] == link
+    }
+  }
+}
