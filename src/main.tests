@@ -346,3 +346,29 @@ test "a preview follows a link's direction, and refuses a link that couldn't be 
       == "not_recorded"
   })
 }
+
+// ## Suggestions
+
+test "a suggested cut saves what it says, and a link that recovery needs isn't suggested" {
+  with_server(() => {
+    put_sample_estate()
+    expect admin().get("/suggestions").body
+      == `{"total":25602.56,"suggestions":[`
+        + `{"action":"cut_link","link":"lab-prod","saving":20002.00,"total_after":5600.56}]}`
+
+    expect admin().delete("/links/lab-prod").status() == 204
+    expect total() == "5600.56"
+    expect admin().get("/suggestions").int_at("suggestions.size") == 0
+
+    // One host is enough of a site, and has a link of its own.
+    put("/workloads/orders", workload("prod-1", ["db"], host("dr-1")))
+    put("/links/narrow", link("recovery", host("prod-1"), host("dr-1")))
+    put_contract(`"recovery"`)
+    expect admin().get("/suggestions").json_at("suggestions")
+      == `[{"action":"cut_link","link":"prod-dr","saving":800.08,"total_after":1600.16}]`
+
+    // A workload with no licensed product needs its site as much as any other.
+    put("/workloads/wiki", workload("prod-2", [], cluster("dr")))
+    expect admin().get("/suggestions").int_at("suggestions.size") == 0
+  })
+}

@@ -14,11 +14,13 @@ import ./names { Name }
 import ./preview { Preview }
 import ./reach { Network }
 import ./reasons { Reason }
+import ./suggestions { Suggestion }
 
 pub fn add_routes(edit router: http.Router<Text>) {
   router.read("GET /bill", show_bill)
   router.read("GET /bill/:product", explain_product)
   router.read("POST /preview", preview_link)
+  router.read("GET /suggestions", suggest)
 }
 
 // `installed_cores` are those of the hosts that the product is on today, for comparison.
@@ -152,5 +154,32 @@ fn preview_link(caller: SignedIn<Text>, request: Request, new: LinkSettings) -> 
     to = estate.find_place(new.to) else fail errors.not_recorded()
     link = Link { name: "preview", kind: new.kind, from, to, two_way: new.two_way }
     preview_reply(estate, preview.preview_link(estate, link))
+  })
+}
+
+type SuggestionCount = Int where 1 <= it <= 100
+data Wanted is http.Query { limit: SuggestionCount = 20 }
+
+data CutLine { link: Text, saving: Money, total_after: Money }
+
+type SuggestionLine = cut_link(CutLine)
+SuggestionLine is Json { tag = :member("action") }
+
+fn suggestion_line(estate: Estate, total: Money, suggestion: Suggestion) -> SuggestionLine {
+  (saving, total_after) = (suggestion.saving, total - suggestion.saving)
+  match suggestion.change {
+    :cut(link) => :cut_link(CutLine { link: estate.links[link].name, saving, total_after })
+  }
+}
+
+data SuggestionsReply is Json { total: Money, suggestions: List<SuggestionLine> }
+
+fn suggest(caller: SignedIn<Text>, request: Request, wanted: Wanted) -> SuggestionsReply {
+  records = loading.read_records(caller)
+  request.compute(() => {
+    estate = records.estate()
+    advice = suggestions.advise(estate, wanted.limit)
+    lines = advice.suggestions.map(suggestion => suggestion_line(estate, advice.total, suggestion))
+    SuggestionsReply { total: advice.total, suggestions: lines }
   })
 }

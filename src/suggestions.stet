@@ -1,0 +1,72 @@
+// Suggests single changes that lower the bill. Fast code ranks the changes. Each is then tried on a
+// copy of the estate, and the saving that's reported comes from that copy's bill.
+import ./bill
+import ./cuts
+import ./estate { Estate, Money }
+import ./recovery
+import ./rules { cents_owed, has_link_cut, keeps_recovery_sites }
+
+pub type Change = cut(link: Size)
+pub data Suggestion { change: Change, saving: Money }
+pub data Advice { total: Money, suggestions: List<Suggestion> }
+
+pub spec fn is_changed(before: Estate, change: Change, after: Estate) -> Bool {
+  match change {
+    :cut(link) => has_link_cut(before, link, after)
+  }
+}
+
+// Making the change lowers the bill by exactly the saving, and costs no workload its recovery site.
+pub spec fn is_sound(before: Estate, suggestion: Suggestion) -> Bool {
+  suggestion.saving > 0 and any after: Estate {
+    is_changed(before, suggestion.change, after)
+      and suggestion.saving.units == cents_owed(before) - cents_owed(after)
+      and keeps_recovery_sites(before, after)
+  }
+}
+
+// Returns the changes that save the most, largest first.
+pub fn advise(estate: Estate, limit: Size) -> Advice {
+  claim result.total.units == cents_owed(estate)
+  claim every suggestion in result.suggestions { is_sound(estate, suggestion) }
+
+  total = bill.bill_for(estate).total
+  var suggestions = List<Suggestion>()
+  for candidate in ranked_candidates(estate) {
+    invariant every suggestion in suggestions { is_sound(estate, suggestion) }
+
+    if suggestions.size == limit { break }
+    after = safely_changed(estate, candidate.change) else continue
+    saving = total - bill.bill_for(after).total
+    if saving > 0 {
+      suggestions.push(Suggestion { change: candidate.change, saving })
+    }
+  }
+
+  Advice { total, suggestions }
+}
+
+fn ranked_candidates(estate: Estate) -> List<Suggestion> {
+  var candidates = List<Suggestion>()
+  for link, saving in cuts.savings(estate) {
+    if saving > 0 { candidates.push(Suggestion { change: :cut(link), saving }) }
+  }
+
+  candidates.sorted_by(candidate => -candidate.saving.units)
+}
+
+// Returns none if the change would take away a recovery site.
+fn safely_changed(estate: Estate, change: Change) -> Estate? {
+  claim if result is some(after) {
+    is_changed(estate, change, after) and keeps_recovery_sites(estate, after)
+  }
+
+  match change {
+    :cut(link) => {
+      if not recovery.can_cut(estate, link) { return none }
+      var links = copy estate.links
+      _ = links.remove(link)
+      Estate { ..estate, links }
+    }
+  }
+}
