@@ -94,6 +94,33 @@ pub fn without_link(estate: Estate, link: Size) -> Estate {
   Estate { ..estate, links }
 }
 
+pub fn with_move(estate: Estate, workload: Size, to: Size) -> Estate {
+  var workloads = copy estate.workloads
+  workloads[workload].host = to
+  Estate { ..estate, workloads }
+}
+
+// For each workload that can save by moving: that workload, its best host, and the cents saved.
+pub fn best_moves(estate: Estate) -> List<(Size, Size, Int)> {
+  before = cents(estate)
+  var best = List<(Size, Size, Int)>()
+  for workload in 0..estate.workloads.size {
+    var choice: Size = 0, most = 0
+    for host in 0..estate.hosts.size {
+      after = with_move(estate, workload, host)
+      saving = before - cents(after)
+      if saving > most and has_recovery_sites(after) {
+        choice = host
+        most = saving
+      }
+    }
+
+    if most > 0 { best.push((workload, choice, most)) }
+  }
+
+  best
+}
+
 // ## Random estates
 
 fn pick(edit rng: random.Rng, count: Size) -> Size { rng.below(count) }

@@ -1,6 +1,7 @@
 // Decides whether a change would take away a workload's required recovery site. The database keeps
 // the same rule for the changes that are really made.
 import ./estate { Estate, Link, Place, Workload }
+import ./reach
 import ./rules { carries, is_in }
 
 // Whether `inner` is `outer`, or one of its hosts.
@@ -20,6 +21,30 @@ fn fails_over(estate: Estate, link: Link, host: Size, site: Place) -> Bool {
   link.kind is :recovery
     and ((encloses(estate, link.from, here) and encloses(estate, link.to, site))
       or (link.two_way and encloses(estate, link.to, here) and encloses(estate, link.from, site)))
+}
+
+// The hosts on which the workload would have its site, in order.
+pub fn safe_hosts(estate: Estate, workload: Workload) -> List<Size> {
+  site = workload.recovery_site else return List.filled_by(estate.hosts.size, host => host)
+  var is_linked = List.filled(reach.stop_count(estate), false)
+  for link in estate.links {
+    if link.kind is not :recovery { continue }
+    if encloses(estate, link.to, site) { is_linked[reach.exit_of(estate, link.from)] = true }
+    if link.two_way and encloses(estate, link.from, site) {
+      is_linked[reach.exit_of(estate, link.to)] = true
+    }
+  }
+
+  var hosts = List<Size>()
+  for at, host in estate.hosts {
+    is_cluster_linked =
+      host.cluster is some(cluster) and is_linked[reach.exit_of(estate, :cluster(cluster))]
+    if (is_linked[at] or is_cluster_linked) and not encloses(estate, site, :host(at)) {
+      hosts.push(at)
+    }
+  }
+
+  hosts
 }
 
 // Whether the link is a way to any part of the workload's site.
