@@ -372,3 +372,35 @@ test "a suggested cut saves what it says, and a link that recovery needs isn't s
     expect admin().get("/suggestions").int_at("suggestions.size") == 0
   })
 }
+
+test "a workload is moved to a cheaper host only if that keeps its recovery site" {
+  with_server(() => {
+    put_sample_estate()
+
+    // The site itself would be cheapest, and then the lone host, which has no way to the site.
+    expect admin().get("/suggestions").int_at("suggestions.size") == 1
+
+    put("/links/lone-dr", link("recovery", host("lone"), cluster("dr")))
+    expect admin().get("/suggestions").int_at("suggestions.size") == 2
+    expect admin().get("/suggestions?limit=1").json_at("suggestions")
+      == `[{"action":"move_workload","workload":"orders","from_host":"prod-1","to_host":"lone",`
+        + `"saving":23802.38,"total_after":1800.18}]`
+
+    put("/workloads/orders", workload("lone", ["db"], cluster("dr")))
+    expect total() == "1800.18"
+    expect admin().get("/suggestions").int_at("suggestions.size") == 0
+  })
+}
+
+test "a move's saving counts every product, and the hosts that other installations still reach" {
+  with_server(() => {
+    put_sample_estate()
+    put("/contracts/etl", `{"price_per_core":1,"counts":[]}`)
+    put("/workloads/stock", workload("lab-1", ["db", "etl"]))
+
+    // The lone host would save 6.00 more on etl, but add 200.02 for db.
+    expect admin().get("/suggestions").json_at("suggestions")
+      == `[{"action":"move_workload","workload":"stock","from_host":"lab-1","to_host":"dr-1",`
+        + `"saving":192.00,"total_after":25610.56}]`
+  })
+}

@@ -2,7 +2,7 @@
 // the same rule for the changes that are really made.
 import ./estate { Estate, Link, Place, Workload }
 import ./reach
-import ./rules { carries, is_in }
+import ./rules { carries, has_recovery_site, is_in }
 
 // Whether `inner` is `outer`, or one of its hosts.
 fn encloses(estate: Estate, outer: Place, inner: Place) -> Bool {
@@ -21,6 +21,16 @@ fn fails_over(estate: Estate, link: Link, host: Size, site: Place) -> Bool {
   link.kind is :recovery
     and ((encloses(estate, link.from, here) and encloses(estate, link.to, site))
       or (link.two_way and encloses(estate, link.to, here) and encloses(estate, link.from, site)))
+}
+
+// Whether the workload would have its site, on the host that it names.
+pub fn is_protected(estate: Estate, workload: Workload) -> Bool {
+  require workload.host < estate.hosts.size
+  claim if result { has_recovery_site(estate, workload) }
+
+  site = workload.recovery_site else return true
+  not encloses(estate, site, :host(workload.host))
+    and estate.links.any(link => fails_over(estate, link, workload.host, site))
 }
 
 // The hosts on which the workload would have its site, in order.

@@ -161,14 +161,22 @@ type SuggestionCount = Int where 1 <= it <= 100
 data Wanted is http.Query { limit: SuggestionCount = 20 }
 
 data CutLine { link: Text, saving: Money, total_after: Money }
+data MoveLine { workload: Text, from_host: Text, to_host: Text, saving: Money, total_after: Money }
 
-type SuggestionLine = cut_link(CutLine)
+type SuggestionLine = cut_link(CutLine) | move_workload(MoveLine)
 SuggestionLine is Json { tag = :member("action") }
 
 fn suggestion_line(estate: Estate, total: Money, suggestion: Suggestion) -> SuggestionLine {
   (saving, total_after) = (suggestion.saving, total - suggestion.saving)
   match suggestion.change {
     :cut(link) => :cut_link(CutLine { link: estate.links[link].name, saving, total_after })
+    :move(workload, to) => :move_workload(MoveLine {
+      workload: estate.workloads[workload].name,
+      from_host: estate.hosts[estate.workloads[workload].host].name,
+      to_host: estate.hosts[to].name,
+      saving,
+      total_after,
+    })
   }
 }
 

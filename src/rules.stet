@@ -116,3 +116,15 @@ pub spec fn has_link_cut(before: Estate, link: Int, after: Estate) -> Bool {
     and after.contracts == before.contracts
     and after.workloads == before.workloads
 }
+
+pub spec fn has_workload_moved(before: Estate, workload: Int, to: Size, after: Estate) -> Bool {
+  0 <= workload < before.workloads.size
+    and after.workloads == before.workloads.with_item_at(workload, Workload {
+      ..before.workloads[workload],
+      host: to,
+    })
+    and after.clusters == before.clusters
+    and after.hosts == before.hosts
+    and after.contracts == before.contracts
+    and after.links == before.links
+}

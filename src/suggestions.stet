@@ -3,16 +3,18 @@
 import ./bill
 import ./cuts
 import ./estate { Estate, Money }
+import ./moves
 import ./recovery
-import ./rules { cents_owed, has_link_cut, keeps_recovery_sites }
+import ./rules { cents_owed, has_link_cut, has_workload_moved, keeps_recovery_sites }
 
-pub type Change = cut(link: Size)
+pub type Change = cut(link: Size) | move(workload: Size, to: Size)
 pub data Suggestion { change: Change, saving: Money }
 pub data Advice { total: Money, suggestions: List<Suggestion> }
 
 pub spec fn is_changed(before: Estate, change: Change, after: Estate) -> Bool {
   match change {
     :cut(link) => has_link_cut(before, link, after)
+    :move(workload, to) => has_workload_moved(before, workload, to, after)
   }
 }
 
@@ -52,6 +54,10 @@ fn ranked_candidates(estate: Estate) -> List<Suggestion> {
     if saving > 0 { candidates.push(Suggestion { change: :cut(link), saving }) }
   }
 
+  for move in moves.best_moves(estate) {
+    candidates.push(Suggestion { change: :move(move.workload, move.to), saving: move.saving })
+  }
+
   candidates.sorted_by(candidate => -candidate.saving.units)
 }
 
@@ -67,6 +73,12 @@ fn safely_changed(estate: Estate, change: Change) -> Estate? {
       var links = copy estate.links
       _ = links.remove(link)
       Estate { ..estate, links }
+    }
+    :move(workload, to) => {
+      var workloads = copy estate.workloads
+      workloads[workload].host = to
+      after = Estate { ..estate, workloads }
+      if recovery.is_protected(after, after.workloads[workload]) { after } else { none }
     }
   }
 }

@@ -12,6 +12,10 @@ fn every_suggestion(estate: Estate) -> List<Suggestion> {
     }
   }
 
+  for (workload, to, cents) in model.best_moves(estate) {
+    found.push(Suggestion { change: :move(workload, to), saving: Money.units(cents) })
+  }
+
   found.sorted_by(suggestion => -suggestion.saving.units)
 }
 
