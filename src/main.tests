@@ -1,10 +1,14 @@
 // These tests run the real server beside an empty database, on a simulated network and clock.
 import json
 import keys { FakeKeys }
+import random
 import tasks
+import server/access_test { Customer }
 import server/db { Schema }
-import server/scenarios { Reply, TestClient, anonymous, as_user, kill, start }
+import server/scenarios { Reply, TestClient, anonymous, as_user, becomes_true, kill, start }
 import server/test_db
+import ./estate { Estate, Money, Place, Workload }
+import ./model
 
 with scenarios
 
@@ -403,4 +407,153 @@ test "a move's saving counts every product, and the hosts that other installatio
       == `[{"action":"move_workload","workload":"stock","from_host":"lab-1","to_host":"dr-1",`
         + `"saving":192.00,"total_after":25610.56}]`
   })
+}
+
+// ## The whole server against the plain version
+
+fn place_json(estate: Estate, place: Place) -> Text {
+  match place {
+    :host(at) => host(estate.hosts[at].name)
+    :cluster(at) => cluster(estate.clusters[at])
+  }
+}
+
+fn put_link_of(estate: Estate, at: Size) {
+  saved = estate.links[at]
+  (from, to) = (place_json(estate, saved.from), place_json(estate, saved.to))
+  put("/links/{saved.name}", link(saved.kind.name, from, to, saved.two_way))
+}
+
+fn send_workload(estate: Estate, saved: Workload, on_host: Str) -> Reply {
+  products: List<Text> = saved.products.map(at => estate.contracts[at].product)
+  site = saved.recovery_site.map(place => place_json(estate, place)) else "null"
+  admin().put("/workloads/{saved.name}", workload(on_host, products.map(name => name[..]), site))
+}
+
+fn put_estate(estate: Estate) {
+  for name in estate.clusters { put("/clusters/{name}", "") }
+  for saved in estate.hosts {
+    in_cluster = saved.cluster.map(at => json.quote(estate.clusters[at])) else "null"
+    put("/hosts/{saved.name}", "\{\"cores\":{saved.cores},\"cluster\":{in_cluster}}")
+  }
+
+  for at in 0..estate.links.size { put_link_of(estate, at) }
+  for contract in estate.contracts {
+    terms =
+      json.object().put("price_per_core", contract.price_per_core).put("counts", contract.counts)
+    put("/contracts/{contract.product}", terms.finish())
+  }
+
+  for saved in estate.workloads {
+    expect send_workload(estate, saved, estate.hosts[saved.host].name).status() == 200
+  }
+}
+
+fn owed(estate: Estate) -> Text { Money.units(model.cents(estate)).text() }
+
+// The database has its own statement of the recovery rule, so this also shows that it takes the
+// changes that the suggestions' tests call safe.
+test "every cut and move is refused or priced as the plain version says" {
+  set_time_limit(5m)
+  var rng = random.new(u64(each(0..12)))
+  var estate = model.random_estate(edit rng)
+  while not estate.workloads.any(saved => saved.recovery_site is not none) {
+    estate = model.random_estate(edit rng)
+  }
+
+  with_server(() => {
+    put_estate(estate)
+    expect total() == owed(estate)
+    for at, saved in estate.links {
+      (after, reply) = (model.without_link(estate, at), admin().delete("/links/{saved.name}"))
+      if model.has_recovery_sites(after) {
+        expect reply.status() == 204 and total() == owed(after)
+        put_link_of(estate, at)
+      } else {
+        expect is_refused_for_recovery(reply)
+      }
+    }
+
+    for at, saved in estate.workloads {
+      for to, target in estate.hosts {
+        (after, reply) =
+          (model.with_move(estate, at, to), send_workload(estate, saved, target.name))
+        if model.has_recovery_sites(after) {
+          expect reply.status() == 200 and total() == owed(after)
+        } else {
+          expect is_refused_for_recovery(reply)
+        }
+      }
+
+      expect send_workload(estate, saved, estate.hosts[saved.host].name).status() == 200
+    }
+  })
+}
+
+// ## Races, faults and roles
+
+test "a link isn't deleted at the moment that a workload comes to need it" {
+  with_server(() => {
+    put_prod_and_dr()
+    put("/links/l", link("recovery", cluster("prod"), cluster("dr")))
+    statuses = tasks.map_index(2, i => {
+      if i == 0 { return admin().delete("/links/l").status() }
+      admin().put("/workloads/w", workload("prod-1", [], cluster("dr"))).status()
+    })
+
+    expect statuses == [204, 409] or statuses == [409, 200]
+  })
+}
+
+test "a bill never shows half of a write, whatever fails" {
+  set_time_limit(5m)
+  with_server(() => {
+    for (name, cores) in [("a", 1), ("b", 10)] {
+      put("/hosts/{name}", "\{\"cores\":{cores}}")
+      put("/contracts/{name}", "\{\"price_per_core\":{cores * 2},\"counts\":[]}")
+    }
+
+    put("/workloads/w", workload("a", ["b"]))
+    replies = simulate(() => tasks.map_index(2, i => {
+      if i == 0 { admin().put("/workloads/w", workload("b", ["a"])) } else { admin().get("/bill") }
+    }))
+
+    // It's 20.00 before and after, but not for any mixture of the two.
+    if replies[1].end is :status(200) { expect replies[1].json_at("total") == "20.00" }
+    expect becomes_true(5m, () => admin().get("/bill").end is :status(200))
+    expect total() == "20.00"
+    if replies[0].end is :status(200) {
+      expect admin().get("/workloads").text_at("items.0.host") == "b"
+    }
+  })
+}
+
+fn set_up_staff(name: Str) -> Customer {
+  (pat, fay) = (add_account("{name}-pat", "platform"), add_account("{name}-fay", "finance"))
+  new_link = link("recovery", host(name), cluster(name))
+  _ = pat.put("/clusters/{name}", "")
+  _ = pat.put("/hosts/{name}", `{"cores":2}`)
+  _ = pat.put("/hosts/{name}-dr", "\{\"cores\":1,\"cluster\":\"{name}\"}")
+  _ = pat.put("/links/{name}", new_link)
+  _ = pat.put("/links/{name}-back", link("migration", cluster(name), host(name)))
+  for product in ["{name}-db", "{name}-etl"] {
+    _ = fay.put("/contracts/{product}", `{"price_per_core":1,"counts":["recovery"]}`)
+  }
+
+  _ = pat.put("/workloads/{name}", workload(name, ["{name}-db", "{name}-etl"], cluster(name)))
+  _ = pat.put("/workloads/{name}-2", workload(name, ["{name}-db"], host("{name}-dr")))
+  _ = fay.post("/preview", new_link)
+  Customer {
+    people: [pat, fay],
+    staff: [admin()],
+    staff_only: ["/accounts/*"],
+    refused: [(pat, "PUT DELETE /contracts/*"), (fay, "PUT DELETE /* except /contracts/*")],
+  }
+}
+
+// This finds each route by itself, including any that's added later. Everyone works for the same
+// company, so they share all of the records.
+test "each role can only change its own records" {
+  set_time_limit(5m)
+  access_test.run(with_server, set_up_staff, [:shared("/*")])
 }
