@@ -17,10 +17,13 @@ import ./reasons { Reason }
 import ./suggestions { Suggestion }
 
 pub fn add_routes(edit router: http.Router<Text>) {
-  router.read("GET /bill", show_bill)
-  router.read("GET /bill/:product", explain_product)
-  router.read("POST /preview", preview_link)
-  router.read("GET /suggestions", suggest)
+  // On the largest estate these can pass a request's CPU limit. They then go on behind other work.
+  router.with(http.Options { slow: :finish }, group => {
+    group.read("GET /bill", show_bill)
+    group.read("GET /bill/:product", explain_product)
+    group.read("POST /preview", preview_link)
+    group.read("GET /suggestions", suggest)
+  })
 }
 
 // `installed_cores` are those of the hosts that the product is on today, for comparison.

@@ -1,0 +1,164 @@
+#!/usr/bin/env python3
+"""Fills every quota, in a few shapes that are hard in different ways, and calls each route."""
+import json, os, random, subprocess, time, urllib.error, urllib.request
+from decimal import Decimal
+
+HOSTS, CLUSTERS, LINKS, CONTRACTS, WORKLOADS, PRODUCTS_EACH = 5000, 2000, 10000, 100, 10000, 10
+CORES, PRICE = 10000, 1000000
+KINDS = ["cluster", "migration", "recovery"]
+TOKEN = "a token that only this test uses"
+
+
+def name(prefix, number):
+    return f"{prefix}{number:05}".ljust(100, "x")
+
+
+def host(number):
+    return {"host": name("h", number)}
+
+
+def cluster(number):
+    return {"cluster": name("c", number)}
+
+
+def call(method, path, body=None, status=200):
+    request = urllib.request.Request(
+        os.environ["URL"] + path,
+        method=method,
+        data=None if body is None else json.dumps(body).encode(),
+        headers={"authorization": f"Bearer {TOKEN}", "content-type": "application/json"},
+    )
+    began = time.monotonic()
+    try:
+        reply = urllib.request.urlopen(request, timeout=120)
+    except urllib.error.HTTPError as refusal:
+        reply = refusal
+    text = reply.read()
+    print(f"  {time.monotonic() - began:6.2f} s {len(text):9} bytes  {method} {path[:24]}", flush=True)
+    assert reply.status == status, (reply.status, text[:200])
+    return json.loads(text, parse_float=Decimal) if text else None
+
+
+def load(links, workloads):
+    """Replaces the records, by SQL, since 27,000 requests would take minutes."""
+    def columns(place):
+        return [(place or {}).get("host"), (place or {}).get("cluster")]
+
+    tables = {
+        "cluster": [[name("c", n)] for n in range(CLUSTERS)],
+        "host": [[name("h", n), CORES, name("c", n * CLUSTERS // HOSTS)] for n in range(HOSTS)],
+        "link": [
+            [name("l", n), kind, *columns(start), *columns(end), two_way]
+            for n, (kind, start, end, two_way) in enumerate(links)
+        ],
+        "contract": [
+            [name("p", n), PRICE, "{%s}" % ",".join(k for i, k in enumerate(KINDS) if ~n >> i & 1)]
+            for n in range(CONTRACTS)
+        ],
+        "workload": [
+            [name("w", n), name("h", on), *columns(site)] for n, (on, site) in enumerate(workloads)
+        ],
+        "installation": [
+            [name("w", n), name("p", (n * PRODUCTS_EACH + i) % CONTRACTS)]
+            for n in range(WORKLOADS)
+            for i in range(PRODUCTS_EACH)
+        ],
+    }
+    lines = [f"delete from {table};" for table in reversed(tables)]
+    for table, rows in tables.items():
+        lines.append(f"copy {table} from stdin;")
+        lines += ["\t".join("\\N" if cell is None else str(cell) for cell in row) for row in rows]
+        lines += ["\\.", f"analyze {table};"]
+    subprocess.run(
+        ["psql", "-q", "-v", "ON_ERROR_STOP=1", os.environ["DATABASE_URL"]],
+        input="\n".join(lines), text=True, check=True,
+    )
+
+
+def chain():
+    """Each host leads to the next, and the workloads are spread over the last few."""
+    links = [(kind, host(n), host(n + 1), False) for kind in KINDS[1:] for n in range(HOSTS - 1)]
+    links += [("migration", host(n), host(n + 2), False) for n in range(LINKS - len(links))]
+    starts = [HOSTS - 2 - n // 10 for n in range(WORKLOADS)]
+    return links, [(on, host(on + 1)) for on in starts]
+
+
+def star():
+    """Every workload is on one host, which has a recovery link to each of their sites."""
+    ends = [host(n) for n in range(1, HOSTS)] + [cluster(n) for n in range(1, CLUSTERS)]
+    links = [("recovery", host(0), end, False) for end in ends]
+    links += [("migration", host(n + 1), host(n), False) for n in range(LINKS - len(links))]
+    return links, [(0, ends[n % len(ends)]) for n in range(WORKLOADS)]
+
+
+def mesh():
+    """Random links, which join most hosts to most others."""
+    rng = random.Random(1)
+    places = [host(n) for n in range(HOSTS)] + [cluster(n) for n in range(CLUSTERS)]
+    links = [(rng.choice(KINDS[1:]), *rng.sample(places, 2), True) for _ in range(LINKS)]
+    return links, [(rng.randrange(HOSTS), None) for _ in range(WORKLOADS)]
+
+
+def follow(suggestion, workloads):
+    if suggestion["action"] == "cut_link":
+        call("DELETE", f"/links/{suggestion['link']}", status=204)
+        return
+    number = int(suggestion["workload"][1:6])
+    call("PUT", f"/workloads/{suggestion['workload']}", {
+        "host": suggestion["to_host"],
+        "products": [name("p", (number * PRODUCTS_EACH + i) % CONTRACTS) for i in range(PRODUCTS_EACH)],
+        "recovery_site": workloads[number][1],
+    })
+
+
+def try_shape(shape, suggestion_count):
+    print(shape.__name__)
+    links, workloads = shape()
+    load(links, workloads)
+    new_link = {"kind": "migration", "from": host(HOSTS - 1), "to": host(0), "two_way": True}
+    for path, body in [
+        ("clusters", None),
+        ("hosts", {"cores": 1}),
+        ("links", new_link),
+        ("workloads", {"host": name("h", 0), "products": []}),
+        ("contracts", {"price_per_core": 1, "counts": []}),
+    ]:
+        assert call("GET", f"/{path}")["items"]
+        assert "at most" in call("PUT", f"/{path}/one-too-many", body, status=409)["error"]
+
+    call("PUT", f"/hosts/{name('h', 0)}", {"cores": CORES, "cluster": name("c", 0)})
+    bill = call("GET", "/bill")
+    assert bill["total"] == PRICE * sum(line["charged_cores"] for line in bill["products"])
+    explained = call("GET", f"/bill/{name('p', 0)}")
+    assert sum(line["cost"] for line in explained["hosts"]) == bill["products"][0]["cost"]
+
+    suggestions = call("GET", "/suggestions?limit=100")["suggestions"]
+    assert len(suggestions) == suggestion_count, len(suggestions)
+    if suggestions:
+        follow(suggestions[0], workloads)
+        assert call("GET", "/bill")["total"] == bill["total"] - suggestions[0]["saving"]
+
+    call("DELETE", f"/links/{name('l', LINKS - 1)}", status=204)
+    previewed = call("POST", "/preview", new_link)
+    call("PUT", "/links/previewed", new_link)
+    assert call("GET", "/bill")["total"] == previewed["total_after"]
+
+
+def wait_until_ready():
+    for _ in range(600):
+        try:
+            return urllib.request.urlopen(os.environ["URL"] + "/healthz")
+        except OSError:
+            time.sleep(0.1)
+    raise SystemExit("the server didn't start")
+
+
+server = subprocess.Popen([os.environ["PROGRAM"]], env={**os.environ, "ADMIN_TOKEN": TOKEN})
+try:
+    wait_until_ready()
+    try_shape(chain, 1)
+    try_shape(star, 0)
+    try_shape(mesh, 100)
+finally:
+    server.terminate()
+    server.wait()
