@@ -10,22 +10,22 @@ import server/config
 import server/db { Db }
 import server/http
 import ./access { Role }
+import ./accounts
 import ./clusters
-import ./database
-import ./reports
-import ./workloads
 import ./contracts
-import ./links
+import ./database
 import ./errors
 import ./hosts
-import ./accounts
+import ./links
+import ./reports
+import ./workloads
 
 fn add_routes(edit router: http.Router<Text>) {
-  // Every write is a PUT or a DELETE by name, so repeating one is harmless.
+  // Every write is a PUT or a DELETE by name, so repeating one adds no second record.
   router.ignore_idempotency_keys()
 
-  clusters.add_routes(edit router)
   accounts.add_routes(edit router)
+  clusters.add_routes(edit router)
   hosts.add_routes(edit router)
   links.add_routes(edit router)
   contracts.add_routes(edit router)

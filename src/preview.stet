@@ -1,19 +1,13 @@
 // What the bill would be with one more link.
 import ./bill { Bill }
 import ./estate { Estate, Link, Money }
-import ./rules { can_move, cents_owed, cents_owed_for, cores_owed_for, could_run, could_run_within }
+import ./rules {
+  can_move, cents_owed, cents_owed_for, cores_owed_for, could_run, could_run_within, has_link_added,
+}
 
 part proofs/preview
 
 pub data Preview { before: Bill, after: Bill, increase: Money }
-
-pub spec fn has_link_added(before: Estate, link: Link, after: Estate) -> Bool {
-  after.links == before.links + [link]
-    and after.clusters == before.clusters
-    and after.hosts == before.hosts
-    and after.contracts == before.contracts
-    and after.workloads == before.workloads
-}
 
 fn with_link(estate: Estate, link: Link) -> Estate {
   claim has_link_added(estate, link, result)

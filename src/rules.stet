@@ -108,6 +108,14 @@ pub spec fn keeps_recovery_sites(before: Estate, after: Estate) -> Bool {
 
 // ## Changes
 
+pub spec fn has_link_added(before: Estate, link: Link, after: Estate) -> Bool {
+  after.links == before.links + [link]
+    and after.clusters == before.clusters
+    and after.hosts == before.hosts
+    and after.contracts == before.contracts
+    and after.workloads == before.workloads
+}
+
 pub spec fn has_link_cut(before: Estate, link: Int, after: Estate) -> Bool {
   0 <= link < before.links.size
     and after.links == before.links.without(link)
