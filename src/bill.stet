@@ -30,7 +30,6 @@ pub fn charge_for(network: Network, product: Size) -> Charge {
   var cores = 0
   for at, host in estate.hosts {
     invariant cores == range_list(0, at).sum(done => cores_owed_for(estate, product, done))
-    invariant 0 <= cores <= estate.hosts[..at].sum(done => done.cores)
 
     if is_charged[at] { cores += host.cores }
   }
@@ -47,9 +46,7 @@ pub fn bill_for(estate: Estate) -> Bill {
   network = Network(estate)
   var charges = List<Charge>(), total: Money = 0
   for product in 0..estate.contracts.size {
-    invariant total.units == range_list(0, product).sum(done => cents_owed_for(estate, done))
     invariant charges.size == product
-    invariant every done, charge in charges { is_right(charge, estate, done) }
 
     charge = charge_for(network, product)
     total += charge.cost

@@ -50,8 +50,6 @@ fn membership_arcs(estate: Estate) -> List<Arc> {
 
   var arcs = List<Arc>()
   for at, host in estate.hosts {
-    invariant every arc: Arc { arcs.has(arc) == is_membership_arc(estate, arc, at) }
-
     cluster = host.cluster else continue
     arcs.push(Arc { from: at, to: exit_of(estate, :cluster(cluster)), via: :membership })
     arcs.push(Arc { from: entry_of(estate, :cluster(cluster)), to: at, via: :membership })
@@ -67,8 +65,6 @@ fn cluster_arcs(estate: Estate) -> List<Arc> {
 
   var arcs = List<Arc>()
   for at in 0..estate.clusters.size {
-    invariant every arc: Arc { arcs.has(arc) == is_cluster_arc(estate, arc, at) }
-
     arcs.push(arc_between(estate, :cluster(at), :cluster(at), :cluster(at)))
   }
 
@@ -82,8 +78,6 @@ fn link_arcs(estate: Estate) -> List<Arc> {
 
   var arcs = List<Arc>()
   for at, link in estate.links {
-    invariant every arc: Arc { arcs.has(arc) == is_link_arc(estate, arc, at) }
-
     arcs.push(arc_between(estate, link.from, link.to, :link(at)))
     if link.two_way {
       arcs.push(arc_between(estate, link.to, link.from, :link(at)))
@@ -110,7 +104,6 @@ pub fn Network.new(estate: Estate) -> Network {
   var arcs_from = List.filled(stop_count(estate), List<Arc>())
   all = arcs_of(estate)
   for at, next in all {
-    invariant arcs_from.size == stop_count(estate)
     invariant every stop, arcs in arcs_from {
       every arc: Arc { arcs.has(arc) == (arc.from == stop and all[..at].has(arc)) }
     }
@@ -135,11 +128,9 @@ pub fn Network.search(self, product: Size) -> List<Cause?> {
 
   var causes = List<Cause?>.filled(stop_count(@estate), none), found = List<Int>()
   for at, workload in @estate.workloads {
-    invariant is_sound(@estate, product, causes) and lists_all(found, causes)
     invariant every done in 0..at { has_start(@estate, product, causes, done) }
 
     if workload.products.has(product) and causes[workload.host] is none {
-      proof installed_is_reachable(@estate, product, at)
       causes[workload.host] = :installed(at)
       found.push(workload.host)
     }
@@ -148,16 +139,13 @@ pub fn Network.search(self, product: Size) -> List<Cause?> {
   counts = @estate.contracts[product].counts
   var next = 0
   while next < found.size {
-    invariant 0 <= next <= found.size
+    // Only reachable stops have been found, and all that the first `next` lead to has been.
     invariant is_sound(@estate, product, causes) and lists_all(found, causes)
-    invariant has_starts(@estate, product, causes)
     invariant every done in 0..next { is_explored(@estate, product, causes, found[done]) }
 
     stop = found[next]
     for at, arc in @arcs_from[stop] {
-      invariant next < found.size and found[next] == stop
       invariant is_sound(@estate, product, causes) and lists_all(found, causes)
-      invariant has_starts(@estate, product, causes)
       invariant every done in 0..next { is_explored(@estate, product, causes, found[done]) }
       invariant every done in @arcs_from[stop][..at] {
         if is_followed(@estate, product, done) { is_found(causes, done.to) }

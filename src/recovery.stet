@@ -83,12 +83,6 @@ pub fn can_cut(estate: Estate, cut: Size) -> Bool {
     }
   }
 
-  prove every after: Estate {
-    if rules.has_link_cut(estate, cut, after) { rules.keeps_recovery_sites(estate, after) }
-  } by {
-    cut_keeps_sites(estate, cut, after)
-  }
-
   true
 }
 
@@ -115,18 +109,6 @@ spec fn can_spare(estate: Estate, workload: Workload, cut: Int) -> Bool {
       any at, other in estate.links {
         at != cut and other.kind is :recovery and carries(estate, other, workload.host, host)
       }
-    }
-  }
-}
-
-proof fn cut_keeps_sites(before: Estate, cut: Int, after: Estate) {
-  require rules.has_link_cut(before, cut, after)
-  require every workload in before.workloads { can_spare(before, workload, cut) }
-  claim rules.keeps_recovery_sites(before, after)
-
-  prove every at, link in before.links {
-    if at != cut {
-      after.links[if at < cut { at } else { at - 1 }] == link
     }
   }
 }

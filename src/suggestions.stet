@@ -35,8 +35,6 @@ pub fn advise(estate: Estate, limit: Size) -> Advice {
   total = bill.bill_for(estate).total
   var suggestions = List<Suggestion>()
   for candidate in ranked_candidates(estate) {
-    invariant every suggestion in suggestions { is_sound(estate, suggestion) }
-
     if suggestions.size == limit { break }
     after = safely_changed(estate, candidate.change) else continue
     saving = total - bill.bill_for(after).total

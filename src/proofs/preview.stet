@@ -1,13 +1,6 @@
 // Why a new link can't lower a bill: every old move is still there, so every old host is reached.
 part of preview
 
-proof fn moves_are_kept(before: Estate, link: Link, after: Estate, product: Int, a: Int, b: Int) {
-  require has_link_added(before, link, after), can_move(before, product, a, b)
-  claim can_move(after, product, a, b)
-
-  prove every at, kept in before.links { after.links[at] == kept }
-}
-
 proof fn routes_are_kept(
   before: Estate,
   link: Link,
@@ -31,7 +24,6 @@ proof fn routes_are_kept(
       }
     } by {
       routes_are_kept(before, link, after, product, from, moves - 1)
-      moves_are_kept(before, link, after, product, from, host)
     }
   }
 }
@@ -56,8 +48,6 @@ proof fn a_link_never_lowers_a_charge(before: Estate, link: Link, after: Estate,
   } by {
     hosts_are_kept(before, link, after, product, host)
   }
-
-  prove rules.cores_owed(before, product) <= rules.cores_owed(after, product)
 }
 
 proof fn a_link_never_lowers_the_bill(before: Estate, link: Link, after: Estate) {

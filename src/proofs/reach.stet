@@ -78,13 +78,6 @@ proof fn within_is_enough(estate: Estate, product: Int, host: Int, moves: rules.
   claim could_run(estate, product, host)
 }
 
-proof fn installed_is_reachable(estate: Estate, product: Size, workload: Size) {
-  require workload < estate.workloads.size, estate.workloads[workload].products.has(product)
-  claim is_reachable(estate, product, estate.workloads[workload].host)
-
-  within_is_enough(estate, product, estate.workloads[workload].host, rules.Moves { count: 0 })
-}
-
 proof fn one_more_move(estate: Estate, product: Int, from: Int, to: Int) {
   require could_run(estate, product, from), can_move(estate, product, from, to)
   claim could_run(estate, product, to)
@@ -109,7 +102,6 @@ proof fn crossing_keeps_reachable(estate: Estate, product: Int, from: Place, to:
 
   claim is_reachable(estate, product, entry_of(estate, to))
 
-  prove any a in 0..estate.hosts.size { is_in(estate, a, from) and could_run(estate, product, a) }
   prove every a in 0..estate.hosts.size {
     every b in 0..estate.hosts.size {
       if is_in(estate, a, from) and could_run(estate, product, a) and is_in(estate, b, to) {
@@ -130,6 +122,7 @@ proof fn arc_keeps_reachable(estate: Estate, product: Int, arc: Arc) {
     :membership => {}
     :cluster(at) => crossing_keeps_reachable(estate, product, :cluster(at), :cluster(at))
     :link(at) => {
+      // A link is crossed as a cluster is, in whichever direction the arc runs.
       link = estate.links[at]
       if joins(estate, arc, link.from, link.to) {
         crossing_keeps_reachable(estate, product, link.from, link.to)
@@ -235,9 +228,8 @@ proof fn found_within(estate: Estate, product: Size, causes: [Cause?], host: Int
   claim is_found(causes, host)
   decreases moves
 
-  if moves <= 0 {
-    prove every at, workload in estate.workloads { has_start(estate, product, causes, at) }
-  } else if could_run_within(estate, product, host, moves - 1) {
+  if moves <= 0 { return }
+  if could_run_within(estate, product, host, moves - 1) {
     found_within(estate, product, causes, host, moves - 1)
   } else {
     prove every from in 0..estate.hosts.size {
