@@ -23,3 +23,18 @@
 5. If we follow a suggestion, the bill falls by exactly what it said, to the cent.
 6. No suggestion takes away a workload's required recovery site.
 7. Platform teams can't change a contract, and finance staff can't change the infrastructure.
+
+## Other rules
+
+- A link from a cluster can be taken from any of its hosts, and a link to a cluster reaches all of them. Moves of different kinds chain, as long as the contract counts each.
+- A contract that counts migration and not `cluster` still pays for a whole cluster if a link leads back into it.
+- A recovery link that a contract counts is charged whether or not the workload requires that site.
+- A cluster that's a required recovery site has to have a host.
+- A product needs a contract before it can be installed. A price with a fraction of a cent is refused, not rounded.
+- A name is 1 to 100 lower-case letters, digits, dots, dashes or underscores, and doesn't begin with a dot. A path with any other name gets 404. A host and a cluster may share a name.
+- A link's two ends have to differ. Several links may join the same places, and cutting one of those may then save nothing.
+- A cut removes both directions of a two-way link. Splitting a cluster is never suggested.
+- Each workload gets at most one suggested move, to its cheapest host, whether or not a link leads there. It takes all of its products along.
+- Ties go to cuts before moves, and then by name. So does the choice between equally cheap hosts.
+- A preview is of adding a link, and not of replacing one. It ignores the quota on links.
+- Amounts are JSON numbers with two places, so a client should read them as decimals.

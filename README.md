@@ -1,3 +1,92 @@
 # Everywhere It Could Run
 
-An HTTP service on Postgres that follows where virtual machines can move or fail over, and prices the hosts that licensed software could run on. SPEC.md says what it's for.
+Some software contracts charge for every physical machine that a program *could* run on. This HTTP service follows where virtual machines can move or fail over, prices the hosts that they reach, previews the bill for a new link, and suggests single links to cut or workloads to move. It keeps one company's records in Postgres 14 or later.
+
+## Running it
+
+    stet release
+    export ADMIN_TOKEN=$(openssl rand -hex 16)
+    DATABASE_URL=postgres://user:password@localhost/licenses out/main
+
+It creates its tables, and listens on 127.0.0.1:8080 unless `HOST` or `PORT` says otherwise. Set `HOSTS` to the names that it's called by. Several copies can share a database.
+
+## An example
+
+One database runs on an 8-core host, whose cluster can migrate to a lab and fail over to a recovery site.
+
+```sh
+api() {
+  curl -sS -X "$1" "${URL:-http://127.0.0.1:8080}$2" -H "Authorization: Bearer $ADMIN_TOKEN" \
+    -H 'Content-Type: application/json' -d "${3:-}" -w '\n'
+}
+
+for cluster in prod dr lab; do api PUT /clusters/$cluster; done
+api PUT /hosts/prod-1 '{"cores":8,"cluster":"prod"}'
+api PUT /hosts/prod-2 '{"cores":64,"cluster":"prod"}'
+api PUT /hosts/dr-1 '{"cores":16,"cluster":"dr"}'
+api PUT /hosts/lab-1 '{"cores":256,"cluster":"lab"}'
+api PUT /hosts/solo '{"cores":4}'
+api PUT /links/prod-lab '{"kind":"migration","from":{"cluster":"prod"},"to":{"cluster":"lab"},"two_way":true}'
+api PUT /links/prod-dr '{"kind":"recovery","from":{"cluster":"prod"},"to":{"cluster":"dr"},"two_way":false}'
+api PUT /links/solo-dr '{"kind":"recovery","from":{"host":"solo"},"to":{"cluster":"dr"},"two_way":false}'
+api PUT /contracts/bigdb '{"price_per_core":2375.50,"counts":["cluster","migration","recovery"]}'
+api PUT /workloads/orders '{"host":"prod-1","products":["bigdb"],"recovery_site":{"cluster":"dr"}}'
+
+api GET /bill
+api POST /preview '{"kind":"migration","from":{"cluster":"lab"},"to":{"host":"solo"},"two_way":false}'
+api GET /suggestions
+```
+
+The last three reply:
+
+```json
+{"total":817172.00,"products":[{"product":"bigdb","price_per_core":2375.50,"installed_cores":8,"charged_cores":344,"cost":817172.00}]}
+{"total_before":817172.00,"total_after":826674.00,"increase":9502.00,"products":[{"product":"bigdb","increase":9502.00,"added_cores":4,"added_hosts":["solo"]}]}
+{"total":817172.00,"suggestions":[{"action":"move_workload","workload":"orders","from_host":"prod-1","to_host":"solo","saving":769662.00,"total_after":47510.00},{"action":"cut_link","link":"prod-lab","saving":608128.00,"total_after":209044.00}]}
+```
+
+Cutting `prod-dr` would save money too, but `orders` needs it.
+
+## Routes
+
+Every route but `GET /healthz` needs a bearer token. Any role may read anything except the accounts, and an admin may change anything.
+
+A PUT creates a record or replaces all of it. Each kind also has a DELETE at the same path, and a list, such as `GET /hosts`. A list has up to 500 `items`, and a `next` to pass as `?after=`. A *place* is `{"host":NAME}` or `{"cluster":NAME}`.
+
+| PUT | Role | Body | Quota |
+|-|-|-|-:|
+| `/accounts/NAME` | admin | `role`: `platform`, `finance` or `admin`. The reply has a new `token`, and the old one ends | |
+| `/clusters/NAME` | platform | None | 2,000 |
+| `/hosts/NAME` | platform | `cores` (1 to 10,000), and an optional `cluster` | 5,000 |
+| `/links/NAME` | platform | `kind` (`migration` or `recovery`), the places `from` and `to`, and `two_way` | 10,000 |
+| `/workloads/NAME` | platform | `host`, up to 10 `products`, and an optional place, `recovery_site` | 10,000 |
+| `/contracts/PRODUCT` | finance | `price_per_core` (0 to 1,000,000.00), and `counts`: any of `cluster`, `migration` and `recovery` | 100 |
+
+| Report | What it gives |
+|-|-|
+| `GET /bill` | The total, and each product's cores and cost |
+| `GET /bill/PRODUCT` | Each host that's charged, with a workload that reaches it and the last move on the way |
+| `POST /preview` | For a link's body, the bill before and after, and the hosts that it adds. Nothing is saved |
+| `GET /suggestions?limit=20` | Up to 100 changes, largest saving first. Each is priced alone, so their savings don't add up |
+
+Bad input gets 400. A write gets 409 if it names something that isn't recorded, deletes something that's in use, passes a quota, or would leave a workload without its recovery site. NOTES.md has the finer rules, and the questions that the spec left open.
+
+## What's proved, and what's tested
+
+These are **proved** of the calculations, for any records, against the definitions in src/rules.stet:
+
+- A product is charged for a host exactly when some chain of moves that its contract counts leads there from an installation.
+- Each such host's cores are charged once for that product, and the total is the sum of the products' costs.
+- A preview's totals are the bills without and with the link, and a new link never lowers the bill.
+- Each suggestion saves more than nothing, and its saving is exactly the fall in the bill from making that one change.
+- After a suggested change, every workload that could fail over to its required site still can, and still runs outside it.
+
+These are **only tested:**
+
+- That no better suggestion is missed, and their order. They're compared with trying every change, on 2,000 small random estates.
+- Reading the records from the database, and turning the results into replies, including `installed_cores`, a preview's lines for each product, and the reason given for each host.
+- Who may change what, that a preview saves nothing, and that a bill never shows half of a write, even with crashes and lost replies.
+
+The database **checks on every write** that each workload has its recovery site, that names refer to records, and the quotas.
+
+test/largest.py fills every quota and calls each report. On four cores, a bill or a preview then took about 0.2 s, and 100 suggestions up to 5 s. The server used about 600 MB for 32 such bills at once.
