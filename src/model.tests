@@ -73,7 +73,8 @@ fn with_cluster(estate: Estate, place: Place) -> List<Place> {
 }
 
 pub fn can_recover(estate: Estate, host: Size, site: Place) -> Bool {
-  if hosts_in(estate, site).has(host) { return false }
+  standbys = hosts_in(estate, site)
+  if standbys.is_empty() or standbys.has(host) { return false }
   (starts, ends) = (with_cluster(estate, :host(host)), with_cluster(estate, site))
   estate.links.any(link => {
     is_forward = starts.has(link.from) and ends.has(link.to)
@@ -174,10 +175,7 @@ pub fn random_estate(edit rng: random.Rng) -> Estate {
   for edit workload in workloads {
     for _ in 0..6 {
       site = random_place(edit rng, hosts.size, clusters.size)
-      if can_recover(without_sites, workload.host, site)
-          and not hosts_in(without_sites, site).is_empty() {
-        workload.recovery_site = site
-      }
+      if can_recover(without_sites, workload.host, site) { workload.recovery_site = site }
     }
   }
 

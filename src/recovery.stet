@@ -2,7 +2,9 @@
 // the same rule for the changes that are really made.
 import ./estate { Estate, Link, Place, Workload }
 import ./reach
-import ./rules { carries, has_recovery_site, is_in }
+import ./rules {
+  can_recover, carries, has_link_cut, has_recovery_site, is_in, keeps_recovery_sites, leads_to_site,
+}
 
 // Whether `inner` is `outer`, or one of its hosts.
 fn encloses(estate: Estate, outer: Place, inner: Place) -> Bool {
@@ -12,8 +14,18 @@ fn encloses(estate: Estate, outer: Place, inner: Place) -> Bool {
       and estate.hosts[host].cluster == cluster)
 }
 
-fn overlaps(estate: Estate, a: Place, b: Place) -> Bool {
-  encloses(estate, a, b) or encloses(estate, b, a)
+fn has_host(estate: Estate, site: Place) -> Bool {
+  claim result == any host in 0..estate.hosts.size { is_in(estate, host, site) }
+
+  prove if site is :host(host) and host < estate.hosts.size { is_in(estate, host, site) }
+  prove every at, host in estate.hosts {
+    if site is :cluster(cluster) and host.cluster == cluster { is_in(estate, at, site) }
+  }
+
+  match site {
+    :host(host) => host < estate.hosts.size
+    :cluster(cluster) => estate.hosts.any(host => host.cluster == cluster)
+  }
 }
 
 fn fails_over(estate: Estate, link: Link, host: Size, site: Place) -> Bool {
@@ -26,16 +38,32 @@ fn fails_over(estate: Estate, link: Link, host: Size, site: Place) -> Bool {
 // Whether the workload would have its site, on the host that it names.
 pub fn is_protected(estate: Estate, workload: Workload) -> Bool {
   require workload.host < estate.hosts.size
-  claim if result { has_recovery_site(estate, workload) }
+  claim result == has_recovery_site(estate, workload)
+
+  // If its host goes down, it has another to go to, and can use any host of the site.
+  claim if result and workload.recovery_site is some(required) {
+    (any standby in 0..estate.hosts.size {
+      standby != workload.host and is_in(estate, standby, required)
+    })
+      and every standby in 0..estate.hosts.size {
+        if is_in(estate, standby, required) {
+          any link in estate.links {
+            link.kind is :recovery and carries(estate, link, workload.host, standby)
+          }
+        }
+      }
+  }
 
   site = workload.recovery_site else return true
-  not encloses(estate, site, :host(workload.host))
+  has_host(estate, site)
+    and not encloses(estate, site, :host(workload.host))
     and estate.links.any(link => fails_over(estate, link, workload.host, site))
 }
 
 // The hosts on which the workload would have its site, in order.
 pub fn safe_hosts(estate: Estate, workload: Workload) -> List<Size> {
   site = workload.recovery_site else return List.filled_by(estate.hosts.size, host => host)
+  if not has_host(estate, site) { return [] }
   var is_linked = List.filled(reach.stop_count(estate), false)
   for link in estate.links {
     if link.kind is not :recovery { continue }
@@ -57,58 +85,39 @@ pub fn safe_hosts(estate: Estate, workload: Workload) -> List<Size> {
   hosts
 }
 
-// Whether the link is a way to any part of the workload's site.
-fn may_need(estate: Estate, workload: Workload, link: Link) -> Bool {
-  site = workload.recovery_site else return false
-  here = Place.host(workload.host)
-  link.kind is :recovery
-    and ((encloses(estate, link.from, here) and overlaps(estate, link.to, site))
-      or (link.two_way and encloses(estate, link.to, here) and overlaps(estate, link.from, site)))
-}
-
 // Whether every workload that the link protects has another link that would do.
 pub fn can_cut(estate: Estate, cut: Size) -> Bool {
   require cut < estate.links.size
-  claim if result {
-    every after: Estate {
-      if rules.has_link_cut(estate, cut, after) { rules.keeps_recovery_sites(estate, after) }
-    }
+  claim every after: Estate {
+    if has_link_cut(estate, cut, after) { result == keeps_recovery_sites(estate, after) }
   }
 
   for at, workload in estate.workloads {
-    invariant every done in estate.workloads[..at] { can_spare(estate, done, cut) }
+    invariant every done in estate.workloads[..at] { not loses_site(estate, done, cut) }
 
-    if may_need(estate, workload, estate.links[cut]) and not has_other_link(estate, workload, cut) {
-      return false
-    }
+    if needs(estate, workload, cut) { return false }
   }
 
   true
 }
 
-fn has_other_link(estate: Estate, workload: Workload, cut: Size) -> Bool {
-  require workload.host < estate.hosts.size
-  claim if result { can_spare(estate, workload, cut) }
+// Whether the workload has its site by this link, and by no other.
+fn needs(estate: Estate, workload: Workload, cut: Size) -> Bool {
+  require workload.host < estate.hosts.size, cut < estate.links.size
+  claim result == loses_site(estate, workload, cut)
 
-  site = workload.recovery_site else return true
+  site = workload.recovery_site else return false
+  if not fails_over(estate, estate.links[cut], workload.host, site) { return false }
   for at, link in estate.links {
-    if at != cut and fails_over(estate, link, workload.host, site) { return true }
+    if at != cut and fails_over(estate, link, workload.host, site) { return false }
   }
 
-  false
+  is_protected(estate, workload)
 }
 
-// Whether each host of the site that the link leads to has another link too.
-spec fn can_spare(estate: Estate, workload: Workload, cut: Int) -> Bool {
-  site = workload.recovery_site else return true
-  link = estate.links.get(cut) else return true
-  every host in 0..estate.hosts.size {
-    if is_in(estate, host, site)
-        and link.kind is :recovery
-        and carries(estate, link, workload.host, host) {
-      any at, other in estate.links {
-        at != cut and other.kind is :recovery and carries(estate, other, workload.host, host)
-      }
-    }
+spec fn loses_site(estate: Estate, workload: Workload, cut: Int) -> Bool {
+  site = workload.recovery_site else return false
+  can_recover(estate, workload.host, site) and every at, link in estate.links {
+    at == cut or not leads_to_site(estate, link, workload.host, site)
   }
 }

@@ -1,4 +1,5 @@
 import random
+import ./estate { Host }
 import ./model
 
 test "a link can be cut just when every workload still has its site" {
@@ -14,4 +15,45 @@ test "a link can be cut just when every workload still has its site" {
   }
 
   expect refused > 500
+}
+
+fn workload_on(host: Size, site: Place) -> Workload {
+  Workload { name: "w", host, products: [], recovery_site: site }
+}
+
+test "a host is safe for a site just when the plain version can recover from it" {
+  var safe_count = 0
+  for seed in 0..2_000 {
+    var rng = random.new(u64(seed))
+    estate = model.random_estate(edit rng)
+    hosts: List<Size> = List.filled_by(estate.hosts.size, host => host)
+    sites = hosts.map(host => Place.host(host))
+      + List.filled_by(estate.clusters.size, cluster => Place.cluster(cluster))
+    for site in sites {
+      safe = hosts.filter(host => model.can_recover(estate, host, site))
+      expect hosts.filter(host => is_protected(estate, workload_on(host, site))) == safe
+      expect safe_hosts(estate, workload_on(0, site)) == safe
+      safe_count += safe.size
+    }
+  }
+
+  expect safe_count > 5_000
+}
+
+test "neither an empty cluster nor a link to each of a cluster's hosts gives a workload its site" {
+  ends: List<Place> = [:host(1), :host(2), :cluster(1)]
+  estate = Estate {
+    clusters: ["dr", "empty"],
+    hosts: [
+      Host { name: "prod", cores: 1, cluster: none },
+      Host { name: "dr-1", cores: 1, cluster: 0 },
+      Host { name: "dr-2", cores: 1, cluster: 0 },
+    ],
+    links: ends.map(to => Link { name: "l", kind: :recovery, from: :host(0), to, two_way: false }),
+    contracts: [],
+    workloads: [],
+  }
+
+  expect is_protected(estate, workload_on(0, :host(1)))
+  expect not is_protected(estate, workload_on(0, :cluster(each(0, 1))))
 }

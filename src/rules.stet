@@ -82,17 +82,29 @@ pub spec fn cents_owed(estate: Estate) -> Int {
 
 // ## Recovery
 
-// Whether the workload runs outside its required site, and can fail over straight to each host
-// there.
+// Whether one end of a link stands for the whole site. A host never stands for a cluster, even if
+// it's the only one there today.
+pub spec fn covers(estate: Estate, end: Place, site: Place) -> Bool {
+  end == site or (site is :host(host) and is_in(estate, host, end))
+}
+
+pub spec fn leads_to_site(estate: Estate, link: Link, host: Int, site: Place) -> Bool {
+  link.kind is :recovery
+    and ((is_in(estate, host, link.from) and covers(estate, link.to, site))
+      or (link.two_way and is_in(estate, host, link.to) and covers(estate, link.from, site)))
+}
+
+// The site has a host, this host is outside it, and one recovery link leads from here to all of it.
+// The database refuses a workload for which this is false.
+pub spec fn can_recover(estate: Estate, host: Int, site: Place) -> Bool {
+  (any standby in 0..estate.hosts.size { is_in(estate, standby, site) })
+    and not is_in(estate, host, site)
+    and any link in estate.links { leads_to_site(estate, link, host, site) }
+}
+
 pub spec fn has_recovery_site(estate: Estate, workload: Workload) -> Bool {
   site = workload.recovery_site else return true
-  not is_in(estate, workload.host, site) and every host in 0..estate.hosts.size {
-    if is_in(estate, host, site) {
-      any link in estate.links {
-        link.kind is :recovery and carries(estate, link, workload.host, host)
-      }
-    }
-  }
+  can_recover(estate, workload.host, site)
 }
 
 pub spec fn keeps_recovery_sites(before: Estate, after: Estate) -> Bool {
