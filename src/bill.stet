@@ -18,6 +18,12 @@ pub spec fn is_right(charge: Charge, estate: Estate, product: Int) -> Bool {
     and charge.cost.units == cents_owed_for(estate, product)
 }
 
+pub spec fn is_bill_of(bill: Bill, estate: Estate) -> Bool {
+  bill.total.units == cents_owed(estate)
+    and bill.charges.size == estate.contracts.size
+    and every product, charge in bill.charges { is_right(charge, estate, product) }
+}
+
 pub fn charge_for(network: Network, product: Size) -> Charge {
   claim is_right(result, network.estate, product)
 
@@ -39,9 +45,7 @@ pub fn charge_for(network: Network, product: Size) -> Charge {
 }
 
 pub fn bill_for(estate: Estate) -> Bill {
-  claim result.total.units == cents_owed(estate)
-  claim result.charges.size == estate.contracts.size
-  claim every product, charge in result.charges { is_right(charge, estate, product) }
+  claim is_bill_of(result, estate)
 
   network = Network(estate)
   var charges = List<Charge>(), total: Money = 0

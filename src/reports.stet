@@ -11,10 +11,13 @@ import ./estate { Estate, Link, Money }
 import ./links { LinkSettings }
 import ./loading
 import ./names { Name }
-import ./preview { Preview }
+import ./preview
 import ./reach { Network }
 import ./reasons { Reason }
+import ./rules { cents_owed, cents_owed_for, cores_owed, could_run }
 import ./suggestions { Suggestion }
+
+part proofs/reports
 
 pub fn add_routes(edit router: http.Router<Text>) {
   // On the largest estate these can pass a request's CPU limit. They then go on behind other work.
@@ -122,15 +125,36 @@ data PreviewReply is Json {
   products: List<ProductIncrease>,
 }
 
-fn preview_reply(estate: Estate, priced: Preview) -> PreviewReply {
+fn preview_reply(estate: Estate, link: Link) -> PreviewReply {
+  spec linked = preview.with_link(estate, link)
+  claim result.total_before.units == cents_owed(estate)
+  claim result.total_after.units == cents_owed(linked)
+  claim result.increase.units == cents_owed(linked) - cents_owed(estate)
+  claim shows_increases(result.products, estate, linked, estate.contracts.size)
+
+  // The lines account for every cent of the increase.
+  claim result.products.sum(line => line.increase.units) == result.increase.units
+
+  priced = preview.preview_link(estate, link)
   var products = List<ProductIncrease>()
   for product, contract in estate.contracts {
+    invariant shows_increases(products, estate, linked, product)
+    invariant products.sum(line => line.increase.units)
+      == range_list(0, product).sum(done => cents_owed_for(linked, done))
+        - range_list(0, product).sum(done => cents_owed_for(estate, done))
+
     (before, after) = (priced.before.charges[product], priced.after.charges[product])
     var added_hosts = List<Text>()
     for at, host in estate.hosts {
+      invariant added_hosts
+        == range_list(0, at)
+          .filter(done => could_run(linked, product, done) and not could_run(estate, product, done))
+          .map(done => host_name(estate, done))
+
       if after.is_charged[at] and not before.is_charged[at] { added_hosts.push(host.name) }
     }
 
+    proof same_hosts_cost_the_same(estate, link, linked, product)
     if added_hosts.is_empty() { continue }
     products.push(ProductIncrease {
       product: contract.product,
@@ -156,7 +180,7 @@ fn preview_link(caller: SignedIn<Text>, request: Request, new: LinkSettings) -> 
     from = estate.find_place(new.from) else fail errors.not_recorded()
     to = estate.find_place(new.to) else fail errors.not_recorded()
     link = Link { name: "preview", kind: new.kind, from, to, two_way: new.two_way }
-    preview_reply(estate, preview.preview_link(estate, link))
+    preview_reply(estate, link)
   })
 }
 

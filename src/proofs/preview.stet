@@ -30,12 +30,23 @@ proof fn routes_are_kept(
 
 proof fn hosts_are_kept(before: Estate, link: Link, after: Estate, product: Int, host: Int) {
   require has_link_added(before, link, after)
-  claim cores_owed_for(before, product, host) <= cores_owed_for(after, product, host)
+  claim if could_run(before, product, host) { could_run(after, product, host) }
 
   prove every moves: rules.Moves {
     if could_run_within(before, product, host, moves.count) { could_run(after, product, host) }
   } by {
     routes_are_kept(before, link, after, product, host, moves.count)
+  }
+}
+
+pub proof fn a_link_keeps_every_host(before: Estate, link: Link, after: Estate) {
+  require has_link_added(before, link, after)
+  claim every product in 0..before.contracts.size {
+    every host in 0..before.hosts.size {
+      if could_run(before, product, host) { could_run(after, product, host) }
+    }
+  } by {
+    hosts_are_kept(before, link, after, product, host)
   }
 }
 
