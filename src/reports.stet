@@ -5,7 +5,7 @@ import format
 import json { Json }
 import server/http { Request, SignedIn }
 import server/verbs { Verbs }
-import ./bill { Charge }
+import ./bill { Charge, is_right }
 import ./errors
 import ./estate { Estate, Link, Money }
 import ./links { LinkSettings }
@@ -14,8 +14,10 @@ import ./names { Name }
 import ./preview
 import ./reach { Network }
 import ./reasons { Reason }
-import ./rules { cents_owed, cents_owed_for, cores_owed, could_run }
-import ./suggestions { Suggestion }
+import ./rules {
+  cents_owed, cents_owed_for, cores_owed, could_run, is_installed, keeps_recovery_sites,
+}
+import ./suggestions { Change, Suggestion, is_changed }
 
 part proofs/reports
 
@@ -39,31 +41,58 @@ data ProductLine is Json {
 }
 
 fn product_line(estate: Estate, product: Size, charge: Charge) -> ProductLine {
-  installed_on = Set.of(estate.workloads.filter_map(workload => {
-    if workload.products.has(product) { workload.host } else { none }
-  }))
+  require product < estate.contracts.size
+  claim if is_right(charge, estate, product) { shows_charge(result, estate, product) }
 
   contract = estate.contracts[product]
   ProductLine {
     product: contract.product,
     price_per_core: contract.price_per_core,
-    installed_cores: installed_on.keys().sum(host => estate.hosts[host].cores),
+    installed_cores: installed_cores(estate, product),
     charged_cores: charge.cores,
     cost: charge.cost,
   }
 }
 
+fn installed_cores(estate: Estate, product: Size) -> Int {
+  claim result == cores_installed_on(estate, product)
+
+  var is_on = List.filled(estate.hosts.size, false)
+  for at, workload in estate.workloads {
+    invariant is_on.size == estate.hosts.size
+    invariant every host, is_marked in is_on {
+      is_marked
+        == any done in estate.workloads[..at] { done.host == host and done.products.has(product) }
+    }
+
+    if workload.products.has(product) { is_on[workload.host] = true }
+  }
+
+  var cores = 0
+  for at, host in estate.hosts {
+    invariant cores == range_list(0, at).sum(done => cores_if_installed(estate, product, done))
+
+    if is_on[at] { cores += host.cores }
+  }
+
+  cores
+}
+
 data BillReply is Json { total: Money, products: List<ProductLine> }
+
+fn bill_reply(estate: Estate) -> BillReply {
+  claim result.total.units == cents_owed(estate)
+  claim result.products.size == estate.contracts.size
+  claim every product, line in result.products { shows_charge(line, estate, product) }
+
+  priced = bill.bill_for(estate)
+  products = List.filled_by(priced.charges.size, at => product_line(estate, at, priced.charges[at]))
+  BillReply { total: priced.total, products }
+}
 
 fn show_bill(caller: SignedIn<Text>, request: Request) -> BillReply {
   records = loading.read_records(caller)
-  request.compute(() => {
-    estate = records.estate()
-    priced = bill.bill_for(estate)
-    products =
-      List.filled_by(priced.charges.size, at => product_line(estate, at, priced.charges[at]))
-    BillReply { total: priced.total, products }
-  })
+  request.compute(() => bill_reply(records.estate()))
 }
 
 // In JSON, it's "installation", {"cluster":"prod"} or {"link":"prod-dr"}.
@@ -194,6 +223,10 @@ type SuggestionLine = cut_link(CutLine) | move_workload(MoveLine)
 SuggestionLine is Json { tag = :member("action") }
 
 fn suggestion_line(estate: Estate, total: Money, suggestion: Suggestion) -> SuggestionLine {
+  claim if total.units == cents_owed(estate) and suggestions.is_sound(estate, suggestion) {
+    can_be_followed(result, estate)
+  }
+
   (saving, total_after) = (suggestion.saving, total - suggestion.saving)
   match suggestion.change {
     :cut(link) => :cut_link(CutLine { link: estate.links[link].name, saving, total_after })
@@ -209,12 +242,17 @@ fn suggestion_line(estate: Estate, total: Money, suggestion: Suggestion) -> Sugg
 
 data SuggestionsReply is Json { total: Money, suggestions: List<SuggestionLine> }
 
+fn suggestions_reply(estate: Estate, limit: Size) -> SuggestionsReply {
+  claim result.total.units == cents_owed(estate)
+  claim result.suggestions.size <= limit
+  claim every line in result.suggestions { can_be_followed(line, estate) }
+
+  advice = suggestions.advise(estate, limit)
+  lines = advice.suggestions.map(suggestion => suggestion_line(estate, advice.total, suggestion))
+  SuggestionsReply { total: advice.total, suggestions: lines }
+}
+
 fn suggest(caller: SignedIn<Text>, request: Request, wanted: Wanted) -> SuggestionsReply {
   records = loading.read_records(caller)
-  request.compute(() => {
-    estate = records.estate()
-    advice = suggestions.advise(estate, wanted.limit)
-    lines = advice.suggestions.map(suggestion => suggestion_line(estate, advice.total, suggestion))
-    SuggestionsReply { total: advice.total, suggestions: lines }
-  })
+  request.compute(() => suggestions_reply(records.estate(), wanted.limit))
 }

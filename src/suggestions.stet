@@ -30,6 +30,7 @@ pub spec fn is_sound(before: Estate, suggestion: Suggestion) -> Bool {
 // Returns the changes that save the most, largest first.
 pub fn advise(estate: Estate, limit: Size) -> Advice {
   claim result.total.units == cents_owed(estate)
+  claim result.suggestions.size <= limit
   claim every suggestion in result.suggestions { is_sound(estate, suggestion) }
 
   total = bill.bill_for(estate).total

@@ -1,6 +1,26 @@
 // What each reply has to say, in the terms of rules.stet and with names in place of positions.
 part of reports
 
+// ## Bills
+
+spec fn cores_if_installed(estate: Estate, product: Int, host: Int) -> Int {
+  machine = estate.hosts.get(host) else return 0
+  if is_installed(estate, product, host) { machine.cores } else { 0 }
+}
+
+spec fn cores_installed_on(estate: Estate, product: Int) -> Int {
+  range_list(0, estate.hosts.size).sum(host => cores_if_installed(estate, product, host))
+}
+
+spec fn shows_charge(line: ProductLine, estate: Estate, product: Int) -> Bool {
+  contract = estate.contracts.get(product) else return false
+  line.product == contract.product
+    and line.price_per_core == contract.price_per_core
+    and line.installed_cores == cores_installed_on(estate, product)
+    and line.charged_cores == cores_owed(estate, product)
+    and line.cost.units == cents_owed_for(estate, product)
+}
+
 // ## Previews
 
 // The hosts that the product could run on after a change, and couldn't before.
@@ -44,6 +64,42 @@ proof fn same_hosts_cost_the_same(before: Estate, link: Link, after: Estate, pro
   if new_hosts(before, after, product).size == 0 {
     prove every host in 0..before.hosts.size {
       rules.cores_owed_for(after, product, host) == rules.cores_owed_for(before, product, host)
+    }
+  }
+}
+
+// ## Suggestions
+
+spec fn names_change(line: SuggestionLine, estate: Estate, change: Change) -> Bool {
+  match change {
+    :cut(at) =>
+      line is :cut_link(cut) and estate.links.get(at) is some(link) and cut.link == link.name
+    :move(at, to) => line is :move_workload(move)
+      and estate.workloads.get(at) is some(workload)
+      and move.workload == workload.name
+      and move.from_host == host_name(estate, workload.host)
+      and move.to_host == host_name(estate, to)
+  }
+}
+
+spec fn shows_saving(line: SuggestionLine, before: Estate, after: Estate) -> Bool {
+  (saving, total_after) = match line {
+    :cut_link(cut) => (cut.saving, cut.total_after)
+    :move_workload(move) => (move.saving, move.total_after)
+  }
+
+  saving > 0
+    and saving.units == cents_owed(before) - cents_owed(after)
+    and total_after.units == cents_owed(after)
+}
+
+// The change that the line names gives the bill that it says, and keeps every recovery site.
+spec fn can_be_followed(line: SuggestionLine, before: Estate) -> Bool {
+  any change: Change {
+    names_change(line, before, change) and any after: Estate {
+      is_changed(before, change, after)
+        and shows_saving(line, before, after)
+        and keeps_recovery_sites(before, after)
     }
   }
 }
