@@ -117,17 +117,35 @@ pub fn Network.new(estate: Estate) -> Network {
 // How a stop was first reached: from the workload at this position, or along an arc.
 pub type Cause = installed(Size) | arc(Arc)
 
+// Whether each cause is true: the workload has the product and is on that stop, or the arc is
+// followed, and comes from a stop that was reached.
+pub spec fn are_causes(estate: Estate, product: Size, causes: [Cause?]) -> Bool {
+  causes.size == stop_count(estate) and every stop, cause in causes {
+    match cause {
+      none => true
+      some(:installed(at)) => estate.workloads.get(at) is some(workload)
+        and workload.host == stop
+        and workload.products.has(product)
+      some(:arc(arc)) => arc.to == stop
+        and is_arc(estate, arc)
+        and is_followed(estate, product, arc)
+        and is_found(causes, arc.from)
+    }
+  }
+}
+
 // Returns a cause for each stop that the product reaches. The search is breadth first, so following
 // causes back gives a short way from an installation.
 pub fn Network.search(self, product: Size) -> List<Cause?> {
   require product < @estate.contracts.size
-  claim result.size == stop_count(@estate)
+  claim result.size == stop_count(@estate) and are_causes(@estate, product, result)
   claim every host in 0..@estate.hosts.size {
     (result[host] is not none) == could_run(@estate, product, host)
   }
 
   var causes = List<Cause?>.filled(stop_count(@estate), none), found = List<Int>()
   for at, workload in @estate.workloads {
+    invariant are_causes(@estate, product, causes)
     invariant every done in 0..at { has_start(@estate, product, causes, done) }
 
     if workload.products.has(product) and causes[workload.host] is none {
@@ -142,11 +160,13 @@ pub fn Network.search(self, product: Size) -> List<Cause?> {
     // Only reachable stops have been found, and all that the first `next` lead to has been.
     invariant is_sound(@estate, product, causes) and lists_all(found, causes)
     invariant every done in 0..next { is_explored(@estate, product, causes, found[done]) }
+    invariant are_causes(@estate, product, causes)
 
     stop = found[next]
     for at, arc in @arcs_from[stop] {
       invariant is_sound(@estate, product, causes) and lists_all(found, causes)
       invariant every done in 0..next { is_explored(@estate, product, causes, found[done]) }
+      invariant are_causes(@estate, product, causes)
       invariant every done in @arcs_from[stop][..at] {
         if is_followed(@estate, product, done) { is_found(causes, done.to) }
       }

@@ -15,7 +15,8 @@ import ./preview
 import ./reach { Network }
 import ./reasons { Reason }
 import ./rules {
-  cents_owed, cents_owed_for, cores_owed, could_run, is_installed, keeps_recovery_sites,
+  cents_owed, cents_owed_for, cores_owed, cores_owed_for, could_run, is_installed,
+  keeps_recovery_sites,
 }
 import ./suggestions { Change, Suggestion, is_changed }
 
@@ -108,6 +109,8 @@ data HostLine is Json {
 }
 
 fn host_line(estate: Estate, price: Money, reason: Reason) -> HostLine {
+  claim shows_reason(result, estate, price, reason)
+
   host = estate.hosts[reason.host]
   HostLine {
     host: host.name,
@@ -126,17 +129,25 @@ fn host_line(estate: Estate, price: Money, reason: Reason) -> HostLine {
 
 data ProductReply is Json { summary: format.Flat<ProductLine>, hosts: List<HostLine> }
 
+fn product_reply(estate: Estate, product: Size) -> ProductReply {
+  claim shows_charge(result.summary.value, estate, product)
+  claim lists_hosts(result.hosts, estate, product)
+
+  // The lines account for every cent that the product costs.
+  claim result.hosts.sum(line => line.cost.units) == result.summary.value.cost.units
+
+  network = Network(estate)
+  summary = product_line(estate, product, bill.charge_for(network, product))
+  hosts = reasons.reasons_for(network, product)
+    .map(reason => host_line(estate, summary.price_per_core, reason))
+  proof host_lines_add_up(hosts, estate, product)
+  ProductReply { summary: format.Flat(summary), hosts }
+}
+
 fn explain_product(caller: SignedIn<Text>, request: Request, product: Name) -> ProductReply {
   records = loading.read_records(caller)
   at = error.found(records.contracts.find_where(contract => contract.product == product))
-  request.compute(() => {
-    estate = records.estate()
-    network = Network(estate)
-    summary = product_line(estate, at, bill.charge_for(network, at))
-    hosts = reasons.reasons_for(network, at)
-      .map(reason => host_line(estate, summary.price_per_core, reason))
-    ProductReply { summary: format.Flat(summary), hosts }
-  })
+  request.compute(() => product_reply(records.estate(), at))
 }
 
 data ProductIncrease is Json {
