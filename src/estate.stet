@@ -43,7 +43,19 @@ pub fn Place.is_among(self, host_count: Size, cluster_count: Size) -> Bool {
   }
 }
 
+pub spec fn Estate.is_named(self, place: Place, name: PlaceName) -> Bool {
+  match place {
+    :host(at) => name is :host(wanted) and at < @hosts.size and @hosts[at].name == wanted
+    :cluster(at) => name is :cluster(wanted) and at < @clusters.size and @clusters[at] == wanted
+  }
+}
+
 pub fn Estate.find_place(self, name: PlaceName) -> Place? {
+  claim match result {
+    some(place) => @is_named(place, name)
+    none => every place: Place { not @is_named(place, name) }
+  }
+
   match name {
     :host(wanted) => :host(try @hosts.find_where(host => host.name == wanted))
     :cluster(wanted) => :cluster(try @clusters.find_where(cluster => cluster == wanted))

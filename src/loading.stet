@@ -6,8 +6,11 @@ import ./clusters { Cluster }
 import ./estate { Contract, Estate, Host, Link, Place, Workload }
 import ./hosts
 import ./links { LinkRow }
+import ./names { Name }
 import ./places { PlaceName }
 import ./workloads { WorkloadRow }
+
+part proofs/loading
 
 // Each list is in order of name, which is what breaks ties later.
 pub data Records {
@@ -31,6 +34,8 @@ pub fn read_records(caller: SignedIn<Text>) -> Records {
 type Positions { of_name: Map<Text, Size> }
 
 fn Positions.new(names: [Text]) -> Positions {
+  claim every name, at in result.of_name { at < names.size and names[at] == name }
+
   var of_name = Map<Text, Size>()
   for at, name in names { of_name[name] = at }
   Positions { of_name }
@@ -48,6 +53,16 @@ fn place_of(name: PlaceName, hosts: Positions, clusters: Positions) -> Place {
 }
 
 pub fn Records.estate(self) -> Estate {
+  claim result.clusters.size == @clusters.size
+    and every at, row in @clusters { result.clusters[at] == row.name }
+  claim result.hosts.size == @hosts.size
+    and every at, row in @hosts { is_host_of(result, result.hosts[at], row) }
+  claim result.links.size == @links.size
+    and every at, row in @links { is_link_of(result, result.links[at], row) }
+  claim result.contracts == @contracts
+  claim result.workloads.size == @workloads.size
+    and every at, row in @workloads { is_workload_of(result, result.workloads[at], row) }
+
   cluster_names: List<Text> = @clusters.map(cluster => cluster.name)
   cluster_at = Positions(cluster_names)
   host_at = Positions(@hosts.map(host => host.name))

@@ -212,15 +212,27 @@ fn preview_reply(estate: Estate, link: Link) -> PreviewReply {
   }
 }
 
+// Returns none if either end isn't recorded.
+fn proposed_link(estate: Estate, new: LinkSettings) -> Link? {
+  claim (result is none)
+    == (estate.find_place(new.from) is none or estate.find_place(new.to) is none)
+  claim if result is some(link) {
+    estate.is_named(link.from, new.from)
+      and estate.is_named(link.to, new.to)
+      and link.kind == new.kind
+      and link.two_way == new.two_way
+  }
+
+  (from, to) = (try estate.find_place(new.from), try estate.find_place(new.to))
+  Link { name: "preview", kind: new.kind, from, to, two_way: new.two_way }
+}
+
 fn preview_link(caller: SignedIn<Text>, request: Request, new: LinkSettings) -> PreviewReply {
   new.validate()
   records = loading.read_records(caller)
   request.compute(() => {
     estate = records.estate()
-    from = estate.find_place(new.from) else fail errors.not_recorded()
-    to = estate.find_place(new.to) else fail errors.not_recorded()
-    link = Link { name: "preview", kind: new.kind, from, to, two_way: new.two_way }
-    preview_reply(estate, link)
+    preview_reply(estate, proposed_link(estate, new) else fail errors.not_recorded())
   })
 }
 
