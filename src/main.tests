@@ -1,5 +1,5 @@
 // These tests run the real server beside an empty database, on a simulated network and clock.
-import json
+import json { Json }
 import keys { FakeKeys }
 import random
 import tasks
@@ -7,8 +7,9 @@ import server/access_test { Customer }
 import server/db { Schema }
 import server/scenarios { Reply, TestClient, anonymous, as_user, becomes_true, kill, start }
 import server/test_db
-import ./estate { Estate, Money, Place, Workload }
+import ./estate { Estate, Host, Link, Money, Place, Workload }
 import ./model
+import ./model_replies
 
 with scenarios
 
@@ -418,10 +419,21 @@ fn place_json(estate: Estate, place: Place) -> Text {
   }
 }
 
+fn link_json(estate: Estate, saved: Link) -> Text {
+  link(saved.kind.name, place_json(estate, saved.from), place_json(estate, saved.to), saved.two_way)
+}
+
+fn send_link(estate: Estate, saved: Link) -> Reply {
+  admin().put("/links/{saved.name}", link_json(estate, saved))
+}
+
 fn put_link_of(estate: Estate, at: Size) {
-  saved = estate.links[at]
-  (from, to) = (place_json(estate, saved.from), place_json(estate, saved.to))
-  put("/links/{saved.name}", link(saved.kind.name, from, to, saved.two_way))
+  expect send_link(estate, estate.links[at]).status() == 200
+}
+
+fn send_host(estate: Estate, saved: Host) -> Reply {
+  in_cluster = saved.cluster.map(at => json.quote(estate.clusters[at])) else "null"
+  admin().put("/hosts/{saved.name}", "\{\"cores\":{saved.cores},\"cluster\":{in_cluster}}")
 }
 
 fn send_workload(estate: Estate, saved: Workload, on_host: Str) -> Reply {
@@ -430,23 +442,30 @@ fn send_workload(estate: Estate, saved: Workload, on_host: Str) -> Reply {
   admin().put("/workloads/{saved.name}", workload(on_host, products.map(name => name[..]), site))
 }
 
+// The records go in backward, so that the order of the rows isn't that of their names.
 fn put_estate(estate: Estate) {
-  for name in estate.clusters { put("/clusters/{name}", "") }
-  for saved in estate.hosts {
-    in_cluster = saved.cluster.map(at => json.quote(estate.clusters[at])) else "null"
-    put("/hosts/{saved.name}", "\{\"cores\":{saved.cores},\"cluster\":{in_cluster}}")
-  }
-
-  for at in 0..estate.links.size { put_link_of(estate, at) }
-  for contract in estate.contracts {
+  for name in reverse estate.clusters { put("/clusters/{name}", "") }
+  for saved in reverse estate.hosts { expect send_host(estate, saved).status() == 200 }
+  for at in reverse 0..estate.links.size { put_link_of(estate, at) }
+  for contract in reverse estate.contracts {
     terms =
       json.object().put("price_per_core", contract.price_per_core).put("counts", contract.counts)
     put("/contracts/{contract.product}", terms.finish())
   }
 
-  for saved in estate.workloads {
+  for saved in reverse estate.workloads {
     expect send_workload(estate, saved, estate.hosts[saved.host].name).status() == 200
   }
+}
+
+fn delete(path: Str) { expect admin().delete(path).status() == 204 }
+
+fn delete_estate(estate: Estate) {
+  for saved in estate.workloads { delete("/workloads/{saved.name}") }
+  for contract in estate.contracts { delete("/contracts/{contract.product}") }
+  for saved in estate.links { delete("/links/{saved.name}") }
+  for saved in estate.hosts { delete("/hosts/{saved.name}") }
+  for name in estate.clusters { delete("/clusters/{name}") }
 }
 
 fn owed(estate: Estate) -> Text { Money.units(model.cents(estate)).text() }
@@ -487,6 +506,130 @@ test "every cut and move is refused or priced as the plain version says" {
 
       expect send_workload(estate, saved, estate.hosts[saved.host].name).status() == 200
     }
+  })
+}
+
+type ReachedBy = installation | cluster(Text) | link(Text)
+
+data ChargedHost is Json {
+  host: Text,
+  cores: Int,
+  cost: Money,
+  workload: Text,
+  reached_by: ReachedBy,
+  from_host: Text?,
+}
+
+fn host_named(estate: Estate, name: Str) -> Size {
+  estate.hosts.find_where(saved => saved.name == name) else panic("there's no such host")
+}
+
+fn is_counted_move(estate: Estate, product: Size, by: ReachedBy, from: Size, to: Size) -> Bool {
+  counts = estate.contracts[product].counts
+  match by {
+    :installation => false
+    :cluster(name) => {
+      members = model.hosts_in(estate, :cluster(estate.clusters.find(name) else return false))
+      counts.has(:cluster) and members.has(from) and members.has(to)
+    }
+    :link(name) => {
+      only_that_link = Estate { ..estate, links: estate.links.filter(saved => saved.name == name) }
+      model.moves(only_that_link, counts.filter(kind => kind != :cluster)).has((from, to))
+    }
+  }
+}
+
+// A host may have several true reasons, so this follows the one that's given back to its workload.
+fn expect_product_bill(estate: Estate, product: Size) {
+  reply = admin().get("/bill/{estate.contracts[product].product}")
+  expect reply.body.starts_with("\{{model_replies.product_fields(estate, product)},\"hosts\":[")
+
+  lines = json.decode_strict<List<ChargedHost>>(reply.json_at("hosts"))
+  expect lines.map(line => host_named(estate, line.host))
+    == model.reached(estate, product).keys().sorted()
+  for line in lines {
+    expect line.cores == estate.hosts[host_named(estate, line.host)].cores
+    expect line.cost == model_replies.cost_of(estate, product, line.cores)
+
+    var here = line
+    for _ in lines {
+      from = here.from_host else break
+      expect is_counted_move(
+        estate,
+        product,
+        here.reached_by,
+        host_named(estate, from),
+        host_named(estate, here.host),
+      )
+      here = lines.first_where(other => other.host == from) else panic("it isn't charged")
+    }
+
+    expect here.reached_by is :installation and here.from_host is none
+    expect estate.workloads.any(saved => {
+      saved.name == line.workload
+        and saved.host == host_named(estate, here.host)
+        and saved.products.has(product)
+    })
+  }
+}
+
+// Makes each change by the names in the reply, as a user would, and then undoes it.
+fn follow_suggestions(estate: Estate, reply: Reply) {
+  for n in 0..reply.int_at("suggestions.size") {
+    (line, promised) = ("suggestions.{n}", reply.json_at("suggestions.{n}.total_after"))
+    if reply.text_at("{line}.action") == "cut_link" {
+      name = reply.text_at("{line}.link")
+      delete("/links/{name}")
+      expect total() == promised
+      put_link_of(
+        estate,
+        estate.links.find_where(saved => saved.name == name) else panic("no link"),
+      )
+    } else {
+      name = reply.text_at("{line}.workload")
+      moved = estate.workloads.first_where(saved => saved.name == name) else panic("no workload")
+      expect send_workload(estate, moved, reply.text_at("{line}.to_host")).status() == 200
+      expect total() == promised
+      expect send_workload(estate, moved, reply.text_at("{line}.from_host")).status() == 200
+    }
+  }
+}
+
+test "each report is the plain version's, and each preview and suggestion comes true" {
+  set_time_limit(5m)
+  var rng = random.new(u64(each(100..104)))
+  with_server(() => {
+    var increase_count = 0, suggestion_count = 0
+    for _ in 0..50 {
+      drawn = model.random_estate(edit rng)
+      estate = model.with_awkward_names(edit rng, drawn)
+      put_estate(estate)
+      for product in 0..estate.contracts.size { expect_product_bill(estate, product) }
+
+      for _ in 0..4 {
+        new = model.random_link(edit rng, "new", estate.hosts.size, estate.clusters.size)
+        previewed = admin().post("/preview", link_json(estate, new))
+        expect previewed.body == model_replies.preview(estate, new)
+        if previewed.int_at("products.size") == 0 { continue }
+
+        increase_count += 1
+        expect admin().get("/bill").body == model_replies.bill(estate)
+        expect send_link(estate, new).status() == 200
+          and total() == previewed.json_at("total_after")
+        delete("/links/new")
+      }
+
+      expect admin().get("/suggestions?limit=2").body == model_replies.suggestions(estate, 2)
+      suggested = admin().get("/suggestions")
+      expect suggested.body == model_replies.suggestions(estate, 20)
+      follow_suggestions(estate, suggested)
+      suggestion_count += suggested.int_at("suggestions.size")
+
+      expect admin().get("/bill").body == model_replies.bill(estate)
+      delete_estate(estate)
+    }
+
+    expect increase_count >= 10 and suggestion_count >= 20
   })
 }
 

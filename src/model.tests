@@ -2,6 +2,7 @@
 // It calls none of the code that it checks.
 import random
 import ./estate { Contract, Estate, Host, Kind, Link, Money, Place, Workload }
+import ./suggestions { Suggestion }
 
 pub fn hosts_in(estate: Estate, place: Place) -> List<Size> {
   var hosts = List<Size>()
@@ -95,6 +96,10 @@ pub fn without_link(estate: Estate, link: Size) -> Estate {
   Estate { ..estate, links }
 }
 
+pub fn with_link(estate: Estate, link: Link) -> Estate {
+  Estate { ..estate, links: estate.links + [link] }
+}
+
 pub fn with_move(estate: Estate, workload: Size, to: Size) -> Estate {
   var workloads = copy estate.workloads
   workloads[workload].host = to
@@ -120,6 +125,24 @@ pub fn best_moves(estate: Estate) -> List<(Size, Size, Int)> {
   }
 
   best
+}
+
+// Tries every change, and keeps those that are safe and save something.
+pub fn every_suggestion(estate: Estate) -> List<Suggestion> {
+  var found = List<Suggestion>()
+  for link in 0..estate.links.size {
+    after = without_link(estate, link)
+    saved = cents(estate) - cents(after)
+    if saved > 0 and has_recovery_sites(after) {
+      found.push(Suggestion { change: :cut(link), saving: Money.units(saved) })
+    }
+  }
+
+  for (workload, to, saved) in best_moves(estate) {
+    found.push(Suggestion { change: :move(workload, to), saving: Money.units(saved) })
+  }
+
+  found.sorted_by(suggestion => -suggestion.saving.units)
 }
 
 // ## Random estates
@@ -180,4 +203,37 @@ pub fn random_estate(edit rng: random.Rng) -> Estate {
   }
 
   Estate { ..without_sites, workloads }
+}
+
+// These are in order of their bytes, which is neither a dictionary's order nor that of numbers.
+const awkward_names: List<Text> = [
+  "-z", "10", "9", "_", "a", "a-z", "a.b", "a0", "a_b", "ab", "b", "null",
+]
+
+fn random_names(edit rng: random.Rng, count: Size) -> List<Text> {
+  var names = copy awkward_names
+  rng.shuffle(edit names)
+  names.first_items(count).sorted()
+}
+
+// Records of different kinds then share names, so a name from the wrong list would still look real.
+pub fn with_awkward_names(edit rng: random.Rng, take estate: Estate) -> Estate {
+  Estate { clusters, hosts, links, contracts, workloads } = take estate
+  host_names = random_names(edit rng, hosts.size)
+  link_names = random_names(edit rng, links.size)
+  products = random_names(edit rng, contracts.size)
+  workload_names = random_names(edit rng, workloads.size)
+  Estate {
+    clusters: random_names(edit rng, clusters.size),
+    hosts: List.filled_by(hosts.size, at => Host { ..hosts[at], name: host_names[at] }),
+    links: List.filled_by(links.size, at => Link { ..links[at], name: link_names[at] }),
+    contracts: List.filled_by(contracts.size, at => Contract {
+      ..contracts[at],
+      product: products[at],
+    }),
+    workloads: List.filled_by(workloads.size, at => Workload {
+      ..workloads[at],
+      name: workload_names[at],
+    }),
+  }
 }

@@ -1,0 +1,75 @@
+// The JSON that each report should reply with, worked out from the plain version alone.
+import json
+import ./estate { Estate, Link, Money }
+import ./model
+
+fn cores_of(estate: Estate, hosts: Set<Size>) -> Int {
+  hosts.keys().sum(host => estate.hosts[host].cores)
+}
+
+pub fn cost_of(estate: Estate, product: Size, cores: Int) -> Money {
+  Money.units(estate.contracts[product].price_per_core.units * cores)
+}
+
+pub fn total(estate: Estate) -> Money { Money.units(model.cents(estate)) }
+
+fn array(items: [Text]) -> Text { "[{items.join(",")}]" }
+
+// The fields that a product's own bill shares with its line in the whole bill.
+pub fn product_fields(estate: Estate, product: Size) -> Text {
+  contract = estate.contracts[product]
+  installed_on = estate.workloads
+    .filter(workload => workload.products.has(product))
+    .map(workload => workload.host)
+  cores = cores_of(estate, model.reached(estate, product))
+  `"product":`
+    + json.quote(contract.product)
+    + ",\"price_per_core\":{contract.price_per_core}"
+    + ",\"installed_cores\":{cores_of(estate, Set.of(installed_on))}"
+    + ",\"charged_cores\":{cores},\"cost\":{cost_of(estate, product, cores)}"
+}
+
+pub fn bill(estate: Estate) -> Text {
+  lines = List.filled_by(estate.contracts.size, product => "\{{product_fields(estate, product)}}")
+  "\{\"total\":{total(estate)},\"products\":{array(lines)}}"
+}
+
+pub fn preview(estate: Estate, link: Link) -> Text {
+  linked = model.with_link(estate, link)
+  var lines = List<Text>()
+  for product, contract in estate.contracts {
+    added = model.reached(linked, product).difference(model.reached(estate, product))
+    if added.is_empty() { continue }
+    lines.push(
+      json.object()
+        .put("product", contract.product)
+        .put("increase", cost_of(estate, product, cores_of(estate, added)))
+        .put("added_cores", cores_of(estate, added))
+        .put("added_hosts", added.keys().map(host => estate.hosts[host].name).sorted())
+        .finish()
+    )
+  }
+
+  "\{\"total_before\":{total(estate)},\"total_after\":{total(linked)},"
+    + "\"increase\":{total(linked) - total(estate)},\"products\":{array(lines)}}"
+}
+
+pub fn suggestions(estate: Estate, limit: Size) -> Text {
+  lines = model.every_suggestion(estate).first_items(limit).map(suggestion => {
+    change = match suggestion.change {
+      :cut(link) => json.object().put("action", "cut_link").put("link", estate.links[link].name)
+      :move(workload, to) => json.object()
+        .put("action", "move_workload")
+        .put("workload", estate.workloads[workload].name)
+        .put("from_host", estate.hosts[estate.workloads[workload].host].name)
+        .put("to_host", estate.hosts[to].name)
+    }
+
+    change
+      .put("saving", suggestion.saving)
+      .put("total_after", total(estate) - suggestion.saving)
+      .finish()
+  })
+
+  "\{\"total\":{total(estate)},\"suggestions\":{array(lines)}}"
+}
