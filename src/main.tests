@@ -7,9 +7,9 @@ import server/access_test { Customer }
 import server/db { Schema }
 import server/scenarios { Reply, TestClient, anonymous, as_user, becomes_true, kill, start }
 import server/test_db
-import ./estate { Estate, Host, Link, Money, Place, Workload }
-import ./model
-import ./model_replies
+import ./estate { Estate, Host, Link, Money, Workload }
+import ./model { Edit, EditKind }
+import ./model_replies { place_json }
 
 with scenarios
 
@@ -412,13 +412,6 @@ test "a move's saving counts every product, and the hosts that other installatio
 
 // ## The whole server against the plain version
 
-fn place_json(estate: Estate, place: Place) -> Text {
-  match place {
-    :host(at) => host(estate.hosts[at].name)
-    :cluster(at) => cluster(estate.clusters[at])
-  }
-}
-
 fn link_json(estate: Estate, saved: Link) -> Text {
   link(saved.kind.name, place_json(estate, saved.from), place_json(estate, saved.to), saved.two_way)
 }
@@ -475,11 +468,7 @@ fn owed(estate: Estate) -> Text { Money.units(model.cents(estate)).text() }
 test "every cut and move is refused or priced as the plain version says" {
   set_time_limit(5m)
   var rng = random.new(u64(each(0..12)))
-  var estate = model.random_estate(edit rng)
-  while not estate.workloads.any(saved => saved.recovery_site is not none) {
-    estate = model.random_estate(edit rng)
-  }
-
+  estate = model.random_estate_with_a_site(edit rng)
   with_server(() => {
     put_estate(estate)
     expect total() == owed(estate)
@@ -506,6 +495,53 @@ test "every cut and move is refused or priced as the plain version says" {
 
       expect send_workload(estate, saved, estate.hosts[saved.host].name).status() == 200
     }
+  })
+}
+
+fn send_edit(estate: Estate, change: Edit) -> Reply {
+  match change {
+    :host(_, saved) => send_host(estate, saved)
+    :link(_, saved) => send_link(estate, saved)
+    :workload(_, saved) => send_workload(estate, saved, estate.hosts[saved.host].name)
+  }
+}
+
+fn expect_listed(estate: Estate) {
+  expect admin().get("/hosts").json_at("items") == model_replies.hosts(estate)
+  expect admin().get("/links").json_at("items") == model_replies.links(estate)
+  expect admin().get("/workloads").json_at("items") == model_replies.workloads(estate)
+}
+
+// The database only looks again at the workloads that a write could affect, so each column that the
+// rule reads is edited here. An edit that's taken stays, and the next starts from there.
+test "an edit is refused just when the plain version would lose a recovery site" {
+  set_time_limit(5m)
+  var rng = random.new(u64(each(200..204)))
+  with_server(() => {
+    var outcomes = Map<(EditKind, Bool), Int>()
+    for _ in 0..25 {
+      drawn = model.random_estate_with_a_site(edit rng)
+      var estate = model.with_awkward_names(edit rng, drawn)
+      put_estate(estate)
+      for _ in 0..6 {
+        for kind in EditKind.all {
+          change = model.random_edit(edit rng, estate, kind)
+          (after, reply) = (model.with_edit(estate, change), send_edit(estate, change))
+          is_safe = model.has_recovery_sites(after)
+          expect if is_safe { reply.status() == 200 } else { is_refused_for_recovery(reply) }
+          if is_safe { estate = after }
+          outcomes.increment((kind, is_safe))
+        }
+
+        expect_listed(estate)
+        expect admin().get("/bill").body == model_replies.bill(estate)
+      }
+
+      delete_estate(estate)
+    }
+
+    // Each kind of edit was both taken and refused.
+    expect outcomes.size == 2 * EditKind.all.size
   })
 }
 

@@ -205,6 +205,13 @@ pub fn random_estate(edit rng: random.Rng) -> Estate {
   Estate { ..without_sites, workloads }
 }
 
+pub fn random_estate_with_a_site(edit rng: random.Rng) -> Estate {
+  loop {
+    estate = random_estate(edit rng)
+    if estate.workloads.any(workload => workload.recovery_site is not none) { return estate }
+  }
+}
+
 // These are in order of their bytes, which is neither a dictionary's order nor that of numbers.
 const awkward_names: List<Text> = [
   "-z", "10", "9", "_", "a", "a-z", "a.b", "a0", "a_b", "ab", "b", "null",
@@ -235,5 +242,61 @@ pub fn with_awkward_names(edit rng: random.Rng, take estate: Estate) -> Estate {
       ..workloads[at],
       name: workload_names[at],
     }),
+  }
+}
+
+// ## Random edits
+
+// A record that's put in place of the one at a position.
+pub type Edit = host(Size, Host) | link(Size, Link) | workload(Size, Workload)
+
+pub fn with_edit(estate: Estate, change: Edit) -> Estate {
+  Estate { clusters, hosts, links, contracts, workloads } = estate
+  var new_hosts = copy hosts, new_links = copy links, new_workloads = copy workloads
+  match change {
+    :host(at, host) => new_hosts[at] = host
+    :link(at, link) => new_links[at] = link
+    :workload(at, workload) => new_workloads[at] = workload
+  }
+
+  Estate { clusters, hosts: new_hosts, links: new_links, contracts, workloads: new_workloads }
+}
+
+pub type EditKind =
+  | host_cluster
+  | link_kind
+  | link_from
+  | link_to
+  | link_direction
+  | link_two_way
+  | workload_host
+  | workload_site
+
+// The estate has to have a link and a workload.
+pub fn random_edit(edit rng: random.Rng, estate: Estate, kind: EditKind) -> Edit {
+  (host_at, link_at, workload_at) = (
+    pick(edit rng, estate.hosts.size),
+    pick(edit rng, estate.links.size),
+    pick(edit rng, estate.workloads.size),
+  )
+  (link, workload) = (estate.links[link_at], estate.workloads[workload_at])
+  place = random_place(edit rng, estate.hosts.size, estate.clusters.size)
+  match kind {
+    :host_cluster => :host(host_at, Host {
+      ..estate.hosts[host_at],
+      cluster: if rng.below(4) == 0 { none } else { pick(edit rng, estate.clusters.size) },
+    })
+    :link_kind => :link(link_at, Link {
+      ..link,
+      kind: if link.kind is :recovery { :migration } else { :recovery },
+    })
+    :link_from =>
+      :link(link_at, Link { ..link, from: if place == link.to { link.from } else { place } })
+    :link_to =>
+      :link(link_at, Link { ..link, to: if place == link.from { link.to } else { place } })
+    :link_direction => :link(link_at, Link { ..link, from: link.to, to: link.from })
+    :link_two_way => :link(link_at, Link { ..link, two_way: not link.two_way })
+    :workload_host => :workload(workload_at, Workload { ..workload, host: host_at })
+    :workload_site => :workload(workload_at, Workload { ..workload, recovery_site: place })
   }
 }

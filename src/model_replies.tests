@@ -1,6 +1,6 @@
-// The JSON that each report should reply with, worked out from the plain version alone.
+// The JSON that each list and report should reply with, worked out from the plain version alone.
 import json
-import ./estate { Estate, Link, Money }
+import ./estate { Estate, Link, Money, Place }
 import ./model
 
 fn cores_of(estate: Estate, hosts: Set<Size>) -> Int {
@@ -14,6 +14,37 @@ pub fn cost_of(estate: Estate, product: Size, cores: Int) -> Money {
 pub fn total(estate: Estate) -> Money { Money.units(model.cents(estate)) }
 
 fn array(items: [Text]) -> Text { "[{items.join(",")}]" }
+
+pub fn place_json(estate: Estate, place: Place) -> Text {
+  match place {
+    :host(at) => json.object().put("host", estate.hosts[at].name).finish()
+    :cluster(at) => json.object().put("cluster", estate.clusters[at]).finish()
+  }
+}
+
+pub fn hosts(estate: Estate) -> Text {
+  array(estate.hosts.map(host => {
+    in_cluster = host.cluster.map(at => ",\"cluster\":{json.quote(estate.clusters[at])}") else ""
+    "\{\"name\":{json.quote(host.name)},\"cores\":{host.cores}{in_cluster}}"
+  }))
+}
+
+pub fn links(estate: Estate) -> Text {
+  array(estate.links.map(link => {
+    "\{\"name\":{json.quote(link.name)},\"kind\":\"{link.kind.name}\","
+      + "\"from\":{place_json(estate, link.from)},\"to\":{place_json(estate, link.to)},"
+      + "\"two_way\":{link.two_way}}"
+  }))
+}
+
+pub fn workloads(estate: Estate) -> Text {
+  array(estate.workloads.map(workload => {
+    products: List<Text> = workload.products.map(at => estate.contracts[at].product)
+    site = workload.recovery_site.map(place => ",\"recovery_site\":{place_json(estate, place)}")
+    "\{\"name\":{json.quote(workload.name)},\"host\":{json.quote(estate.hosts[workload.host].name)},"
+      + "\"products\":{json.encode(products)}{site else ""}}"
+  }))
+}
 
 // The fields that a product's own bill shares with its line in the whole bill.
 pub fn product_fields(estate: Estate, product: Size) -> Text {
