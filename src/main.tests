@@ -8,7 +8,7 @@ import server/db { Schema }
 import server/scenarios { Reply, TestClient, anonymous, as_user, becomes_true, kill, start }
 import server/test_db
 import ./estate { Estate, Host, Link, Money, Workload }
-import ./model { Edit, EditKind }
+import ./model { Clash, Edit, EditKind }
 import ./model_replies { place_json }
 
 with scenarios
@@ -681,6 +681,25 @@ test "a link isn't deleted at the moment that a workload comes to need it" {
     })
 
     expect statuses == [204, 409] or statuses == [409, 200]
+  })
+}
+
+test "of two edits at once that together would lose a recovery site, just one is saved" {
+  set_time_limit(5m)
+  var rng = random.new(300)
+  kinds = [EditKind.host_cluster, :link_kind, :link_to, :workload_host, :workload_site]
+  with_server(() => {
+    for first in kinds {
+      for second in [EditKind.host_cluster, :link_from, :link_direction] {
+        Clash { estate, edits } = model.random_clash(edit rng, [first, second])
+        put_estate(estate)
+        replies = tasks.map_index(2, i => send_edit(estate, edits[i]))
+        winner = if replies[0].status() == 200 { 0 } else { 1 }
+        expect replies[winner].status() == 200 and is_refused_for_recovery(replies[1 - winner])
+        expect_listed(model.with_edit(estate, edits[winner]))
+        delete_estate(estate)
+      }
+    }
   })
 }
 

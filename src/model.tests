@@ -300,3 +300,19 @@ pub fn random_edit(edit rng: random.Rng, estate: Estate, kind: EditKind) -> Edit
     :workload_site => :workload(workload_at, Workload { ..workload, recovery_site: place })
   }
 }
+
+// Two edits that each keep every recovery site, but don't together.
+pub data Clash { estate: Estate, edits: List<Edit> }
+
+pub fn random_clash(edit rng: random.Rng, kinds: [EditKind]) -> Clash {
+  loop {
+    estate = random_estate_with_a_site(edit rng)
+    for _ in 0..20 {
+      edits = [random_edit(edit rng, estate, kinds[0]), random_edit(edit rng, estate, kinds[1])]
+      if edits.all(change => has_recovery_sites(with_edit(estate, change)))
+          and not has_recovery_sites(with_edit(with_edit(estate, edits[0]), edits[1])) {
+        return Clash { estate, edits }
+      }
+    }
+  }
+}
