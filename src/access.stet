@@ -47,6 +47,8 @@ pub check Platform {}
 pub Platform is verbs.Caller<Text> {
   checks = ["not finance"]
   fn admit(take by: SignedIn<Text>, _given: (), edit _tx: NoDatabase) -> Platform {
+    claim succeeds == (by.role == Int(Role.platform) or by.role == Int(Role.admin))
+
     require_role(by, :platform)
     Platform {}
   }
@@ -58,6 +60,8 @@ pub check Finance {}
 pub Finance is verbs.Caller<Text> {
   checks = ["not platform"]
   fn admit(take by: SignedIn<Text>, _given: (), edit _tx: NoDatabase) -> Finance {
+    claim succeeds == (by.role == Int(Role.finance) or by.role == Int(Role.admin))
+
     require_role(by, :finance)
     Finance {}
   }

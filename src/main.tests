@@ -7,6 +7,7 @@ import server/access_test { Customer }
 import server/db { Schema }
 import server/scenarios { Reply, TestClient, anonymous, as_user, becomes_true, kill, start }
 import server/test_db
+import server/two_worlds
 import ./estate { Estate, Host, Link, Money, Workload }
 import ./model { Clash, Edit, EditKind }
 import ./model_replies { place_json }
@@ -754,4 +755,26 @@ fn set_up_staff(name: Str) -> Customer {
 test "each role can only change its own records" {
   set_time_limit(5m)
   access_test.run(with_server, set_up_staff, [:shared("/*")])
+}
+
+test "only an admin can tell who has an account" {
+  set_time_limit(5m)
+  two_worlds.run(with_server, worlds => {
+    (pat, fay) = (add_account("pat", "platform"), add_account("fay", "finance"))
+    _ = worlds.secretly(
+      owner: admin(),
+      outsiders: [pat, fay, anonymous()],
+      () => admin().put("/accounts/auditor", `{"role":"finance"}`),
+    )
+
+    // The test can't make up these writes by itself.
+    for outsider in [pat, fay, anonymous()] {
+      _ = outsider.put("/clusters/auditor", "")
+      _ = outsider.put("/hosts/auditor", `{"cores":1}`)
+      _ = outsider.put("/links/auditor", link("recovery", host("auditor"), cluster("auditor")))
+      _ = outsider.put("/workloads/auditor", workload("auditor", []))
+      _ = outsider.put("/hosts/spare", `{"cores":1}`)
+      _ = outsider.delete("/hosts/spare")
+    }
+  })
 }
