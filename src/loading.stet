@@ -1,5 +1,5 @@
 // Reads the whole estate from the database, as it was at one moment.
-import server/db
+import server/db { Db }
 import server/http { SignedIn }
 import ./access
 import ./clusters { Cluster }
@@ -12,7 +12,8 @@ import ./workloads { WorkloadRow }
 
 part proofs/loading
 
-// Each list is in order of name, which is what breaks ties later.
+// Each list is in order of name, which is what breaks ties later. No name is in a list twice, so a
+// name in a reply means one record.
 pub data Records {
   clusters: List<Cluster>,
   hosts: List<hosts.Host>,
@@ -20,8 +21,17 @@ pub data Records {
   contracts: List<Contract>,
   workloads: List<WorkloadRow>,
 }
+  where every at in 1..clusters.size { clusters[at - 1].name < clusters[at].name },
+    every at in 1..hosts.size { hosts[at - 1].name < hosts[at].name },
+    every at in 1..links.size { links[at - 1].name < links[at].name },
+    every at in 1..contracts.size { contracts[at - 1].product < contracts[at].product },
+    every at in 1..workloads.size { workloads[at - 1].name < workloads[at].name }
 
 pub fn read_records(caller: SignedIn<Text>) -> Records {
+  // Tables that were read at different moments could give a bill that was never owed.
+  claim db.snapshot.calls.size <= 1
+  claim never uses Db except [db.snapshot, db.Tx.all]
+
   db.snapshot(tx => Records {
     clusters: tx.all<Cluster>("select * from {access.clusters(caller)} order by name"),
     hosts: tx.all<hosts.Host>("select * from {access.hosts(caller)} order by name"),

@@ -411,6 +411,28 @@ test "a move's saving counts every product, and the hosts that other installatio
   })
 }
 
+test "equal savings go to cuts before moves, and then by name, as do equally cheap hosts" {
+  with_server(() => {
+    for name in ["spare-2", "spare-1"] { put("/hosts/{name}", `{"cores":1}`) }
+    for name in ["b", "a"] {
+      put("/hosts/{name}", `{"cores":1}`)
+      put("/hosts/{name}-big", `{"cores":8}`)
+      put("/links/to-{name}", link("migration", host(name), host("{name}-big")))
+      put("/contracts/{name}", `{"price_per_core":1,"counts":["migration"]}`)
+      put("/workloads/{name}", workload(name, [name]))
+    }
+
+    reply = admin().get("/suggestions")
+    expect reply.int_at("suggestions.size") == 4
+    for n in 0..4 { expect reply.json_at("suggestions.{n}.saving") == "8.00" }
+    for n, name in ["a", "b"] {
+      expect reply.text_at("suggestions.{n}.link") == "to-{name}"
+      expect reply.text_at("suggestions.{n + 2}.workload") == name
+      expect reply.text_at("suggestions.{n + 2}.to_host") == "spare-1"
+    }
+  })
+}
+
 // ## The whole server against the plain version
 
 fn link_json(estate: Estate, saved: Link) -> Text {

@@ -23,6 +23,9 @@ import ./suggestions { Change, Suggestion, is_changed }
 part proofs/reports
 
 pub fn add_routes(edit router: http.Router<Text>) {
+  // No report saves anything, a preview included.
+  claim before http.Router.adds(_, route, _) { not route.writes }
+
   // On the largest estate these can pass a request's CPU limit. They then go on behind other work.
   router.with(http.Options { slow: :finish }, group => {
     group.read("GET /bill", show_bill)
