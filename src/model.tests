@@ -107,14 +107,14 @@ pub fn with_move(estate: Estate, workload: Size, to: Size) -> Estate {
 }
 
 // For each workload that can save by moving: that workload, its best host, and the cents saved.
-pub fn best_moves(estate: Estate) -> List<(Size, Size, Int)> {
-  before = cents(estate)
+pub fn best_moves(estate: Estate, price: fn(Estate) -> Int) -> List<(Size, Size, Int)> {
+  before = price(estate)
   var best = List<(Size, Size, Int)>()
   for workload in 0..estate.workloads.size {
     var choice: Size = 0, most = 0
     for host in 0..estate.hosts.size {
       after = with_move(estate, workload, host)
-      saving = before - cents(after)
+      saving = before - price(after)
       if saving > most and has_recovery_sites(after) {
         choice = host
         most = saving
@@ -128,17 +128,17 @@ pub fn best_moves(estate: Estate) -> List<(Size, Size, Int)> {
 }
 
 // Tries every change, and keeps those that are safe and save something.
-pub fn every_suggestion(estate: Estate) -> List<Suggestion> {
+pub fn every_suggestion(estate: Estate, price: fn(Estate) -> Int) -> List<Suggestion> {
   var found = List<Suggestion>()
   for link in 0..estate.links.size {
     after = without_link(estate, link)
-    saved = cents(estate) - cents(after)
+    saved = price(estate) - price(after)
     if saved > 0 and has_recovery_sites(after) {
       found.push(Suggestion { change: :cut(link), saving: Money.units(saved) })
     }
   }
 
-  for (workload, to, saved) in best_moves(estate) {
+  for (workload, to, saved) in best_moves(estate, price) {
     found.push(Suggestion { change: :move(workload, to), saving: Money.units(saved) })
   }
 
@@ -162,16 +162,19 @@ pub fn random_link(edit rng: random.Rng, name: Str, hosts: Size, clusters: Size)
 }
 
 // It may have empty clusters, lone hosts, cycles, parallel links, free products and tied prices.
-pub fn random_estate(edit rng: random.Rng) -> Estate {
-  clusters = List.filled_by(1 + rng.below(4), at => "c{at}")
-  hosts = List.filled_by(1 + rng.below(9), at => Host {
+// `scale` multiplies how many clusters, hosts and links it may have.
+pub fn random_estate(edit rng: random.Rng, scale: Size = 1) -> Estate {
+  clusters = List.filled_by(1 + rng.below(4 * scale), at => "c{at}")
+  hosts = List.filled_by(1 + rng.below(9 * scale), at => Host {
     name: "h{at}",
     cores: 1 + rng.below(8),
     cluster: if rng.below(4) == 0 { none } else { pick(edit rng, clusters.size) },
   })
 
-  links =
-    List.filled_by(rng.below(9), at => random_link(edit rng, "l{at}", hosts.size, clusters.size))
+  links = List.filled_by(
+    rng.below(9 * scale),
+    at => random_link(edit rng, "l{at}", hosts.size, clusters.size),
+  )
   contracts = List.filled_by(1 + rng.below(3), at => Contract {
     product: "p{at}",
     price_per_core: Money.units(333 * rng.below(5)),

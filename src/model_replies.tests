@@ -86,7 +86,7 @@ pub fn preview(estate: Estate, link: Link) -> Text {
 }
 
 pub fn suggestions(estate: Estate, limit: Size) -> Text {
-  lines = model.every_suggestion(estate).first_items(limit).map(suggestion => {
+  lines = model.every_suggestion(estate, model.cents).first_items(limit).map(suggestion => {
     change = match suggestion.change {
       :cut(link) => json.object().put("action", "cut_link").put("link", estate.links[link].name)
       :move(workload, to) => json.object()

@@ -8,7 +8,7 @@ test "each workload's best move is what the plain version finds by trying every 
     estate = model.random_estate(edit rng)
     moves = best_moves(estate)
     expect moves.map(move => (move.workload, move.to, move.saving.units))
-      == model.best_moves(estate)
+      == model.best_moves(estate, model.cents)
     found += moves.size
   }
 
