@@ -2,6 +2,7 @@
 import json { Json }
 import keys { FakeKeys }
 import random
+import sim { FaultKind }
 import tasks
 import server/access_test { Customer }
 import server/db { Schema }
@@ -726,8 +727,7 @@ test "of two edits at once that together would lose a recovery site, just one is
   })
 }
 
-test "a bill never shows half of a write, whatever fails" {
-  set_time_limit(5m)
+fn expect_whole_bills(only: [FaultKind] = FaultKind.all, except: [FaultKind] = []) {
   with_server(() => {
     for (name, cores) in [("a", 1), ("b", 10)] {
       put("/hosts/{name}", "\{\"cores\":{cores}}")
@@ -735,7 +735,7 @@ test "a bill never shows half of a write, whatever fails" {
     }
 
     put("/workloads/w", workload("a", ["b"]))
-    replies = simulate(() => tasks.map_index(2, i => {
+    replies = simulate(only: only, except: except, () => tasks.map_index(2, i => {
       if i == 0 { admin().put("/workloads/w", workload("b", ["a"])) } else { admin().get("/bill") }
     }))
 
@@ -747,6 +747,19 @@ test "a bill never shows half of a write, whatever fails" {
       expect admin().get("/workloads").text_at("items.0.host") == "b"
     }
   })
+}
+
+// One test would only get through some of the faults, so two share them.
+const lost_messages: List<FaultKind> = [:lost_request, :lost_reply, :silence]
+
+test "a bill never shows half of a write, whichever message is lost" {
+  set_time_limit(5m)
+  expect_whole_bills(only: lost_messages)
+}
+
+test "a bill never shows half of a write, whatever else fails" {
+  set_time_limit(5m)
+  expect_whole_bills(except: lost_messages)
 }
 
 fn set_up_staff(name: Str) -> Customer {
