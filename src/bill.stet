@@ -35,8 +35,6 @@ pub fn charge_for(network: Network, product: Size) -> Charge {
   is_charged = List.filled_by(estate.hosts.size, host => causes[host] is not none)
   var cores = 0
   for at, host in estate.hosts {
-    invariant cores == range_list(0, at).sum(done => cores_owed_for(estate, product, done))
-
     if is_charged[at] { cores += host.cores }
   }
 
@@ -50,8 +48,6 @@ pub fn bill_for(estate: Estate) -> Bill {
   network = Network(estate)
   var charges = List<Charge>(), total: Money = 0
   for product in 0..estate.contracts.size {
-    invariant charges.size == product
-
     charge = charge_for(network, product)
     total += charge.cost
     charges.push(charge)

@@ -145,7 +145,6 @@ pub fn Network.search(self, product: Size) -> List<Cause?> {
 
   var causes = List<Cause?>.filled(stop_count(@estate), none), found = List<Int>()
   for at, workload in @estate.workloads {
-    invariant are_causes(@estate, product, causes)
     invariant every done in 0..at { has_start(@estate, product, causes, done) }
 
     if workload.products.has(product) and causes[workload.host] is none {
@@ -160,11 +159,9 @@ pub fn Network.search(self, product: Size) -> List<Cause?> {
     // Only reachable stops have been found, and all that the first `next` lead to has been.
     invariant is_sound(@estate, product, causes) and lists_all(found, causes)
     invariant every done in 0..next { is_explored(@estate, product, causes, found[done]) }
-    invariant are_causes(@estate, product, causes)
 
     stop = found[next]
     for at, arc in @arcs_from[stop] {
-      invariant is_sound(@estate, product, causes) and lists_all(found, causes)
       invariant every done in 0..next { is_explored(@estate, product, causes, found[done]) }
       invariant are_causes(@estate, product, causes)
       invariant every done in @arcs_from[stop][..at] {

@@ -46,9 +46,6 @@ pub fn reasons_for(network: Network, product: Size) -> List<Reason> {
   causes = network.search(product)
   var reasons = List<Reason>()
   for host in 0..estate.hosts.size {
-    invariant reasons.map(reason => Int(reason.host)) == charged_hosts(estate, product, host)
-    invariant every reason in reasons { is_true(reason, estate, product) }
-
     if causes[host] is none { continue }
     step = last_step(estate, product, causes, host)
     reasons.push(Reason { host, workload: origin(causes, host), step })
@@ -64,8 +61,6 @@ fn origin(causes: [Cause?], host: Size) -> Size {
 
   var stop: Int = host
   loop {
-    invariant if causes[host] is some(:installed(_)) { stop == host }
-
     match causes[stop] else panic("a cause leads back to a stop that was reached") {
       :installed(workload) => return workload
       :arc(arc) => stop = arc.from
@@ -87,7 +82,6 @@ fn last_step(estate: Estate, product: Size, causes: [Cause?], host: Size) -> Ste
 
   var stop: Int = host, via = Via.membership
   while causes[stop] is some(:arc(arc)) {
-    invariant 0 <= stop < causes.size and causes[stop] is not none
     invariant is_on_the_way(estate, product, stop, via, host)
 
     if arc.via is not :membership { via = arc.via }

@@ -18,9 +18,6 @@ fn has_host(estate: Estate, site: Place) -> Bool {
   claim result == any host in 0..estate.hosts.size { is_in(estate, host, site) }
 
   prove if site is :host(host) and host < estate.hosts.size { is_in(estate, host, site) }
-  prove every at, host in estate.hosts {
-    if site is :cluster(cluster) and host.cluster == cluster { is_in(estate, at, site) }
-  }
 
   match site {
     :host(host) => host < estate.hosts.size

@@ -63,7 +63,6 @@ fn installed_cores(estate: Estate, product: Size) -> Int {
 
   var is_on = List.filled(estate.hosts.size, false)
   for at, workload in estate.workloads {
-    invariant is_on.size == estate.hosts.size
     invariant every host, is_marked in is_on {
       is_marked
         == any done in estate.workloads[..at] { done.host == host and done.products.has(product) }
@@ -74,8 +73,6 @@ fn installed_cores(estate: Estate, product: Size) -> Int {
 
   var cores = 0
   for at, host in estate.hosts {
-    invariant cores == range_list(0, at).sum(done => cores_if_installed(estate, product, done))
-
     if is_on[at] { cores += host.cores }
   }
 

@@ -78,8 +78,6 @@ proof fn host_lines_add_up(lines: [HostLine], estate: Estate, product: Size) {
     line.cost.units == price * cores_owed_for(estate, product, charged[at])
   }
 
-  prove lines.map(line => line.cost.units)
-    == charged.map(host => price * cores_owed_for(estate, product, host))
   charged_hosts_add_up(estate, product, price, estate.hosts.size)
 }
 
