@@ -227,13 +227,18 @@ fn proposed_link(estate: Estate, new: LinkSettings) -> Link? {
   Link { name: "preview", kind: new.kind, from, to, two_way: new.two_way }
 }
 
-fn preview_link(caller: SignedIn<Text>, request: Request, new: LinkSettings) -> PreviewReply {
+fn preview_link(caller: SignedIn<Text>, request: Request, new: LinkSettings) -> http.Response {
   new.validate()
   records = loading.read_records(caller)
-  request.compute(() => {
+
+  // The reply can be 50 MB, so encoding it outside `compute` could pass the request's CPU limit.
+  body = request.compute(() => {
     estate = records.estate()
-    preview_reply(estate, proposed_link(estate, new) else fail errors.not_recorded())
+    link = proposed_link(estate, new) else fail errors.not_recorded()
+    json.encode(preview_reply(estate, link))
   })
+
+  http.json(200, body)
 }
 
 type SuggestionCount = Int where 1 <= it <= 100

@@ -39,7 +39,11 @@ def call(method, path, body=None, status=200):
     return json.loads(text, parse_float=Decimal) if text else None
 
 
-def load(links, workloads):
+def mixed_kinds(contract):
+    return [kind for i, kind in enumerate(KINDS) if ~contract >> i & 1]
+
+
+def load(links, workloads, kinds_of=mixed_kinds):
     """Replaces the records, by SQL, since 27,000 requests would take minutes."""
     def columns(place):
         return [(place or {}).get("host"), (place or {}).get("cluster")]
@@ -51,10 +55,7 @@ def load(links, workloads):
             [name("l", n), kind, *columns(start), *columns(end), two_way]
             for n, (kind, start, end, two_way) in enumerate(links)
         ],
-        "contract": [
-            [name("p", n), PRICE, "{%s}" % ",".join(k for i, k in enumerate(KINDS) if ~n >> i & 1)]
-            for n in range(CONTRACTS)
-        ],
+        "contract": [[name("p", n), PRICE, "{%s}" % ",".join(kinds_of(n))] for n in range(CONTRACTS)],
         "workload": [
             [name("w", n), name("h", on), *columns(site)] for n, (on, site) in enumerate(workloads)
         ],
@@ -144,6 +145,18 @@ def try_shape(shape, suggestion_count):
     assert call("GET", "/bill")["total"] == previewed["total_after"]
 
 
+def try_longest_reply():
+    """One link opens all the other hosts to every product, so its preview names each 100 times."""
+    print("longest reply")
+    links = [("migration", host(n), host(n + 1), False) for n in range(HOSTS - 1)]
+    load(links, [(HOSTS - 1, None)] * WORKLOADS, kinds_of=lambda _: ["migration"])
+    new_link = {"kind": "migration", "from": host(HOSTS - 1), "to": host(0), "two_way": False}
+    previewed = call("POST", "/preview", new_link)
+    assert previewed["total_after"] == CONTRACTS * HOSTS * CORES * PRICE
+    added = [name("h", n) for n in range(HOSTS - 1)]
+    assert [line["added_hosts"] for line in previewed["products"]] == [added] * CONTRACTS
+
+
 def wait_until_ready():
     for _ in range(600):
         try:
@@ -156,6 +169,7 @@ def wait_until_ready():
 server = subprocess.Popen([os.environ["PROGRAM"]], env={**os.environ, "ADMIN_TOKEN": TOKEN})
 try:
     wait_until_ready()
+    try_longest_reply()
     try_shape(chain, 1)
     try_shape(star, 0)
     try_shape(mesh, 100)
