@@ -23,13 +23,15 @@
 5. If we follow a suggestion, the bill falls by exactly what it said, to the cent.
 6. No suggestion takes away a workload's required recovery site.
 7. Platform teams can't change a contract, and finance staff can't change the infrastructure.
+8. No write leaves a workload without its required recovery site.
+9. Only an admin can see or change the accounts.
 
 ## Other rules
 
 - A link from a cluster can be taken from any of its hosts, and a link to a cluster reaches all of them. Moves of different kinds chain, as long as the contract counts each.
 - A contract that counts migration and not `cluster` still pays for a whole cluster if a link leads back into it.
 - A recovery link that a contract counts is charged whether or not the workload requires that site.
-- A cluster that's a required recovery site has to have a host.
+- A cluster that's a required recovery site has to have a host, and a link to the cluster itself. A link to each of its hosts won't do.
 - A product needs a contract before it can be installed. A price with a fraction of a cent is refused, not rounded.
 - A name is 1 to 100 lower-case letters, digits, dots, dashes or underscores, and doesn't begin with a dot. A path with any other name gets 404. A host and a cluster may share a name.
 - A link's two ends have to differ. Several links may join the same places, and cutting one of those may then save nothing.

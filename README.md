@@ -73,20 +73,28 @@ Bad input gets 400. A write gets 409 if it names something that isn't recorded, 
 
 ## What's proved, and what's tested
 
-These are **proved** of the calculations, for any records, against the definitions in src/rules.stet:
+These are **proved** for any records, against the definitions in src/rules.stet. The proofs start at the rows that were read, and end at a reply's fields, names included. They cover the calls that return, so they don't rule out a 500.
 
-- A product is charged for a host exactly when some chain of moves that its contract counts leads there from an installation.
-- Each such host's cores are charged once for that product, and the total is the sum of the products' costs.
-- A preview's totals are the bills without and with the link, and a new link never lowers the bill.
-- Each suggestion saves more than nothing, and its saving is exactly the fall in the bill from making that one change.
-- After a suggested change, every workload that could fail over to its required site still can, and still runs outside it.
+- **The bill.** A product is charged for a host exactly when some chain of moves that its contract counts leads there from an installation. Each such host's cores are charged once for that product. Each line has its own product's figures, and the total is their sum.
+- **A product's bill** lists each charged host once, and those lines add up to its cost. The workload on a line has the product. Either it's on that host, or the line's last move is a counted one from a charged host.
+- **A preview** gives the bills without and with the link that was sent. It has a line for just the products that would reach more hosts, with the right hosts, cores and increase, and the lines add up to the whole increase. A new link never lowers the bill.
+- **A suggestion** saves more than nothing, and its saving is exactly the fall in the bill from making the one change that it names. Every workload that had its recovery site still has it: the site has a host, the workload runs outside it, and one recovery link leads to all of it. The search for suggestions isn't proved, so each one that it finds is priced and checked on every call, and dropped if it fails.
+- **Recovery.** That check refuses a cut only if a workload would lose its site, and a move only if the workload wouldn't have its site there.
+- **Reading.** The records are read in one snapshot of the database, and no report's route is one that writes.
+- **Roles.** The check on changing the infrastructure admits just platform staff and admins, and the one on changing contracts just finance staff and admins.
+
+These are **checked at run time:**
+
+- By the database, on every write: that each workload has its recovery site, that names refer to records, and the quotas.
+- By the server, on every report: that the records came in order of name, with no name twice.
 
 These are **only tested:**
 
-- That no better suggestion is missed, and their order. They're compared with trying every change, on 2,000 small random estates.
-- Reading the records from the database, and turning the results into replies, including `installed_cores`, a preview's lines for each product, and the reason given for each host.
-- Who may change what, that a preview saves nothing, and that a bill never shows half of a write, even with crashes and lost replies.
+- That no better suggestion is missed, and their order. An empty list would pass the proofs. They're compared with trying every change, on 2,000 small random estates and 60 of up to 180 hosts.
+- That the database's recovery rule, which is in SQL, is the one that the proofs use. Both are compared with a plain version. The database gets drawn cuts and moves, 4,800 drawn edits of hosts, links and workloads, and racing pairs of edits that are only safe one at a time.
+- The SQL statements, the few lines of each handler around the proved code, and the JSON. On 200 drawn estates, every report is compared with the plain version through the routes. Each suggestion there is followed, and each previewed link that raises the bill is saved.
+- That the moves on a product's bill lead all the way back to the workload that it names.
+- That a token gets its own account's role, that each route asks for the right role, and that only an admin can tell who has an account.
+- That a bill never shows half of a write, even with crashes and lost replies.
 
-The database **checks on every write** that each workload has its recovery site, that names refer to records, and the quotas.
-
-test/largest.py fills every quota and calls each report. On four cores, a bill or a preview then took about 0.2 s, and 100 suggestions up to 5 s. The server used about 600 MB for 32 such bills at once.
+test/largest.py fills every quota and calls each report. On four cores, a bill or a preview then took 0.2 to 0.7 s, and 100 suggestions 5 to 13 s, depending on the machine. The longest preview is about 50 MB. The server used about 600 MB for 32 such bills at once.
