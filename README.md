@@ -79,7 +79,7 @@ These are **proved** for any records, against the definitions in src/rules.stet.
 - **A product's bill** lists each charged host once, and those lines add up to its cost. The workload on a line has the product. Either it's on that host, or the line's last move is a counted one from a charged host.
 - **A preview** gives the bills without and with the link that was sent. It has a line for just the products that would reach more hosts, with the right hosts, cores and increase, and the lines add up to the whole increase. A new link never lowers the bill.
 - **A suggestion** saves more than nothing, and its saving is exactly the fall in the bill from making the one change that it names. Every workload that had its recovery site still has it: the site has a host, the workload runs outside it, and one recovery link leads to all of it. The search for suggestions isn't proved, so each one that it finds is priced and checked on every call, and dropped if it fails.
-- **Recovery.** That check refuses a cut only if a workload would lose its site, and a move only if the workload wouldn't have its site there.
+- **Recovery.** That check refuses a change only if it would leave some workload without its site.
 - **Reading.** The records are read in one snapshot of the database, and no report's route is one that writes.
 - **Roles.** The check on changing the infrastructure admits just platform staff and admins, and the one on changing contracts just finance staff and admins.
 

@@ -66,6 +66,13 @@ fn safely_changed(estate: Estate, change: Change) -> Estate? {
     is_changed(estate, change, after) and keeps_recovery_sites(estate, after)
   }
 
+  // No saving is withheld that the database would allow.
+  claim every changed: Estate {
+    if result is none and is_changed(estate, change, changed) {
+      any workload in changed.workloads { not rules.has_recovery_site(changed, workload) }
+    }
+  }
+
   match change {
     :cut(link) => {
       if not recovery.can_cut(estate, link) { return none }
