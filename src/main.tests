@@ -6,7 +6,7 @@ import sim { FaultKind }
 import tasks
 import server/access_test { Customer }
 import server/db { Schema }
-import server/scenarios { Reply, TestClient, anonymous, as_user, becomes_true, kill, start }
+import server/scenarios { Reply, TestClient, anonymous, as_user, becomes_true, kill, start, wait }
 import server/test_db
 import server/two_worlds
 import ./estate { Estate, Host, Link, Money, Workload }
@@ -65,6 +65,40 @@ test "only admins hand out tokens, and a token ends when it's replaced or its ac
     expect pat_in_finance.put("/clusters/prod", "").status() == 403
     expect add_account("ada", "admin").delete("/accounts/pat").status() == 204
     expect pat_in_finance.put("/clusters/prod", "").status() == 401
+  })
+}
+
+// Sends the request's headers at once and its body over a second, and calls `meanwhile` in between.
+fn send_slowly(
+  client: TestClient,
+  method: Str,
+  path: Str,
+  body: Str,
+  meanwhile: concurrent fn(),
+) -> Int {
+  statuses = tasks.map_index(2, i => {
+    if i == 0 {
+      return client.with_slow_body(1s).call(method, path, body).status()
+    }
+
+    wait(300ms)
+    meanwhile()
+    0
+  })
+
+  statuses[0]
+}
+
+test "an admin who's removed can't come back by a request that they had begun" {
+  with_server(() => {
+    eve = add_account("eve", "admin")
+    status = send_slowly(eve, "PUT", "/accounts/back-door", `{"role":"admin"}`, () => {
+      expect admin().delete("/accounts/eve").status() == 204
+      expect admin().get("/accounts").json_at("items") == "[]"
+    })
+
+    expect status == 401
+    expect admin().get("/accounts").json_at("items") == "[]"
   })
 }
 
