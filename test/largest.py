@@ -1,12 +1,11 @@
 #!/usr/bin/env python3
 """Fills every quota, in a few shapes that are hard in different ways, and calls each route."""
-import json, os, random, subprocess, time, urllib.error, urllib.request
-from decimal import Decimal
+import random
+from service import call, replace_rows, running_server
 
 HOSTS, CLUSTERS, LINKS, CONTRACTS, WORKLOADS, PRODUCTS_EACH = 5000, 2000, 10000, 100, 10000, 10
 CORES, PRICE = 10000, 1000000
 KINDS = ["cluster", "migration", "recovery"]
-TOKEN = "a token that only this test uses"
 
 
 def name(prefix, number):
@@ -21,34 +20,15 @@ def cluster(number):
     return {"cluster": name("c", number)}
 
 
-def call(method, path, body=None, status=200):
-    request = urllib.request.Request(
-        os.environ["URL"] + path,
-        method=method,
-        data=None if body is None else json.dumps(body).encode(),
-        headers={"authorization": f"Bearer {TOKEN}", "content-type": "application/json"},
-    )
-    began = time.monotonic()
-    try:
-        reply = urllib.request.urlopen(request, timeout=120)
-    except urllib.error.HTTPError as refusal:
-        reply = refusal
-    text = reply.read()
-    print(f"  {time.monotonic() - began:6.2f} s {len(text):9} bytes  {method} {path[:24]}", flush=True)
-    assert reply.status == status, (reply.status, text[:200])
-    return json.loads(text, parse_float=Decimal) if text else None
-
-
 def mixed_kinds(contract):
     return [kind for i, kind in enumerate(KINDS) if ~contract >> i & 1]
 
 
 def load(links, workloads, kinds_of=mixed_kinds):
-    """Replaces the records, by SQL, since 27,000 requests would take minutes."""
     def columns(place):
         return [(place or {}).get("host"), (place or {}).get("cluster")]
 
-    tables = {
+    replace_rows({
         "cluster": [[name("c", n)] for n in range(CLUSTERS)],
         "host": [[name("h", n), CORES, name("c", n * CLUSTERS // HOSTS)] for n in range(HOSTS)],
         "link": [
@@ -64,16 +44,7 @@ def load(links, workloads, kinds_of=mixed_kinds):
             for n in range(WORKLOADS)
             for i in range(PRODUCTS_EACH)
         ],
-    }
-    lines = [f"delete from {table};" for table in reversed(tables)]
-    for table, rows in tables.items():
-        lines.append(f"copy {table} from stdin;")
-        lines += ["\t".join("\\N" if cell is None else str(cell) for cell in row) for row in rows]
-        lines += ["\\.", f"analyze {table};"]
-    subprocess.run(
-        ["psql", "-q", "-v", "ON_ERROR_STOP=1", os.environ["DATABASE_URL"]],
-        input="\n".join(lines), text=True, check=True,
-    )
+    })
 
 
 def chain():
@@ -157,22 +128,8 @@ def try_longest_reply():
     assert [line["added_hosts"] for line in previewed["products"]] == [added] * CONTRACTS
 
 
-def wait_until_ready():
-    for _ in range(600):
-        try:
-            return urllib.request.urlopen(os.environ["URL"] + "/healthz")
-        except OSError:
-            time.sleep(0.1)
-    raise SystemExit("the server didn't start")
-
-
-server = subprocess.Popen([os.environ["PROGRAM"]], env={**os.environ, "ADMIN_TOKEN": TOKEN})
-try:
-    wait_until_ready()
+with running_server():
     try_longest_reply()
     try_shape(chain, 1)
     try_shape(star, 0)
     try_shape(mesh, 100)
-finally:
-    server.terminate()
-    server.wait()
