@@ -6,7 +6,10 @@ import sim { FaultKind }
 import tasks
 import server/access_test { Customer }
 import server/db { Schema }
-import server/scenarios { Reply, TestClient, anonymous, as_user, becomes_true, kill, start, wait }
+import server/scenarios {
+  Reply, TestClient, anonymous, as_user, becomes_true, fill_in_path, kill, served_routes, start,
+  wait,
+}
 import server/test_db
 import server/two_worlds
 import ./estate { Estate, Host, Link, Money, Workload }
@@ -69,24 +72,16 @@ test "only admins hand out tokens, and a token ends when it's replaced or its ac
 }
 
 // Sends the request's headers at once and its body over a second, and calls `meanwhile` in between.
-fn send_slowly(
-  client: TestClient,
-  method: Str,
-  path: Str,
-  body: Str,
-  meanwhile: concurrent fn(),
-) -> Int {
-  statuses = tasks.map_index(2, i => {
-    if i == 0 {
-      return client.with_slow_body(1s).call(method, path, body).status()
-    }
+fn send_slowly(client: TestClient, method: Str, path: Str, body: Str, meanwhile: fn()) -> Int {
+  (_, reply) = tasks.all(
+    () => {
+      wait(300ms)
+      meanwhile()
+    },
+    () => client.with_slow_body(1s).call(method, path, body),
+  )
 
-    wait(300ms)
-    meanwhile()
-    0
-  })
-
-  statuses[0]
+  reply.status()
 }
 
 test "an admin who's removed can't come back by a request that they had begun" {
@@ -794,6 +789,61 @@ test "a bill never shows half of a write, whichever message is lost" {
 test "a bill never shows half of a write, whatever else fails" {
   set_time_limit(5m)
   expect_whole_bills(except: lost_messages)
+}
+
+type Ending = deleted | new_token | other_role
+
+fn end_token(name: Str, role: Str, ending: Ending) {
+  match ending {
+    :deleted => delete("/accounts/{name}")
+    :new_token => _ = add_account(name, role)
+    :other_role => _ = add_account(name, if role == "finance" { "platform" } else { "finance" })
+  }
+}
+
+// The least role that may use a route, and a body that changes the record named "spare".
+fn sample_write(pattern: Str) -> (Text, Text) {
+  match pattern {
+    "/accounts/:name" => ("admin", `{"role":"admin"}`)
+    "/clusters/:name" => ("platform", "\{}")
+    "/hosts/:name" => ("platform", `{"cores":2}`)
+    "/links/:name" => ("platform", link("recovery", host("prod-1"), host("dr-1")))
+    "/workloads/:name" => ("platform", workload("dr-1", []))
+    "/contracts/:product" => ("finance", `{"price_per_core":2,"counts":[]}`)
+    else => panic("every route that writes has a sample")
+  }
+}
+
+fn every_record() -> List<Text> {
+  kinds = ["accounts", "clusters", "hosts", "links", "workloads", "contracts"]
+  kinds.map(kind => admin().get("/{kind}").body)
+}
+
+// This finds each route by itself, including any that's added later.
+test "once a token has ended, no request that began with it changes anything" {
+  ending = each(Ending.all)
+  with_server(() => {
+    put_prod_and_dr()
+    for (method, pattern) in served_routes() {
+      if method == "GET" or pattern == "/preview" { continue }
+      (least_role, body) = sample_write(pattern)
+      path = fill_in_path(pattern, ["spare"])[0]
+      for role in [least_role, "admin"] {
+        if method == "DELETE" { put(path, body) } else { _ = admin().delete(path) }
+        var before = List<Text>()
+        status = send_slowly(add_account("eve", role), method, path, body, () => {
+          end_token("eve", role, ending)
+          before = every_record()
+        })
+
+        expect status == 401 and every_record() == before
+
+        // The same request works with a token that lasts.
+        expect send_slowly(add_account("eve", role), method, path, body, () => {}) is 200 | 204
+        expect every_record() != before
+      }
+    }
+  })
 }
 
 fn set_up_staff(name: Str) -> Customer {

@@ -1,0 +1,47 @@
+#!/usr/bin/env python3
+"""Ends a token while a write that it began is waiting for a lock, which a scene can't hold."""
+import subprocess, time
+from concurrent.futures import ThreadPoolExecutor
+from service import PSQL, call, running_server, sql
+
+
+def count_sessions(condition):
+    return int(sql(f"select count(*) from pg_stat_activity where datname = current_database() and {condition}"))
+
+
+def count_waiting():
+    return count_sessions("wait_event_type = 'Lock'")
+
+
+def wait_for(is_ready):
+    for _ in range(600):
+        if is_ready():
+            return
+        time.sleep(0.05)
+    raise SystemExit("it never happened")
+
+
+def try_ending(cluster, end_token):
+    def clusters_once_ended():
+        end_token()
+        return call("GET", "/clusters")
+
+    token = call("PUT", "/accounts/eve", {"role": "platform"})["token"]
+    with ThreadPoolExecutor() as threads:
+        with subprocess.Popen(PSQL, stdin=subprocess.PIPE, text=True) as holder:
+            print("begin; lock table cluster in share mode;", file=holder.stdin, flush=True)
+            wait_for(lambda: count_sessions("state = 'idle in transaction' and query like 'lock%'") == 1)
+            write = threads.submit(call, "PUT", f"/clusters/{cluster}", token=token)
+            wait_for(lambda: count_waiting() == 1)
+            ending = threads.submit(clusters_once_ended)
+            wait_for(lambda: ending.done() or count_waiting() == 2)
+
+        # The write had been let in, so it's saved, but not after the admin has their answer.
+        write.result()
+        assert call("GET", "/clusters") == ending.result(), "it was saved after its token had ended"
+
+
+with running_server():
+    try_ending("a", lambda: call("DELETE", "/accounts/eve", status=204))
+    try_ending("b", lambda: call("PUT", "/accounts/eve", {"role": "platform"}))
+    try_ending("c", lambda: call("PUT", "/accounts/eve", {"role": "finance"}))
