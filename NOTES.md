@@ -25,6 +25,7 @@
 7. Platform teams can't change a contract, and finance staff can't change the infrastructure.
 8. No write leaves a workload without its required recovery site.
 9. Only an admin can see or change the accounts.
+10. Once an account has been deleted or given a new token, nothing more is saved with its old token.
 
 ## Other rules
 
@@ -40,3 +41,4 @@
 - Ties go to cuts before moves, and then by name. So does the choice between equally cheap hosts.
 - A preview is of adding a link, and not of replacing one. It ignores the quota on links.
 - Amounts are JSON numbers with two places, so a client should read them as decimals.
+- A write that's under way when its token ends is either refused, or saved before the admin gets their reply. So one account's writes take turns. A read that's under way may still finish.

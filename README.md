@@ -81,7 +81,7 @@ These are **proved** for any records, against the definitions in src/rules.stet.
 - **A suggestion** saves more than nothing, and its saving is exactly the fall in the bill from making the one change that it names. Every workload that had its recovery site still has it: the site has a host, the workload runs outside it, and one recovery link leads to all of it. The search for suggestions isn't proved, so each one that it finds is priced and checked on every call, and dropped if it fails.
 - **Recovery.** That check refuses a change only if it would leave some workload without its site.
 - **Reading.** The records are read in one snapshot of the database, and no report's route is one that writes.
-- **Roles.** The check on changing the infrastructure admits just platform staff and admins, and the one on changing contracts just finance staff and admins.
+- **Roles.** The check on changing the infrastructure admits only platform staff and admins, the one on contracts only finance staff and admins, and the one on accounts only admins. Each also looks the token up again, and refuses those people only if that fails.
 
 These are **checked at run time:**
 
@@ -95,6 +95,7 @@ These are **only tested:**
 - The SQL statements, the few lines of each handler around the proved code, and the JSON. On 200 drawn estates, every report is compared with the plain version through the routes. Each suggestion there is followed, and each previewed link that raises the bill is saved.
 - That the moves on a product's bill lead all the way back to the workload that it names.
 - That a token gets its own account's role, that each route asks for the right role, and that only an admin can tell who has an account.
+- That nothing is saved with a token once it has ended, on any route, even by a request that had already begun.
 - That a bill never shows half of a write, even with crashes and lost replies.
 
 test/largest.py fills every quota and calls each report. On four cores, a bill or a preview then took 0.2 to 0.7 s, and 100 suggestions 5 to 13 s, depending on the machine. The longest preview is about 50 MB. The server used about 600 MB for 32 such bills at once.

@@ -4,11 +4,11 @@ import sql { Row }
 import server/db { Page, Tx }
 import server/http { SignedIn }
 import server/verbs { Verbs }
-import ./access { Platform }
+import ./access { Platform, User }
 import ./lists { Paging }
 import ./names { Name }
 
-pub fn add_routes(edit router: http.Router<Text>) {
+pub fn add_routes(edit router: http.Router<User>) {
   router.read("GET /clusters", list_clusters)
   router.change("PUT /clusters/:name", put_cluster)
   router.change("DELETE /clusters/:name", delete_cluster)
@@ -16,7 +16,7 @@ pub fn add_routes(edit router: http.Router<Text>) {
 
 pub data Cluster is Json, Row { name: Name }
 
-fn list_clusters(caller: SignedIn<Text>, paging: Paging) -> Page<Cluster> {
+fn list_clusters(caller: SignedIn<User>, paging: Paging) -> Page<Cluster> {
   db.page<Cluster>(access.clusters(caller), "name", paging.page())
 }
 

@@ -3,12 +3,12 @@ import json { Json }
 import server/db { Page, Tx }
 import server/http { SignedIn }
 import server/verbs { Verbs }
-import ./access { Finance }
+import ./access { Finance, User }
 import ./estate { Contract, Kind, Price }
 import ./lists { Paging }
 import ./names { Name }
 
-pub fn add_routes(edit router: http.Router<Text>) {
+pub fn add_routes(edit router: http.Router<User>) {
   router.read("GET /contracts", list_contracts)
   router.change("PUT /contracts/:product", put_contract)
   router.change("DELETE /contracts/:product", delete_contract)
@@ -16,7 +16,7 @@ pub fn add_routes(edit router: http.Router<Text>) {
 
 data Terms is Json { price_per_core: Price, counts: List<Kind> }
 
-fn list_contracts(caller: SignedIn<Text>, paging: Paging) -> Page<Contract> {
+fn list_contracts(caller: SignedIn<User>, paging: Paging) -> Page<Contract> {
   db.page<Contract>(access.contracts(caller), "product", paging.page())
 }
 

@@ -4,12 +4,12 @@ import sql { Row }
 import server/db { Page, Tx }
 import server/http { SignedIn }
 import server/verbs { Verbs }
-import ./access { Platform }
+import ./access { Platform, User }
 import ./estate { Cores }
 import ./lists { Paging }
 import ./names { Name }
 
-pub fn add_routes(edit router: http.Router<Text>) {
+pub fn add_routes(edit router: http.Router<User>) {
   router.read("GET /hosts", list_hosts)
   router.change("PUT /hosts/:name", put_host)
   router.change("DELETE /hosts/:name", delete_host)
@@ -18,7 +18,7 @@ pub fn add_routes(edit router: http.Router<Text>) {
 data HostSettings is Json { cores: Cores, cluster: Name? = none }
 pub data Host is Json, Row { name: Name, cores: Cores, cluster: Name? }
 
-fn list_hosts(caller: SignedIn<Text>, paging: Paging) -> Page<Host> {
+fn list_hosts(caller: SignedIn<User>, paging: Paging) -> Page<Host> {
   db.page<Host>(access.hosts(caller), "name", paging.page())
 }
 

@@ -5,13 +5,13 @@ import sql { Row }
 import server/db { Page, Tx }
 import server/http { SignedIn }
 import server/verbs { Verbs }
-import ./access { Platform }
+import ./access { Platform, User }
 import ./estate { Kind }
 import ./lists { Paging }
 import ./names { Name }
 import ./places { PlaceName }
 
-pub fn add_routes(edit router: http.Router<Text>) {
+pub fn add_routes(edit router: http.Router<User>) {
   router.read("GET /links", list_links)
   router.change("PUT /links/:name", put_link)
   router.change("DELETE /links/:name", delete_link)
@@ -48,7 +48,7 @@ pub fn LinkRow.link(self) -> Link {
   Link { name: @name, kind: @kind, from, to, two_way: @two_way }
 }
 
-fn list_links(caller: SignedIn<Text>, paging: Paging) -> Page<Link> {
+fn list_links(caller: SignedIn<User>, paging: Paging) -> Page<Link> {
   page = db.page<LinkRow>(access.links(caller), "name", paging.page())
   Page { items: page.items.map(row => row.link()), next: page.next }
 }

@@ -1,7 +1,7 @@
 // Reads the whole estate from the database, as it was at one moment.
 import server/db { Db }
 import server/http { SignedIn }
-import ./access
+import ./access { User }
 import ./clusters { Cluster }
 import ./estate { Contract, Estate, Host, Link, Place, Workload }
 import ./hosts
@@ -27,7 +27,7 @@ pub data Records {
     every at in 1..contracts.size { contracts[at - 1].product < contracts[at].product },
     every at in 1..workloads.size { workloads[at - 1].name < workloads[at].name }
 
-pub fn read_records(caller: SignedIn<Text>) -> Records {
+pub fn read_records(caller: SignedIn<User>) -> Records {
   // Tables that were read at different moments could give a bill that was never owed.
   claim db.snapshot.calls.size <= 1
   claim never uses Db except [db.snapshot, db.Tx.all]

@@ -9,7 +9,7 @@ import system
 import server/config
 import server/db { Db }
 import server/http
-import ./access { Role }
+import ./access { Role, User }
 import ./accounts
 import ./clusters
 import ./contracts
@@ -20,7 +20,7 @@ import ./links
 import ./reports
 import ./workloads
 
-fn add_routes(edit router: http.Router<Text>) {
+fn add_routes(edit router: http.Router<User>) {
   // Every write is a PUT or a DELETE by name, so repeating one adds no second record.
   router.ignore_idempotency_keys()
 

@@ -97,6 +97,19 @@ test "an admin who's removed can't come back by a request that they had begun" {
   })
 }
 
+test "admins can end their own tokens, and of two who remove each other at once, one stays" {
+  with_server(() => {
+    token = add_account("ada", "admin").put("/accounts/ada", `{"role":"admin"}`).text_at("token")
+    expect with_token("ada", token).delete("/accounts/ada").status() == 204
+
+    names = ["ada", "bob"]
+    admins = names.map(name => add_account(name, "admin"))
+    statuses = tasks.map_index(2, i => admins[i].delete("/accounts/{names[1 - i]}").status())
+    expect statuses.sorted() == [204, 401]
+    expect admin().get("/accounts").int_at("items.size") == 1
+  })
+}
+
 test "a cluster is recorded once, however often it's put" {
   with_server(() => {
     expect anonymous().put("/clusters/prod", "").status() == 401

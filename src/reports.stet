@@ -5,6 +5,7 @@ import format
 import json { Json }
 import server/http { Request, SignedIn }
 import server/verbs { Verbs }
+import ./access { User }
 import ./bill { Charge, is_right }
 import ./errors
 import ./estate { Estate, Link, Money }
@@ -22,7 +23,7 @@ import ./suggestions { Change, Suggestion, is_changed }
 
 part proofs/reports
 
-pub fn add_routes(edit router: http.Router<Text>) {
+pub fn add_routes(edit router: http.Router<User>) {
   // No report saves anything, a preview included.
   claim before http.Router.adds(_, route, _) { not route.writes }
 
@@ -91,7 +92,7 @@ fn bill_reply(estate: Estate) -> BillReply {
   BillReply { total: priced.total, products }
 }
 
-fn show_bill(caller: SignedIn<Text>, request: Request) -> BillReply {
+fn show_bill(caller: SignedIn<User>, request: Request) -> BillReply {
   records = loading.read_records(caller)
   request.compute(() => bill_reply(records.estate()))
 }
@@ -144,7 +145,7 @@ fn product_reply(estate: Estate, product: Size) -> ProductReply {
   ProductReply { summary: format.Flat(summary), hosts }
 }
 
-fn explain_product(caller: SignedIn<Text>, request: Request, product: Name) -> ProductReply {
+fn explain_product(caller: SignedIn<User>, request: Request, product: Name) -> ProductReply {
   records = loading.read_records(caller)
   at = error.found(records.contracts.find_where(contract => contract.product == product))
   request.compute(() => product_reply(records.estate(), at))
@@ -227,7 +228,7 @@ fn proposed_link(estate: Estate, new: LinkSettings) -> Link? {
   Link { name: "preview", kind: new.kind, from, to, two_way: new.two_way }
 }
 
-fn preview_link(caller: SignedIn<Text>, request: Request, new: LinkSettings) -> http.Response {
+fn preview_link(caller: SignedIn<User>, request: Request, new: LinkSettings) -> http.Response {
   new.validate()
   records = loading.read_records(caller)
 
@@ -280,7 +281,7 @@ fn suggestions_reply(estate: Estate, limit: Size) -> SuggestionsReply {
   SuggestionsReply { total: advice.total, suggestions: lines }
 }
 
-fn suggest(caller: SignedIn<Text>, request: Request, wanted: Wanted) -> SuggestionsReply {
+fn suggest(caller: SignedIn<User>, request: Request, wanted: Wanted) -> SuggestionsReply {
   records = loading.read_records(caller)
   request.compute(() => suggestions_reply(records.estate(), wanted.limit))
 }

@@ -4,12 +4,12 @@ import sql { Row }
 import server/db { Page, Tx }
 import server/http { SignedIn }
 import server/verbs { Verbs }
-import ./access { Platform }
+import ./access { Platform, User }
 import ./lists { Paging }
 import ./names { Name }
 import ./places { PlaceName }
 
-pub fn add_routes(edit router: http.Router<Text>) {
+pub fn add_routes(edit router: http.Router<User>) {
   router.read("GET /workloads", list_workloads)
   router.change("PUT /workloads/:name", put_workload)
   router.change("DELETE /workloads/:name", delete_workload)
@@ -32,7 +32,7 @@ pub fn WorkloadRow.recovery_site(self) -> PlaceName? {
   places.from_columns(@site_host, @site_cluster)
 }
 
-pub fn with_products(caller: SignedIn<Text>) -> sql.Rows<WorkloadRow> {
+pub fn with_products(caller: SignedIn<User>) -> sql.Rows<WorkloadRow> {
   """
     select name, host, site_host, site_cluster, array(
       select product from {access.installations(caller)}
@@ -41,7 +41,7 @@ pub fn with_products(caller: SignedIn<Text>) -> sql.Rows<WorkloadRow> {
     """
 }
 
-fn list_workloads(caller: SignedIn<Text>, paging: Paging) -> Page<Workload> {
+fn list_workloads(caller: SignedIn<User>, paging: Paging) -> Page<Workload> {
   page = db.page<WorkloadRow>(with_products(caller), "name", paging.page())
   items = page.items.map(row => Workload {
     name: row.name,
