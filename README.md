@@ -96,6 +96,7 @@ These are **only tested:**
 - That the moves on a product's bill lead all the way back to the workload that it names.
 - That a token gets its own account's role, that each route asks for the right role, and that only an admin can tell who has an account.
 - That nothing is saved with a token once it has ended, on any route, even by a request that had already begun.
+- That checking a write reads only a few rows for each record, even if most links lead to one site.
 - That a bill never shows half of a write, even with crashes and lost replies.
 
-test/largest.py fills every quota and calls each report. On four cores, a bill or a preview then took 0.2 to 0.7 s, and 100 suggestions 5 to 13 s, depending on the machine. The longest preview is about 50 MB. The server used about 600 MB for 32 such bills at once.
+test/largest.py fills every quota and calls each report. On four cores, a bill, a preview or a change to a link then took 0.2 to 0.7 s, and 100 suggestions 5 to 13 s, depending on the machine. The longest preview is about 50 MB. The server used about 600 MB for 32 such bills at once.

@@ -139,5 +139,46 @@ pub Migrations is db.Schema {
       "site_cluster is null or exists (select 1 from host where cluster = workload.site_cluster)",
       message: "A workload's recovery site has to have a host.",
     ),
+
+    // Changing a link checks every workload, so each has to find its link by both ends at once. One
+    // end may have thousands. An end is spelled as one value so that no other index can be chosen.
+    db.step(
+      "index_recovery_links",
+      """
+        create index recovery_link_by_ends on link (
+          coalesce('host ' || from_host, 'cluster ' || from_cluster),
+          coalesce('host ' || to_host, 'cluster ' || to_cluster),
+          two_way)
+        where kind = 'recovery'
+        """,
+    ),
+    db_rules.always(
+      "workload_can_recover",
+      "workload",
+      """
+        (site_host is null and site_cluster is null) or exists (
+          select 1
+          from host here,
+            unnest(array['host ' || here.name, 'cluster ' || here.cluster]) as near (place),
+            unnest(array['host ' || workload.site_host, 'cluster ' || coalesce(
+              workload.site_cluster,
+              (select site.cluster from host site where site.name = workload.site_host))]) as far (place)
+          where here.name = workload.host
+            and (here.name = workload.site_host or here.cluster = workload.site_cluster) is not true
+            and (
+              exists (
+                select 1 from link
+                where kind = 'recovery'
+                  and coalesce('host ' || from_host, 'cluster ' || from_cluster) = near.place
+                  and coalesce('host ' || to_host, 'cluster ' || to_cluster) = far.place)
+              or exists (
+                select 1 from link
+                where kind = 'recovery' and two_way
+                  and coalesce('host ' || from_host, 'cluster ' || from_cluster) = far.place
+                  and coalesce('host ' || to_host, 'cluster ' || to_cluster) = near.place)))
+        """,
+      message: "A workload has to run outside its recovery site, with a recovery link to all of it.",
+    ).ignorable(),
+    db_rules.drop("workload_has_recovery_site").ignorable(),
   ]
 }
