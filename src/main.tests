@@ -889,6 +889,19 @@ test "each role can only change its own records" {
   access_test.run(with_server, set_up_staff, [:shared("/*")])
 }
 
+// The test above doesn't find a working request for every kind of end.
+test "only platform staff and admins save a link, whatever its ends" {
+  with_server(() => {
+    put_prod_and_dr()
+    body =
+      link("recovery", each(host("prod-1"), cluster("prod")), each(host("dr-1"), cluster("dr")))
+    expect anonymous().put("/links/l", body).status() == 401
+    expect add_account("fay", "finance").put("/links/l", body).status() == 403
+    expect admin().get("/links").json_at("items") == "[]"
+    expect add_account("pat", "platform").put("/links/l", body).status() == 200
+  })
+}
+
 test "only an admin can tell who has an account" {
   set_time_limit(5m)
   two_worlds.run(with_server, worlds => {
