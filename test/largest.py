@@ -1,6 +1,6 @@
 #!/usr/bin/env python3
 """Fills every quota, in a few shapes that are hard in different ways, and calls each route."""
-import random, time
+import random
 from service import call, replace_rows, running_server
 
 HOSTS, CLUSTERS, LINKS, CONTRACTS, WORKLOADS, PRODUCTS_EACH = 5000, 2000, 10000, 100, 10000, 10
@@ -128,20 +128,7 @@ def try_longest_reply():
     assert [line["added_hosts"] for line in previewed["products"]] == [added] * CONTRACTS
 
 
-def try_one_recovery_site():
-    """Each host has a link to fail over to the same cluster, and another to fail back."""
-    print("one recovery site")
-    outside = range(3, HOSTS)
-    links = [("recovery", host(n), cluster(0), False) for n in outside]
-    links += [("recovery", cluster(0), host(n), False) for n in outside]
-    load(links, [(outside[n % len(outside)], cluster(0)) for n in range(WORKLOADS)])
-    began = time.monotonic()
-    call("PUT", "/links/new", {"kind": "migration", "from": host(1), "to": host(2), "two_way": False})
-    assert time.monotonic() - began < 3, "saving one link took seconds"
-
-
 with running_server():
-    try_one_recovery_site()
     try_longest_reply()
     try_shape(chain, 1)
     try_shape(star, 0)

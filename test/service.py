@@ -34,7 +34,7 @@ def replace_rows(tables):
     for table, rows in tables.items():
         lines.append(f"copy {table} from stdin;")
         lines += ["\t".join("\\N" if cell is None else str(cell) for cell in row) for row in rows]
-        lines += ["\\.", f"vacuum analyze {table};"]
+        lines += ["\\.", f"analyze {table};"]
     sql("\n".join(lines))
 
 

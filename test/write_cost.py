@@ -4,8 +4,8 @@
 The estates are drawn lopsided, since Postgres plans for an average place, and the costly one is
 that which most links or workloads name. Rows are counted, so the machine's speed doesn't matter.
 """
-import random
-from service import replace_rows, running_server, sql
+import random, time
+from service import call, replace_rows, running_server, sql
 
 HOSTS, WORKLOADS, EXTRA_LINKS = 600, 1200, 1200
 MOST_READS_PER_RECORD = 20
@@ -93,11 +93,12 @@ def count_reads(writes, plan):
     return [int(after) - int(before) for before, after in zip(counts[::2], counts[1::2])]
 
 
-with running_server():
+def try_drawn_estates():
     too_costly = []
     for seed in range(20):
         estate = draw_estate(random.Random(seed))
         replace_rows(estate)
+        sql("vacuum cluster, host, link, workload")  # or the last estate's rows would count as reads
         record_count = sum(len(rows) for rows in estate.values())
         writes = list(writes_to(estate))
 
@@ -109,3 +110,25 @@ with running_server():
                     too_costly.append(f"seed {seed}, {plan}: {reads // record_count} reads a record: {write}")
 
     assert not too_costly, "\n".join([*too_costly, f"{len(too_costly)} writes read too much"])
+
+
+def try_one_recovery_site():
+    """At the quotas, each host has a link to fail over to the same cluster, and one to fail back."""
+    hosts = [f"h{n}" for n in range(4999)]
+    ends = [(name, None, None, "dr") for name in hosts] + [(None, "dr", name, None) for name in hosts]
+    replace_rows({
+        "cluster": [["dr"]],
+        "host": [[name, 1, None] for name in hosts] + [["standby", 1, "dr"]],
+        "link": [[f"l{n}", "recovery", *columns, False] for n, columns in enumerate(ends)],
+        "workload": [[f"w{n}", hosts[n % len(hosts)], None, "dr"] for n in range(10000)],
+    })
+
+    new_link = {"kind": "migration", "from": {"host": "h0"}, "to": {"host": "h1"}, "two_way": False}
+    began = time.monotonic()
+    call("PUT", "/links/new", new_link)
+    assert time.monotonic() - began < 3, "saving one link took seconds"
+
+
+with running_server():
+    try_drawn_estates()
+    try_one_recovery_site()
