@@ -12,7 +12,17 @@
 - **What does a contract cover?** One product, at one price for each core. There are no core
   factors, minimums, currencies or periods.
 - **Which hosts can take a moved workload?** The spec gives no capacities, so any host that keeps
-  its recovery site.
+  its recovery site. That can be a move from 64 cores to a host of 1, or onto another workload's
+  recovery site. The alternative is to record each workload's size, or hosts to leave out.
+- **Should a PUT have to say that there's no recovery site, or no cluster?** Here leaving the field
+  out removes it. So a client that forgets `recovery_site` ends that requirement without a warning,
+  and cutting the workload's recovery link may then be suggested. One that forgets a host's `cluster`
+  may lower the bill. The alternative is to require the fields, with `null` for none.
+- **Are the limits high enough?** The spec gives none. A workload with 11 products is refused, as is
+  a 101st contract, and what isn't recorded isn't on the bill.
+- **How many people ask for suggestions at once?** Nothing rations them. With the quotas full, a
+  dozen requests for 100 can all time out, though bills are still answered. The alternative is to
+  run a few at a time and refuse the rest at once.
 
 ## Rules that must always hold
 

@@ -81,7 +81,7 @@ These are **proved** for any records, against the definitions in src/rules.stet.
 - **A suggestion** saves more than nothing, and its saving is exactly the fall in the bill from making the one change that it names. Every workload that had its recovery site still has it: the site has a host, the workload runs outside it, and one recovery link leads to all of it. The search for suggestions isn't proved, so each one that it finds is priced and checked on every call, and dropped if it fails.
 - **Recovery.** That check refuses a change only if it would leave some workload without its site.
 - **Reading.** The records are read in one snapshot of the database, and no report's route is one that writes.
-- **Roles.** The check on changing the infrastructure admits only platform staff and admins, the one on contracts only finance staff and admins, and the one on accounts only admins. Each also looks the token up again, and refuses those people only if that fails.
+- **Roles.** The check on changing the infrastructure admits only platform staff and admins, the one on contracts only finance staff and admins, and the one on accounts only admins. Those people are refused only if a second look at their token fails. That look isn't proved.
 
 These are **checked at run time:**
 
@@ -99,4 +99,4 @@ These are **only tested:**
 - That checking a write reads only a few rows for each record, even if most links lead to one site.
 - That a bill never shows half of a write, even with crashes and lost replies.
 
-test/largest.py fills every quota and calls each report. On four cores, a bill, a preview or a change to a link then took 0.2 to 0.7 s, and 100 suggestions 5 to 13 s, depending on the machine. The longest preview is about 50 MB. The server used about 600 MB for 32 such bills at once.
+test/largest.py fills every quota and calls each report. On four cores, a bill, a preview or a change to a link then took 0.2 to 0.7 s, and 100 suggestions 5 to 13 s, depending on the machine. A dozen such requests for suggestions at once can all pass the limit of 30 s and get 504. The longest preview is about 50 MB. The server used 600 to 800 MB for 32 such bills at once.
