@@ -476,6 +476,109 @@ test "equal savings go to cuts before moves, and then by name, as do equally che
   })
 }
 
+// ## What a body leaves out
+
+// The bill is 12,000.00, and the only link is the one that `orders` needs.
+fn put_protected_database() {
+  for name in ["prod", "dr"] { put("/clusters/{name}", "") }
+  put("/hosts/prod-1", `{"cores":8,"cluster":"prod"}`)
+  put("/hosts/prod-2", `{"cores":64,"cluster":"prod"}`)
+  put("/hosts/prod-3", `{"cores":32,"cluster":"prod"}`)
+  put("/hosts/dr-1", `{"cores":16,"cluster":"dr"}`)
+  put("/links/prod-dr", link("recovery", cluster("prod"), cluster("dr")))
+  put("/contracts/bigdb", `{"price_per_core":100.00,"counts":["cluster","migration","recovery"]}`)
+  put("/workloads/orders", workload("prod-1", ["bigdb"], cluster("dr")))
+}
+
+// `saved` is the place that the field would have removed, such as "cluster dr".
+fn expect_left_out(reply: Reply, field: Str, saved: Str) {
+  expect refusal(reply) == "field_left_out" and reply.text_at("field") == field
+  expect reply.text_at("error")
+    == "{field}: was left out, but is saved as {saved}. Send it again, or null to remove it."
+}
+
+test "a workload can't be moved without saying what becomes of its recovery site" {
+  with_server(() => {
+    put_protected_database()
+    reply = admin().put("/workloads/orders", `{"host":"prod-2","products":[]}`)
+    expect_left_out(reply, "recovery_site", "cluster dr")
+    expect admin().get("/workloads").json_at("items")
+      == `[{"name":"orders","host":"prod-1","products":["bigdb"],"recovery_site":{"cluster":"dr"}}]`
+    expect admin().get("/suggestions").json_at("suggestions") == "[]"
+  })
+}
+
+test "null removes a recovery site, which can then be left out" {
+  with_server(() => {
+    put_protected_database()
+    put("/workloads/orders", `{"host":"prod-2","products":["bigdb"],"recovery_site":null}`)
+    expect admin().get("/suggestions").json_at("suggestions")
+      == `[{"action":"move_workload","workload":"orders","from_host":"prod-2","to_host":"dr-1",`
+        + `"saving":10400.00,"total_after":1600.00},`
+        + `{"action":"cut_link","link":"prod-dr","saving":1600.00,"total_after":10400.00}]`
+
+    put("/workloads/orders", `{"host":"prod-2","products":["bigdb"]}`)
+  })
+}
+
+test "a host only leaves its cluster, and the bill, if the request says null" {
+  with_server(() => {
+    put_protected_database()
+    expect_left_out(admin().put("/hosts/prod-2", `{"cores":96}`), "cluster", "cluster prod")
+    expect total() == "12000.00"
+    put("/hosts/prod-2", `{"cores":96,"cluster":"prod"}`)
+    expect total() == "15200.00"
+    put("/hosts/prod-2", `{"cores":96,"cluster":null}`)
+    expect total() == "5600.00"
+  })
+}
+
+test "a field that's left out is refused after 400, 401 and 403, and before any other 409" {
+  with_server(() => {
+    put_protected_database()
+    expect_left_out(admin().put("/hosts/prod-1", `{"cores":8}`), "cluster", "cluster prod")
+    expect is_refused_for_recovery(admin().put("/hosts/prod-1", `{"cores":8,"cluster":null}`))
+    expect admin().put("/hosts/prod-1", `{"cores":0}`).status() == 400
+    expect anonymous().put("/hosts/prod-1", `{"cores":8}`).status() == 401
+    expect add_account("fay", "finance").put("/hosts/prod-1", `{"cores":8}`).status() == 403
+
+    for body in [`{"host":"nowhere","products":[]}`, `{"host":"prod-1","products":["crm"]}`] {
+      expect_left_out(admin().put("/workloads/orders", body), "recovery_site", "cluster dr")
+    }
+  })
+}
+
+test "a record that's new, or has no cluster or site, can leave the field out" {
+  with_server(() => {
+    put_protected_database()
+    expect admin().put("/hosts/solo", `{"cores":4}`).body == `{"name":"solo","cores":4}`
+    expect admin().put("/hosts/solo", `{"cores":6}`).body == `{"name":"solo","cores":6}`
+    for _ in 0..2 {
+      expect admin().put("/workloads/wiki", `{"host":"solo","products":[]}`).body
+        == `{"name":"wiki","host":"solo","products":[]}`
+    }
+  })
+}
+
+test "a host that joins a cluster stays in it, though someone else leaves that out at once" {
+  with_server(() => {
+    put_protected_database()
+    put("/hosts/solo", `{"cores":4}`)
+    (pat, sam) = (add_account("pat", "platform"), add_account("sam", "platform"))
+    (joined, other) = simulate(
+      only: [],
+      () => tasks.all(
+        () => pat.put("/hosts/solo", `{"cores":6,"cluster":"dr"}`),
+        () => sam.put("/hosts/solo", `{"cores":6}`),
+      ),
+    )
+
+    expect joined.status() == 200
+    if other.status() != 200 { expect_left_out(other, "cluster", "cluster dr") }
+    expect admin().get("/hosts").json_at("items.4") == `{"name":"solo","cores":6,"cluster":"dr"}`
+  })
+}
+
 // ## The whole server against the plain version
 
 fn link_json(estate: Estate, saved: Link) -> Text {
