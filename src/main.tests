@@ -12,7 +12,7 @@ import server/scenarios {
 }
 import server/test_db
 import server/two_worlds
-import ./estate { Estate, Host, Link, Money, Workload }
+import ./estate { Estate, Host, Link, Money, Place, Workload }
 import ./model { Clash, Edit, EditKind }
 import ./model_replies { place_json }
 
@@ -579,6 +579,98 @@ test "a host that joins a cluster stays in it, though someone else leaves that o
   })
 }
 
+// Each way to leave out some of an object's members, beginning with leaving out none.
+fn every_subset(members: List<(Text, Text)>) -> List<Text> {
+  var subsets: List<List<Text>> = [[]]
+  for (name, value) in members {
+    subsets = subsets.map(kept => kept + ["{json.quote(name)}:{value}"]) + subsets
+  }
+
+  subsets.map(kept => "\{{kept.join(",")}}")
+}
+
+// This finds each route and each field by itself, including any that's added later.
+test "a record that's listed can be put back whole, but not with any of its fields left out" {
+  with_server(() => {
+    put_protected_database()
+    _ = add_account("pat", "platform")
+    before = every_record()
+    for (method, pattern) in served_routes() {
+      if method != "PUT" { continue }
+      (list, key) = pattern.cut_text("/:")
+      listed = json.parse(admin().get(list).body)
+      expect listed.at("items").items().count() > 0
+      for record in listed.at("items").items() {
+        var path = "", members = List<(Text, Text)>()
+        for member in record.entries() {
+          if key == member.name {
+            path = "{list}/{member.value.text()}"
+          } else {
+            members.push((member.name, member.value.json()))
+          }
+        }
+
+        for n, body in every_subset(members) {
+          status = admin().put(path, body).status()
+          expect every_record() == before
+          expect if n == 0 { status == 200 } else { status is 400 | 409 }
+        }
+      }
+    }
+  })
+}
+
+// What a request says of a host's cluster or a workload's recovery site.
+type Mention = left_out | null | dr
+
+// The record is "solo", and `number` goes in another of its fields, to show whose write was last.
+fn solo_fields(list: Str, mention: Mention, number: Int) -> Text {
+  (others, field, dr) = if list == "hosts" {
+    ("\"cores\":{number}", "cluster", `"dr"`)
+  } else {
+    ("\"host\":\"prod-{number}\",\"products\":[]", "recovery_site", `{"cluster":"dr"}`)
+  }
+
+  match mention {
+    :left_out => others
+    :null => "{others},\"{field}\":null"
+    :dr => "{others},\"{field}\":{dr}"
+  }
+}
+
+fn put_solo(client: TestClient, list: Str, mention: Mention, number: Int) -> Reply {
+  client.put("/{list}/solo", "\{{solo_fields(list, mention, number)}}")
+}
+
+test "of two writes at once, one that leaves a place out never undoes what the other says" {
+  set_time_limit(5m)
+  list = each("hosts", "workloads")
+  (at_first, said) = each<(Mention?, Mention)>((none, :dr), (:null, :dr), (:dr, :dr), (:dr, :null))
+  with_server(() => {
+    put_protected_database()
+    if at_first is some(mention) { expect put_solo(admin(), list, mention, 1).status() == 200 }
+    (pat, sam) = (add_account("pat", "platform"), add_account("sam", "platform"))
+    (careful, forgetful) = simulate(
+      only: [],
+      () => tasks.all(() => put_solo(pat, list, said, 2), () => put_solo(sam, list, :left_out, 3)),
+    )
+
+    expect careful.status() == 200
+    is_saved = forgetful.status() == 200
+    if not is_saved { expect refusal(forgetful) == "field_left_out" }
+
+    // The forgetful write can only be saved while there's no place: before one is set, or after
+    // null.
+    expect not (is_saved and at_first == :dr and said == :dr)
+    fields = match said {
+      :dr => solo_fields(list, :dr, 2)
+      else => solo_fields(list, :left_out, if is_saved { 3 } else { 2 })
+    }
+
+    expect admin().get("/{list}").body.contains("\{\"name\":\"solo\",{fields}}")
+  })
+}
+
 // ## The whole server against the plain version
 
 fn link_json(estate: Estate, saved: Link) -> Text {
@@ -711,6 +803,71 @@ test "an edit is refused just when the plain version would lose a recovery site"
 
     // Each kind of edit was both taken and refused.
     expect outcomes.size == 2 * EditKind.all.size
+  })
+}
+
+// Sends a host or a workload that has no place, and leaves that field out.
+fn send_edit_without_a_place(estate: Estate, change: Edit) -> Reply {
+  match change {
+    :host(_, saved) => admin().put("/hosts/{saved.name}", "\{\"cores\":{saved.cores}}")
+    :link(_, _) => panic("a link has no field to leave out")
+    :workload(_, saved) => {
+      products: List<Text> = saved.products.map(at => estate.contracts[at].product)
+      body = json.object().put("host", estate.hosts[saved.host].name).put("products", products)
+      admin().put("/workloads/{saved.name}", body.finish())
+    }
+  }
+}
+
+fn place_in_words(estate: Estate, place: Place) -> Text {
+  match place {
+    :host(at) => "host {estate.hosts[at].name}"
+    :cluster(at) => "cluster {estate.clusters[at]}"
+  }
+}
+
+test "leaving a place out is refused just when one is saved, and null removes it if that's safe" {
+  set_time_limit(5m)
+  var rng = random.new(400)
+  with_server(() => {
+    var outcomes = Set<(Text, Text)>()
+    for _ in 0..25 {
+      drawn = model.random_estate_with_a_site(edit rng)
+      var estate = model.with_awkward_names(edit rng, drawn)
+      put_estate(estate)
+      for _ in 0..8 {
+        change = model.random_edit_without_a_place(edit rng, estate)
+        (after, reply) =
+          (model.with_edit(estate, change), send_edit_without_a_place(estate, change))
+        field = if change is :host(_, _) { "cluster" } else { "recovery_site" }
+        if model.place_at_stake(estate, change) is some(place) {
+          expect_left_out(reply, field, place_in_words(estate, place))
+          expect_listed(estate)
+          outcomes.add((field, if place is :host(_) { "a host" } else { "a cluster" }))
+
+          with_null = send_edit(estate, change)
+          is_safe = model.has_recovery_sites(after)
+          expect if is_safe {
+            with_null.status() == 200
+          } else {
+            is_refused_for_recovery(with_null)
+          }
+
+          if is_safe { estate = after }
+        } else {
+          expect reply.status() == 200
+          estate = after
+          outcomes.add((field, "nothing"))
+        }
+
+        expect_listed(estate)
+      }
+
+      delete_estate(estate)
+    }
+
+    // Each field was left out with nothing saved, and with each kind of place that it can hold.
+    expect outcomes.size == 5
   })
 }
 

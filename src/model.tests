@@ -265,6 +265,16 @@ pub fn with_edit(estate: Estate, change: Edit) -> Estate {
   Estate { clusters, hosts: new_hosts, links: new_links, contracts, workloads: new_workloads }
 }
 
+// The cluster or recovery site that's saved for the record which an edit replaces. A request that
+// leaves its field out is refused if there's one.
+pub fn place_at_stake(estate: Estate, change: Edit) -> Place? {
+  match change {
+    :host(at, _) => :cluster(try estate.hosts[at].cluster)
+    :link(_, _) => none
+    :workload(at, _) => estate.workloads[at].recovery_site
+  }
+}
+
 pub type EditKind =
   | host_cluster
   | link_kind
@@ -302,6 +312,17 @@ pub fn random_edit(edit rng: random.Rng, estate: Estate, kind: EditKind) -> Edit
     :workload_host => :workload(workload_at, Workload { ..workload, host: host_at })
     :workload_site => :workload(workload_at, Workload { ..workload, recovery_site: place })
   }
+}
+
+// Changes a host's cores or moves a workload, and gives it no cluster or recovery site.
+pub fn random_edit_without_a_place(edit rng: random.Rng, estate: Estate) -> Edit {
+  host = pick(edit rng, estate.hosts.size)
+  if rng.below(2) == 0 {
+    return :host(host, Host { ..estate.hosts[host], cores: 1 + rng.below(8), cluster: none })
+  }
+
+  at = pick(edit rng, estate.workloads.size)
+  :workload(at, Workload { ..estate.workloads[at], host, recovery_site: none })
 }
 
 // Two edits that each keep every recovery site, but don't together.
