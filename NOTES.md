@@ -14,10 +14,6 @@
 - **Which hosts can take a moved workload?** The spec gives no capacities, so any host that keeps
   its recovery site. That can be a move from 64 cores to a host of 1, or onto another workload's
   recovery site. The alternative is to record each workload's size, or hosts to leave out.
-- **Should a PUT have to say that there's no recovery site, or no cluster?** Here leaving the field
-  out removes it. So a client that forgets `recovery_site` ends that requirement without a warning,
-  and cutting the workload's recovery link may then be suggested. One that forgets a host's `cluster`
-  may lower the bill. The alternative is to require the fields, with `null` for none.
 - **Are the limits high enough?** The spec gives none. A workload with 11 products is refused, as is
   a 101st contract, and what isn't recorded isn't on the bill.
 - **How many people ask for suggestions at once?** Nothing rations them. With the quotas full, a
@@ -36,6 +32,8 @@
 8. No write leaves a workload without its required recovery site.
 9. Only an admin can see or change the accounts.
 10. Once an account has been deleted or given a new token, nothing more is saved with its old token.
+11. A workload's recovery site, or a host's cluster, is only changed or removed by a request that says so, or that deletes that record. That's so even when two people write to the record at once.
+12. A refused write changes nothing.
 
 ## Other rules
 

@@ -62,6 +62,8 @@ A PUT creates a record or replaces all of it. Each kind also has a DELETE at the
 | `/workloads/NAME` | platform | `host`, up to 10 `products`, and an optional place, `recovery_site` | 10,000 |
 | `/contracts/PRODUCT` | finance | `price_per_core` (0 to 1,000,000.00), and `counts`: any of `cluster`, `migration` and `recovery` | 100 |
 
+A PUT can only leave out `cluster` or `recovery_site` if the record is new or has none. Otherwise it gets 409, with the `code` `field_left_out`, the field's name in `field`, and the saved place in `error`. Send that place again to keep it, or `null` to remove it. This refusal comes after 400, 401 and 403, and before any other 409.
+
 | Report | What it gives |
 |-|-|
 | `GET /bill` | The total, and each product's cores and cost |
@@ -96,6 +98,8 @@ These are **only tested:**
 - That the moves on a product's bill lead all the way back to the workload that it names.
 - That a token gets its own account's role, that each route asks for the right role, and that only an admin can tell who has an account.
 - That nothing is saved with a token once it has ended, on any route, even by a request that had already begun.
+- That a PUT never removes a cluster or a recovery site by leaving it out, even if another write races it. Every kind of record is sent back with each choice of fields missing, and 200 drawn edits are compared with the plain version.
+- That a refused write changes nothing. Each write is one transaction, and the tests read the records back after refusals.
 - That checking a write reads only a few rows for each record, even if most links lead to one site.
 - That a bill never shows half of a write, even with crashes and lost replies.
 

@@ -1,10 +1,16 @@
 // Turns a failure into a reply.
 import error
+import json
 import server/http
+import ./places { PlaceName }
 
-// The library words a broken foreign key as a "link to another record", and a link means something
-// else here.
 pub fn respond(request: http.Request, failure: error.Error) -> http.Response {
+  if failure.client_code() == "field_left_out" and failure.sentence() is some((sentence, values)) {
+    return reply_with_sentence(failure, sentence, values)
+  }
+
+  // The library words a broken foreign key as a "link to another record", and a link means
+  // something else here.
   if failure.cause is not :foreign_key(_) { return http.json_errors(request, failure) }
 
   reworded = if request.method == "DELETE" {
@@ -14,6 +20,34 @@ pub fn respond(request: http.Request, failure: error.Error) -> http.Response {
   }
 
   http.json_errors(request, reworded)
+}
+
+// A failure's own message is logged, so it can't have a name in it. One that needs to has a
+// sentence as well, which is sent in the shape of the library's replies.
+fn reply_with_sentence(
+  failure: error.Error,
+  sentence: Str,
+  values: [(Text, Text)],
+) -> http.Response {
+  field = error.field_of(failure)
+  var message = "{field}: {sentence}"
+  for (name, value) in values { message = message.replace("\{{name}}", value) }
+  body = json.object().put("error", message).put("code", failure.client_code()).put("field", field)
+  http.json(failure.status, body.finish())
+}
+
+// The body has no `field`, and saving it as it is would remove `saved`.
+pub fn field_left_out(field: Literal, saved: PlaceName) -> error.Error {
+  place = match saved {
+    :host(name) => "host {name}"
+    :cluster(name) => "cluster {name}"
+  }
+
+  error.with_sentence(
+    error.with_field(error.conflict(code: "field_left_out"), field),
+    `was left out, but is saved as {place}. Send it again, or null to remove it.`,
+    [("place", place)],
+  )
 }
 
 pub fn not_recorded() -> error.Error {

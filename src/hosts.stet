@@ -5,6 +5,7 @@ import server/db { Page, Tx }
 import server/http { SignedIn }
 import server/verbs { Verbs }
 import ./access { Platform, User }
+import ./errors
 import ./estate { Cores }
 import ./lists { Paging }
 import ./names { Name }
@@ -15,20 +16,30 @@ pub fn add_routes(edit router: http.Router<User>) {
   router.change("DELETE /hosts/:name", delete_host)
 }
 
-data HostSettings is Json { cores: Cores, cluster: Name? = none }
+// `cluster` is none if it was left out, and some(none) if it was null.
+data HostSettings is Json { cores: Cores, cluster: Name?? }
 pub data Host is Json, Row { name: Name, cores: Cores, cluster: Name? }
 
 fn list_hosts(caller: SignedIn<User>, paging: Paging) -> Page<Host> {
   db.page<Host>(access.hosts(caller), "name", paging.page())
 }
 
+fn saved_cluster(caller: Platform, edit tx: Tx, name: Name) -> Name? {
+  tx.one<Host>("select * from {access.hosts_to_edit(caller)} where name = {name}")?.cluster
+}
+
 fn put_host(caller: Platform, edit tx: Tx, name: Name, new: HostSettings) -> Host {
+  if new.cluster is none and saved_cluster(caller, edit tx, name) is some(saved) {
+    fail errors.field_left_out("cluster", :cluster(saved))
+  }
+
+  cluster = new.cluster else none
   tx.execute("""
     insert into {access.hosts_to_edit(caller)} (name, cores, cluster)
-    values ({name}, {new.cores}, {new.cluster})
+    values ({name}, {new.cores}, {cluster})
     on conflict (name) do update set cores = excluded.cores, cluster = excluded.cluster
     """)
-  Host { name, cores: new.cores, cluster: new.cluster }
+  Host { name, cores: new.cores, cluster }
 }
 
 fn delete_host(caller: Platform, edit tx: Tx, name: Name) {

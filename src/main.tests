@@ -127,7 +127,7 @@ test "hosts are replaced by name, listed a page at a time, and deleted" {
     put("/clusters/prod", "")
     put("/hosts/b", `{"cores":8,"cluster":"prod"}`)
     put("/hosts/a", `{"cores":4,"cluster":"prod"}`)
-    put("/hosts/a", `{"cores":16}`)
+    put("/hosts/a", `{"cores":16,"cluster":null}`)
 
     first = admin().get("/hosts?limit=1")
     expect first.json_at("items") == `[{"name":"a","cores":16}]`
@@ -265,8 +265,8 @@ test "no write takes away a workload's recovery site" {
     for reply in [
       admin().delete("/links/l"),
       admin().put("/links/l", link("migration", cluster("prod"), cluster("dr"))),
-      admin().put("/hosts/prod-1", `{"cores":8}`),
-      admin().put("/hosts/dr-1", `{"cores":8}`),
+      admin().put("/hosts/prod-1", `{"cores":8,"cluster":null}`),
+      admin().put("/hosts/dr-1", `{"cores":8,"cluster":null}`),
       admin().delete("/hosts/dr-1"),
       admin().put("/workloads/w", workload("dr-1", [], cluster("dr"))),
     ] {
@@ -274,7 +274,7 @@ test "no write takes away a workload's recovery site" {
     }
 
     put("/workloads/w", workload("prod-1", [], host("dr-1")))
-    expect is_refused_for_recovery(admin().put("/hosts/dr-1", `{"cores":8}`))
+    expect is_refused_for_recovery(admin().put("/hosts/dr-1", `{"cores":8,"cluster":null}`))
 
     // Either of two links can go, but not both, even at the same moment.
     put("/links/m", recovery)

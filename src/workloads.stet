@@ -5,6 +5,7 @@ import server/db { Page, Tx }
 import server/http { SignedIn }
 import server/verbs { Verbs }
 import ./access { Platform, User }
+import ./errors
 import ./lists { Paging }
 import ./names { Name }
 import ./places { PlaceName }
@@ -17,7 +18,8 @@ pub fn add_routes(edit router: http.Router<User>) {
 
 type Products = List<Name> where it.size <= 10, "can list at most 10 products"
 
-data WorkloadSettings is Json { host: Name, products: Products, recovery_site: PlaceName? = none }
+// `recovery_site` is none if it was left out, and some(none) if it was null.
+data WorkloadSettings is Json { host: Name, products: Products, recovery_site: PlaceName?? }
 data Workload is Json { name: Name, host: Name, products: List<Name>, recovery_site: PlaceName? }
 
 pub data WorkloadRow is Row {
@@ -54,12 +56,24 @@ fn list_workloads(caller: SignedIn<User>, paging: Paging) -> Page<Workload> {
 }
 
 data Installation is Row { workload: Name, product: Name }
+data SiteColumns is Row { site_host: Name?, site_cluster: Name? }
+
+fn saved_site(caller: Platform, edit tx: Tx, name: Name) -> PlaceName? {
+  saved = try tx.one<SiteColumns>(
+    "select site_host, site_cluster from {access.workloads_to_edit(caller)} where name = {name}"
+  )
+  places.from_columns(saved.site_host, saved.site_cluster)
+}
 
 fn put_workload(caller: Platform, edit tx: Tx, name: Name, new: WorkloadSettings) -> Workload {
+  if new.recovery_site is none and saved_site(caller, edit tx, name) is some(saved) {
+    fail errors.field_left_out("recovery_site", saved)
+  }
+
+  site = new.recovery_site else none
   tx.execute("""
     insert into {access.workloads_to_edit(caller)} (name, host, site_host, site_cluster)
-    values (
-      {name}, {new.host}, {new.recovery_site?.host_column()}, {new.recovery_site?.cluster_column()})
+    values ({name}, {new.host}, {site?.host_column()}, {site?.cluster_column()})
     on conflict (name) do update
     set host = excluded.host, site_host = excluded.site_host, site_cluster = excluded.site_cluster
     """)
@@ -72,7 +86,7 @@ fn put_workload(caller: Platform, edit tx: Tx, name: Name, new: WorkloadSettings
     product,
   }))
 
-  Workload { name, host: new.host, products, recovery_site: new.recovery_site }
+  Workload { name, host: new.host, products, recovery_site: site }
 }
 
 fn delete_workload(caller: Platform, edit tx: Tx, name: Name) {
