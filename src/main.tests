@@ -671,6 +671,23 @@ test "of two writes at once, one that leaves a place out never undoes what the o
   })
 }
 
+// ## What a body adds
+
+test "a cluster takes no body or an empty object, so hosts can't seem to join it that way" {
+  with_server(() => {
+    put_protected_database()
+    for body in [`{"hosts":["prod-3"]}`, "[]", "garbage"] {
+      expect admin().put("/clusters/lab", body).status() == 400
+      expect admin().get("/clusters").json_at("items") == `[{"name":"dr"},{"name":"prod"}]`
+    }
+
+    for body in ["", `{}`] {
+      expect admin().put("/clusters/lab", body).body == `{"name":"lab"}`
+      delete("/clusters/lab")
+    }
+  })
+}
+
 // ## The whole server against the plain version
 
 fn link_json(estate: Estate, saved: Link) -> Text {
