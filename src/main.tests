@@ -688,6 +688,44 @@ test "a cluster takes no body or an empty object, so hosts can't seem to join it
   })
 }
 
+// Bodies that a route which takes `good` has no use for: what isn't one object, and `good` with a
+// field that no route reads.
+fn spoiled_bodies(good: Str) -> List<Text> {
+  var bodies: List<Text> = [" ", "garbage", "null", "0", `""`, "[]", "[{good}]", "{good}{good}"]
+  rest = if good == `{}` { "}" } else { ",{good[1..]}" }
+  for field in ["name", "hosts", ""] {
+    for value in ["null", "[]", `"spare"`, `["prod-1"]`] {
+      bodies.push("\{\"{field}\":{value}{rest}")
+    }
+  }
+
+  bodies
+}
+
+// This finds each route by itself, including any that's added later.
+test "no PUT or POST ignores any of its body" {
+  with_server(() => {
+    put_prod_and_dr()
+    for (method, pattern) in served_routes() {
+      if method is "GET" | "DELETE" { continue }
+      (_, good) = sample_write(if pattern == "/preview" { "/links/:name" } else { pattern })
+      path = fill_in_path(pattern, ["spare"])[0]
+
+      // The record is new the first time, and saved the second.
+      for _ in 0..2 {
+        before = every_record()
+        for body in spoiled_bodies(good) {
+          expect admin().call(method, path, body).status() == 400
+          expect admin().call(method, path, body, :text).status() == 400
+        }
+
+        expect every_record() == before
+        expect admin().call(method, path, good).status() == 200
+      }
+    }
+  })
+}
+
 // ## The whole server against the plain version
 
 fn link_json(estate: Estate, saved: Link) -> Text {
