@@ -56,7 +56,7 @@ A PUT creates a record or replaces all of it. Each kind also has a DELETE at the
 | PUT | Role | Body | Quota |
 |-|-|-|-:|
 | `/accounts/NAME` | admin | `role`: `platform`, `finance` or `admin`. The reply has a new `token`, and the old one ends | |
-| `/clusters/NAME` | platform | None | 2,000 |
+| `/clusters/NAME` | platform | None, or `{}`. A host joins by its own `cluster` | 2,000 |
 | `/hosts/NAME` | platform | `cores` (1 to 10,000), and an optional `cluster` | 5,000 |
 | `/links/NAME` | platform | `kind` (`migration` or `recovery`), the places `from` and `to`, and `two_way` | 10,000 |
 | `/workloads/NAME` | platform | `host`, up to 10 `products`, and an optional place, `recovery_site` | 10,000 |
@@ -99,6 +99,7 @@ These are **only tested:**
 - That a token gets its own account's role, that each route asks for the right role, and that only an admin can tell who has an account.
 - That nothing is saved with a token once it has ended, on any route, even by a request that had already begun.
 - That a PUT never removes a cluster or a recovery site by leaving it out, even if another write races it. Every kind of record is sent back with each choice of fields missing, and 200 drawn edits are compared with the plain version.
+- That no PUT or POST accepts a body with a field that it doesn't know, or one that isn't a JSON object.
 - That a refused write changes nothing. Each write is one transaction, and the tests read the records back after refusals.
 - That checking a write reads only a few rows for each record, even if most links lead to one site.
 - That a bill never shows half of a write, even with crashes and lost replies.

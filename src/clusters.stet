@@ -14,13 +14,24 @@ pub fn add_routes(edit router: http.Router<User>) {
   router.change("DELETE /clusters/:name", delete_cluster)
 }
 
+// A cluster has no settings. Each host says which cluster it's in.
+data ClusterSettings is Json {}
 pub data Cluster is Json, Row { name: Name }
 
 fn list_clusters(caller: SignedIn<User>, paging: Paging) -> Page<Cluster> {
   db.page<Cluster>(access.clusters(caller), "name", paging.page())
 }
 
-fn put_cluster(caller: Platform, edit tx: Tx, name: Name) -> Cluster {
+fn put_cluster(
+  caller: Platform,
+  edit tx: Tx,
+  name: Name,
+  body: http.Body,
+  new: http.Later<ClusterSettings>,
+) -> Cluster {
+  // The body is optional. Reading it refuses anything but an empty object.
+  if not body.bytes.is_empty() { _ = new.read() }
+
   tx.execute("""
     insert into {access.clusters_to_edit(caller)} (name) values ({name})
     on conflict (name) do nothing
