@@ -2,23 +2,10 @@
 
 ## Open questions about the spec
 
-- **When does a workload have its recovery site?** The spec doesn't say. Here it takes one recovery
-  link, straight from the workload's host or cluster to the whole site, and the workload has to run
-  outside the site. A chain of links doesn't count, since a stop on the way can be down too. So that
-  a site can't be named and then quietly go unprotected, a write that would leave a workload without
-  its site is refused.
-- **Is sharing a cluster a kind of link?** Here it is, and is called `cluster`. A contract that
-  doesn't count it treats a workload as pinned to its host.
-- **What does a contract cover?** One product, at one price for each core. There are no core
-  factors, minimums, currencies or periods.
-- **Which hosts can take a moved workload?** The spec gives no capacities, so any host that keeps
-  its recovery site. That can be a move from 64 cores to a host of 1, or onto another workload's
-  recovery site. The alternative is to record each workload's size, or hosts to leave out.
-- **Are the limits high enough?** The spec gives none. A workload with 11 products is refused, as is
-  a 101st contract, and what isn't recorded isn't on the bill.
-- **How many people ask for suggestions at once?** Nothing rations them. With the quotas full, a
-  dozen requests for 100 can all time out, though bills are still answered. The alternative is to
-  run a few at a time and refuse the rest at once.
+- **Should a DELETE refuse a body?** It ignores one, so `DELETE /workloads/orders` with
+  `{"products":["bigdb"]}` deletes the whole workload, and not just that product. A write ignores a
+  query string too, as in `PUT /clusters/lab?hosts=prod-3`. The alternative is 400 for both, which
+  would break any client that sends them today.
 
 ## Rules that must always hold
 
@@ -37,6 +24,12 @@
 
 ## Other rules
 
+- A workload has its recovery site if it runs outside the site, and one recovery link leads straight from its host or cluster to all of the site. A chain of links doesn't count, since a stop on the way can be down too.
+- Sharing a cluster is a kind of link, called `cluster`. A contract that doesn't count it treats a workload as pinned to its host.
+- A contract is one product at one price for each core. There are no core factors, minimums, currencies or periods.
+- A suggested move takes no account of a host's capacity. It can go to any host that keeps the workload's recovery site, including another workload's site.
+- The limits in README.md are high enough, and a write that would pass one is refused.
+- Suggestions aren't rationed, though many requests for them at once can all time out.
 - A link from a cluster can be taken from any of its hosts, and a link to a cluster reaches all of them. Moves of different kinds chain, as long as the contract counts each.
 - A contract that counts migration and not `cluster` still pays for a whole cluster if a link leads back into it.
 - A recovery link that a contract counts is charged whether or not the workload requires that site.

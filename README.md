@@ -71,7 +71,9 @@ A PUT can only leave out `cluster` or `recovery_site` if the record is new or ha
 | `POST /preview` | For a link's body, the bill before and after, and the hosts that it adds. Nothing is saved |
 | `GET /suggestions?limit=20` | Up to 100 changes, largest saving first. Each is priced alone, so their savings don't add up |
 
-Bad input gets 400. A write gets 409 if it names something that isn't recorded, deletes something that's in use, passes a quota, or would leave a workload without its recovery site. NOTES.md has the finer rules, and the questions that the spec left open.
+A suggested move takes no account of a host's capacity. It can go from 64 cores to a host of 1, so check that the workload fits.
+
+Bad input gets 400. A write gets 409 if it names something that isn't recorded, deletes something that's in use, passes a quota, or would leave a workload without its recovery site. NOTES.md has the finer rules, and any open question.
 
 ## What's proved, and what's tested
 
