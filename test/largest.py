@@ -98,6 +98,11 @@ def try_shape(shape, suggestion_count):
         assert call("GET", f"/{path}")["items"]
         assert "at most" in call("PUT", f"/{path}/one-too-many", body, status=409)["error"]
 
+    assert name("c", 0) in call("PUT", f"/hosts/{name('h', 0)}", {"cores": 1}, status=409)["error"]
+    if site := workloads[0][1]:
+        moved = {"host": name("h", 1), "products": []}
+        assert site["host"] in call("PUT", f"/workloads/{name('w', 0)}", moved, status=409)["error"]
+
     call("PUT", f"/hosts/{name('h', 0)}", {"cores": CORES, "cluster": name("c", 0)})
     bill = call("GET", "/bill")
     assert bill["total"] == PRICE * sum(line["charged_cores"] for line in bill["products"])
