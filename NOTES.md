@@ -2,17 +2,14 @@
 
 ## Open questions about the spec
 
-- **Should a DELETE refuse a body?** It ignores one, so `DELETE /workloads/orders` with
-  `{"products":["bigdb"]}` deletes the whole workload, and not just that product. A write ignores a
-  query string too, as in `PUT /clusters/lab?hosts=prod-3`. The alternative is 400 for both, which
-  would break any client that sends them today.
+None.
 
 ## Rules that must always hold
 
 1. We're charged for every host that a product could run on, and for no other.
 2. A host's cores are charged once for each product, however many installations can reach it.
 3. Only the kinds of link that a contract counts are followed.
-4. A preview shows the bill that we'd get by adding the link, and saves nothing.
+4. A link's preview shows the bill that we'd get by adding the link, and saves nothing.
 5. If we follow a suggestion, the bill falls by exactly what it said, to the cent.
 6. No suggestion takes away a workload's required recovery site.
 7. Platform teams can't change a contract, and finance staff can't change the infrastructure.
@@ -21,6 +18,9 @@
 10. Once an account has been deleted or given a new token, nothing more is saved with its old token.
 11. A workload's recovery site, or a host's cluster, is only changed or removed by a request that says so, or that deletes that record. That's so even when two people write to the record at once.
 12. A refused write changes nothing.
+13. A plan is saved whole or not at all, and no report shows part of one. Once saved, it leaves exactly the bill that we agreed to, even if someone else is writing at that moment.
+14. A plan's preview gives exactly the figures, or the 409, that applying it to the same records with the right total would give.
+15. No plan gets around a rule that holds for single writes.
 
 ## Other rules
 
@@ -40,6 +40,11 @@
 - A cut removes both directions of a two-way link. Splitting a cluster is never suggested.
 - Each workload gets at most one suggested move, to its cheapest host, whether or not a link leads there. It takes all of its products along.
 - Ties go to cuts before moves, and then by name. So does the choice between equally cheap hosts.
-- A preview is of adding a link, and not of replacing one. It ignores the quota on links.
+- A link's preview is of adding it, and not of replacing one. It ignores the quota on links.
 - Amounts are JSON numbers with two places, so a client should read them as decimals.
 - A write that's under way when its token ends is either refused, or saved before the admin gets their reply. So one account's writes take turns. A read that's under way may still finish.
+- A write with a query string, or a DELETE with any body but none or `{}`, gets 400. That comes after 401 and before 403. A `?` with nothing after it is no query string. Reads, including both previews, ignore a query that they have no use for.
+- Only the estate at the end of a plan is judged, quotas included, so the order of its changes never matters.
+- Each record that a plan lists is a change, and needs its role, even if it's put just as it's saved. An empty list is no change.
+- A plan's preview refuses `total_after`, as it would any field that it doesn't know.
+- While a plan is being applied, other plans and writes to the estate wait for it. Reads don't.
