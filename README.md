@@ -73,7 +73,7 @@ A PUT can only leave out `cluster` or `recovery_site` if the record is new or ha
 
 A suggested move takes no account of a host's capacity. It can go from 64 cores to a host of 1, so check that the workload fits.
 
-Bad input gets 400. A write gets 409 if it names something that isn't recorded, deletes something that's in use, passes a quota, or would leave a workload without its recovery site. NOTES.md has the finer rules, and any open question.
+Bad input gets 400, as does a write with a query string, or a DELETE with any body but none or `{}`. A write gets 409 if it names something that isn't recorded, deletes something that's in use, passes a quota, or would leave a workload without its recovery site. NOTES.md has the finer rules, and any open question.
 
 ## What's proved, and what's tested
 
@@ -101,7 +101,7 @@ These are **only tested:**
 - That a token gets its own account's role, that each route asks for the right role, and that only an admin can tell who has an account.
 - That nothing is saved with a token once it has ended, on any route, even by a request that had already begun.
 - That a PUT never removes a cluster or a recovery site by leaving it out, even if another write races it. Every kind of record is sent back with each choice of fields missing, and 200 drawn edits are compared with the plain version.
-- That no PUT or POST accepts a body with a field that it doesn't know, or one that isn't a JSON object.
+- That no PUT or POST accepts a body with a field that it doesn't know, or one that isn't a JSON object. That no write accepts a query string, and no DELETE a body but `{}`.
 - That a refused write changes nothing. Each write is one transaction, and the tests read the records back after refusals.
 - That checking a write reads only a few rows for each record, even if most links lead to one site.
 - That a bill never shows half of a write, even with crashes and lost replies.

@@ -18,6 +18,7 @@ import ./errors
 import ./hosts
 import ./links
 import ./reports
+import ./requests
 import ./workloads
 
 fn add_routes(edit router: http.Router<User>) {
@@ -44,7 +45,7 @@ fn main() {
     fail config.invalid("ADMIN_TOKEN", "it's under 16 bytes, so it could be guessed")
   }
 
-  http_config = http.Config { max_body: 65_536, staff_role: Int(Role.admin) }
+  http_config = http.Config { max_body: requests.max_body, staff_role: Int(Role.admin) }
 
   // Check the settings first, since a migration can't be undone.
   http_config.validate(host)
@@ -65,6 +66,7 @@ fn main() {
         request => access.sign_in(request, admin_token),
         errors.respond,
         add_routes,
+        order: requests.StrictWrites {},
       )
     }
   })

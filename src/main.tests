@@ -671,7 +671,7 @@ test "of two writes at once, one that leaves a place out never undoes what the o
   })
 }
 
-// ## What a body adds
+// ## What a request adds
 
 test "a cluster takes no body or an empty object, so hosts can't seem to join it that way" {
   with_server(() => {
@@ -721,6 +721,52 @@ test "no PUT or POST ignores any of its body" {
 
         expect every_record() == before
         expect admin().call(method, path, good).status() == 200
+      }
+    }
+  })
+}
+
+test "a product can't seem to be uninstalled by a DELETE's body, or a host to join by a query" {
+  with_server(() => {
+    put_protected_database()
+    before = every_record()
+    expect admin().call("DELETE", "/workloads/orders", `{"products":["bigdb"]}`).status() == 400
+    expect admin().put("/clusters/lab?hosts=prod-1", "").status() == 400
+    expect anonymous().call("DELETE", "/workloads/orders", "[]").status() == 401
+    expect anonymous().put("/clusters/lab?hosts=prod-1", "").status() == 401
+    expect every_record() == before
+
+    put("/clusters/lab?", "")
+    expect admin().post("/preview?a=1", link("recovery", host("dr-1"), cluster("lab"))).status()
+      == 200
+  })
+}
+
+// This finds each route by itself, including any that's added later.
+test "no write ignores a query string, and no DELETE a body" {
+  with_server(() => {
+    put_prod_and_dr()
+    for (method, pattern) in served_routes() {
+      if method == "GET" or pattern == "/preview" { continue }
+      (_, sample) = sample_write(pattern)
+      path = fill_in_path(pattern, ["spare"])[0]
+      good_bodies: List<Text> = if method == "DELETE" { ["", `{}`, `{ }`] } else { [sample] }
+      for good in good_bodies {
+        if method == "DELETE" { put(path, sample) } else { _ = admin().delete(path) }
+        before = every_record()
+        for query in ["dry_run=true", "a", "=", "&", "?"] {
+          expect admin().call(method, "{path}?{query}", good).status() == 400
+        }
+
+        if method == "DELETE" {
+          for body in spoiled_bodies(`{}`) {
+            expect admin().call(method, path, body).status() == 400
+          }
+        }
+
+        expect every_record() == before
+        expect admin().call(method, path, good).status()
+          == if method == "DELETE" { 204 } else { 200 }
       }
     }
   })
@@ -1154,10 +1200,11 @@ test "once a token has ended, no request that began with it changes anything" {
     put_prod_and_dr()
     for (method, pattern) in served_routes() {
       if method == "GET" or pattern == "/preview" { continue }
-      (least_role, body) = sample_write(pattern)
+      (least_role, sample) = sample_write(pattern)
+      body: Text = if method == "DELETE" { `{}` } else { sample }
       path = fill_in_path(pattern, ["spare"])[0]
       for role in [least_role, "admin"] {
-        if method == "DELETE" { put(path, body) } else { _ = admin().delete(path) }
+        if method == "DELETE" { put(path, sample) } else { _ = admin().delete(path) }
         var before = List<Text>()
         status = send_slowly(add_account("eve", role), method, path, body, () => {
           end_token("eve", role, ending)

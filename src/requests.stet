@@ -1,0 +1,38 @@
+// Refuses a write that says more than its route would read, since ignoring part of it could change
+// the wrong thing. Every request comes through here, so this covers routes that are added later.
+import error
+import json { Json }
+import server/http
+import ./access { User }
+
+pub const max_body = 65_536
+
+data NoFields is Json {}
+
+pub data StrictWrites {}
+
+pub StrictWrites is http.Order<User> {
+  fn answer(self, edit arrived: http.Arrived<User>, steps: http.OrderSteps<User>) -> http.Response {
+    arrived.require_path()
+    route = arrived.require_route()
+    if route.writes {
+      arrived.require_caller()
+      error.check(not has_query(arrived.request().target()), "A write takes no query string.")
+    }
+
+    if route.method == "DELETE" {
+      arrived.read_body(steps, max_body)
+      error.check(says_nothing(arrived.body()), "A DELETE takes no body, or an empty object.")
+    }
+
+    arrived.run(steps, route)
+  }
+}
+
+fn has_query(target: Str) -> Bool { target.cut('?').1 is some(query) and not query.is_empty() }
+
+fn says_nothing(body: [u8]) -> Bool {
+  if body.is_empty() { return true }
+  _ = json.decode_strict<NoFields>(body) catch _ { return false }
+  true
+}
