@@ -57,6 +57,45 @@ pub fn is_protected(estate: Estate, workload: Workload) -> Bool {
     and estate.links.any(link => fails_over(estate, link, workload.host, site))
 }
 
+// The start and the end of each way that a recovery link can be taken.
+fn failovers(estate: Estate) -> Set<(Place, Place)> {
+  var ends = Set<(Place, Place)>()
+  for link in estate.links {
+    if link.kind is not :recovery { continue }
+    ends.add((link.from, link.to))
+    if link.two_way { ends.add((link.to, link.from)) }
+  }
+
+  ends
+}
+
+// The cluster of a host that's in one, and otherwise the place itself.
+fn widened(estate: Estate, place: Place) -> Place {
+  if place is :host(host) and estate.hosts[host].cluster is some(cluster) {
+    :cluster(cluster)
+  } else {
+    place
+  }
+}
+
+// Like `is_protected`, but it looks the link up by its ends, and doesn't search for it.
+fn is_protected_by(estate: Estate, workload: Workload, ends: Set<(Place, Place)>) -> Bool {
+  site = workload.recovery_site else return true
+  here = Place.host(workload.host)
+  if not has_host(estate, site) or encloses(estate, site, here) { return false }
+  (around_here, around_site) = (widened(estate, here), widened(estate, site))
+  ends.has((here, site))
+    or ends.has((here, around_site))
+    or ends.has((around_here, site))
+    or ends.has((around_here, around_site))
+}
+
+// The position of the first workload that doesn't have its site.
+pub fn first_unprotected(estate: Estate) -> Size? {
+  ends = failovers(estate)
+  estate.workloads.find_where(workload => not is_protected_by(estate, workload, ends))
+}
+
 // The hosts on which the workload would have its site, in order.
 pub fn safe_hosts(estate: Estate, workload: Workload) -> List<Size> {
   site = workload.recovery_site else return List.filled_by(estate.hosts.size, host => host)

@@ -40,6 +40,25 @@ test "a host is safe for a site just when the plain version can recover from it"
   expect safe_count > 5_000
 }
 
+test "the first workload without its site is the plain version's" {
+  var lost_count = 0
+  for seed in 0..2_000 {
+    var rng = random.new(u64(seed))
+    estate = model.random_estate_with_a_site(edit rng)
+    for kind in model.EditKind.all {
+      edited = model.with_edit(estate, model.random_edit(edit rng, estate, kind))
+      first = edited.workloads.find_where(workload => {
+        workload.recovery_site is some(site) and not model.can_recover(edited, workload.host, site)
+      })
+
+      expect first_unprotected(edited) == first
+      if first is not none { lost_count += 1 }
+    }
+  }
+
+  expect 3_000 < lost_count < 13_000
+}
+
 test "neither an empty cluster nor a link to each of a cluster's hosts gives a workload its site" {
   ends: List<Place> = [:host(1), :host(2), :cluster(1)]
   estate = Estate {
