@@ -248,6 +248,11 @@ pub fn with_awkward_names(edit rng: random.Rng, take estate: Estate) -> Estate {
   }
 }
 
+pub fn random_named_estate(edit rng: random.Rng) -> Estate {
+  drawn = random_estate(edit rng)
+  with_awkward_names(edit rng, drawn)
+}
+
 // ## Random edits
 
 // A record that's put in place of the one at a position.

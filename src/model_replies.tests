@@ -104,3 +104,47 @@ pub fn suggestions(estate: Estate, limit: Size) -> Text {
 
   "\{\"total\":{total(estate)},\"suggestions\":{array(lines)}}"
 }
+
+// A product's cost, its cores and the names of its hosts.
+fn charged(estate: Estate, name: Str) -> (Money, Int, Set<Text>) {
+  for product, contract in estate.contracts {
+    if contract.product != name { continue }
+    reached = model.reached(estate, product)
+    cores = cores_of(estate, reached)
+    names: List<Text> = reached.keys().map(host => estate.hosts[host].name)
+    return (cost_of(estate, product, cores), cores, Set.of(names))
+  }
+
+  (0, 0, Set<Text>())
+}
+
+// The reply to a plan that makes one estate into the other.
+pub fn comparison(before: Estate, after: Estate) -> Text {
+  var names: List<Text> = (before.contracts + after.contracts).map(contract => contract.product)
+  names.sort()
+  names.dedup()
+
+  var lines = List<Text>()
+  for name in names {
+    (cost_before, cores_before, hosts_before) = charged(before, name)
+    (cost_after, cores_after, hosts_after) = charged(after, name)
+    if cost_before == cost_after and cores_before == cores_after and hosts_before == hosts_after {
+      continue
+    }
+
+    lines.push(
+      json.object()
+        .put("product", name)
+        .put("cost_before", cost_before)
+        .put("cost_after", cost_after)
+        .put("cores_before", cores_before)
+        .put("cores_after", cores_after)
+        .put("added_hosts", hosts_after.difference(hosts_before).keys().sorted())
+        .put("removed_hosts", hosts_before.difference(hosts_after).keys().sorted())
+        .finish()
+    )
+  }
+
+  "\{\"total_before\":{total(before)},\"total_after\":{total(after)},"
+    + "\"increase\":{total(after) - total(before)},\"products\":{array(lines)}}"
+}
