@@ -14,7 +14,7 @@ pub fn add_routes(edit router: http.Router<User>) {
   router.change("DELETE /contracts/:product", delete_contract)
 }
 
-data Terms is Json { price_per_core: Price, counts: List<Kind> }
+pub data Terms is Json { price_per_core: Price, counts: List<Kind> }
 
 fn list_contracts(caller: SignedIn<User>, paging: Paging) -> Page<Contract> {
   db.page<Contract>(access.contracts(caller), "product", paging.page())

@@ -17,7 +17,7 @@ pub fn add_routes(edit router: http.Router<User>) {
 }
 
 // `cluster` is none if it was left out, and some(none) if it was null.
-data HostSettings is Json { cores: Cores, cluster: Name?? }
+pub data HostSettings is Json { cores: Cores, cluster: Name?? }
 pub data Host is Json, Row { name: Name, cores: Cores, cluster: Name? }
 
 fn list_hosts(caller: SignedIn<User>, paging: Paging) -> Page<Host> {

@@ -16,10 +16,10 @@ pub fn add_routes(edit router: http.Router<User>) {
   router.change("DELETE /workloads/:name", delete_workload)
 }
 
-type Products = List<Name> where it.size <= 10, "can list at most 10 products"
+pub type Products = List<Name> where it.size <= 10, "can list at most 10 products"
 
 // `recovery_site` is none if it was left out, and some(none) if it was null.
-data WorkloadSettings is Json { host: Name, products: Products, recovery_site: PlaceName?? }
+pub data WorkloadSettings is Json { host: Name, products: Products, recovery_site: PlaceName?? }
 data Workload is Json { name: Name, host: Name, products: List<Name>, recovery_site: PlaceName? }
 
 pub data WorkloadRow is Row {

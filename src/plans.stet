@@ -1,0 +1,68 @@
+// A plan is several changes, which are priced as one and saved as one.
+import error
+import format { Flat }
+import json { Json }
+import ./clusters { Cluster }
+import ./contracts { Terms }
+import ./hosts { HostSettings }
+import ./links { LinkSettings }
+import ./names { Name }
+import ./workloads { WorkloadSettings }
+
+const max_changes = 500
+
+// Each is a PUT's body, with the name that would be in its path.
+pub data HostPut { name: Name, settings: Flat<HostSettings> }
+pub data LinkPut { name: Name, settings: Flat<LinkSettings> }
+pub data WorkloadPut { name: Name, settings: Flat<WorkloadSettings> }
+pub data ContractPut { product: Name, terms: Flat<Terms> }
+
+pub data Puts {
+  clusters: List<Cluster> = [],
+  hosts: List<HostPut> = [],
+  links: List<LinkPut> = [],
+  workloads: List<WorkloadPut> = [],
+  contracts: List<ContractPut> = [],
+}
+
+// Some records of each kind, by name.
+pub data Names {
+  clusters: List<Name> = [],
+  hosts: List<Name> = [],
+  links: List<Name> = [],
+  workloads: List<Name> = [],
+  contracts: List<Name> = [],
+}
+
+pub data Plan is Json { put: Puts = Puts {}, delete: Names = Names {} }
+
+pub fn Puts.names(self) -> Names {
+  Names {
+    clusters: @clusters.map(cluster => cluster.name),
+    hosts: @hosts.map(host => host.name),
+    links: @links.map(link => link.name),
+    workloads: @workloads.map(workload => workload.name),
+    contracts: @contracts.map(contract => contract.product),
+  }
+}
+
+// Records of different kinds can share a name, but not a path.
+pub fn Names.paths(self) -> List<Text> {
+  @clusters.map(name => "/clusters/{name}")
+    + @hosts.map(name => "/hosts/{name}")
+    + @links.map(name => "/links/{name}")
+    + @workloads.map(name => "/workloads/{name}")
+    + @contracts.map(name => "/contracts/{name}")
+}
+
+// Fails with 400 for what's wrong with the plan itself, whatever is saved.
+pub fn Plan.validate(self) {
+  paths = @put.names().paths() + @delete.paths()
+  error.check(1 <= paths.size <= max_changes, "A plan has to have 1 to {max_changes} changes.")
+  error.check(Set.of(paths).size == paths.size, "A plan can't change a record twice.")
+  for at, link in @put.links {
+    link.settings.value.validate() catch e {
+      fail error.with_field(e, "put.links[{at}].{error.field_of(e)}")
+    }
+  }
+}
