@@ -16,19 +16,24 @@ pub fn add_routes(edit router: http.Router<User>) {
 
 pub data Terms is Json { price_per_core: Price, counts: List<Kind> }
 
+pub fn Terms.row(self, product: Name) -> Contract {
+  counts = Kind.all.filter(kind => @counts.has(kind))
+  Contract { product, price_per_core: @price_per_core, counts }
+}
+
 fn list_contracts(caller: SignedIn<User>, paging: Paging) -> Page<Contract> {
   db.page<Contract>(access.contracts(caller), "product", paging.page())
 }
 
 fn put_contract(caller: Finance, edit tx: Tx, product: Name, terms: Terms) -> Contract {
-  counts = Kind.all.filter(kind => terms.counts.has(kind))
+  contract = terms.row(product)
   tx.execute("""
     insert into {access.contracts_to_edit(caller)} (product, price_per_core, counts)
-    values ({product}, {terms.price_per_core}, {counts}::text[])
+    values ({product}, {contract.price_per_core}, {contract.counts}::text[])
     on conflict (product) do update
     set price_per_core = excluded.price_per_core, counts = excluded.counts
     """)
-  Contract { product, price_per_core: terms.price_per_core, counts }
+  contract
 }
 
 fn delete_contract(caller: Finance, edit tx: Tx, product: Name) {

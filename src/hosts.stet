@@ -20,6 +20,10 @@ pub fn add_routes(edit router: http.Router<User>) {
 pub data HostSettings is Json { cores: Cores, cluster: Name?? }
 pub data Host is Json, Row { name: Name, cores: Cores, cluster: Name? }
 
+pub fn HostSettings.row(self, name: Name) -> Host {
+  Host { name, cores: @cores, cluster: @cluster else none }
+}
+
 fn list_hosts(caller: SignedIn<User>, paging: Paging) -> Page<Host> {
   db.page<Host>(access.hosts(caller), "name", paging.page())
 }
@@ -33,13 +37,13 @@ fn put_host(caller: Platform, edit tx: Tx, name: Name, new: HostSettings) -> Hos
     fail errors.field_left_out("cluster", :cluster(saved))
   }
 
-  cluster = new.cluster else none
+  host = new.row(name)
   tx.execute("""
     insert into {access.hosts_to_edit(caller)} (name, cores, cluster)
-    values ({name}, {new.cores}, {cluster})
+    values ({name}, {host.cores}, {host.cluster})
     on conflict (name) do update set cores = excluded.cores, cluster = excluded.cluster
     """)
-  Host { name, cores: new.cores, cluster }
+  host
 }
 
 fn delete_host(caller: Platform, edit tx: Tx, name: Name) {

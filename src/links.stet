@@ -42,6 +42,18 @@ pub data LinkRow is Row {
   two_way: Bool,
 }
 
+pub fn LinkSettings.row(self, name: Name) -> LinkRow {
+  LinkRow {
+    name,
+    kind: @kind,
+    from_host: @from.host_column(),
+    from_cluster: @from.cluster_column(),
+    to_host: @to.host_column(),
+    to_cluster: @to.cluster_column(),
+    two_way: @two_way,
+  }
+}
+
 pub fn LinkRow.link(self) -> Link {
   from = places.from_columns(@from_host, @from_cluster) else panic("a link has a start")
   to = places.from_columns(@to_host, @to_cluster) else panic("a link has an end")

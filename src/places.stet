@@ -6,6 +6,13 @@ import ./names { Name }
 pub type PlaceName = host(Name) | cluster(Name)
 pub PlaceName is Json
 
+pub fn PlaceName.path(self) -> Text {
+  match self {
+    :host(name) => "/hosts/{name}"
+    :cluster(name) => "/clusters/{name}"
+  }
+}
+
 // A table keeps a place in two columns, so that each can have a foreign key.
 pub fn PlaceName.host_column(self) -> Name? {
   if self is :host(name) { name } else { none }

@@ -30,6 +30,17 @@ pub data WorkloadRow is Row {
   site_cluster: Name?,
 }
 
+pub fn WorkloadSettings.row(self, name: Name) -> WorkloadRow {
+  site = @recovery_site else none
+  WorkloadRow {
+    name,
+    host: @host,
+    products: Set.of(@products).keys().sorted(),
+    site_host: site?.host_column(),
+    site_cluster: site?.cluster_column(),
+  }
+}
+
 pub fn WorkloadRow.recovery_site(self) -> PlaceName? {
   places.from_columns(@site_host, @site_cluster)
 }
@@ -70,23 +81,22 @@ fn put_workload(caller: Platform, edit tx: Tx, name: Name, new: WorkloadSettings
     fail errors.field_left_out("recovery_site", saved)
   }
 
-  site = new.recovery_site else none
+  row = new.row(name)
   tx.execute("""
     insert into {access.workloads_to_edit(caller)} (name, host, site_host, site_cluster)
-    values ({name}, {new.host}, {site?.host_column()}, {site?.cluster_column()})
+    values ({name}, {row.host}, {row.site_host}, {row.site_cluster})
     on conflict (name) do update
     set host = excluded.host, site_host = excluded.site_host, site_cluster = excluded.site_cluster
     """)
 
-  products = Set.of(new.products).keys().sorted()
   installations = access.installations_to_edit(caller)
   tx.execute("delete from {installations} where workload = {name}")
-  _ = tx.insert_all(installations, products.map(product => Installation {
+  _ = tx.insert_all(installations, row.products.map(product => Installation {
     workload: name,
     product,
   }))
 
-  Workload { name, host: new.host, products, recovery_site: site }
+  Workload { name, host: row.host, products: row.products, recovery_site: row.recovery_site() }
 }
 
 fn delete_workload(caller: Platform, edit tx: Tx, name: Name) {

@@ -1,0 +1,150 @@
+// Works out what a plan would leave, or why it's refused. Previewing and applying both ask here.
+// Only the estate at the end is judged, so the order of the changes never matters.
+import ./estate { Estate, Money }
+import ./loading { Records }
+import ./names { Name }
+import ./places { PlaceName }
+import ./plans { Plan }
+import ./recovery
+
+// The database keeps the same quotas, by its migrations.
+pub table Quota | most: Int {
+  clusters      | 2_000
+  hosts         | 5_000
+  links         | 10_000
+  workloads     | 10_000
+  contracts     | 100
+}
+
+pub type OptionalField = cluster | recovery_site
+
+// They're in the order that they're looked for. A `record` is a path.
+pub type Refusal =
+  | field_left_out(record: Text, field: OptionalField, saved: PlaceName)
+  | not_recorded(record: Text)
+  | in_use(record: Text)
+  | recovery_site_lost(record: Text)
+  | over_quota(Quota)
+  | bill_changed(total_after: Money)
+
+// The rows of one kind that a plan leaves, in order of name.
+fn merged<Row: Copy + Owned>(
+  saved: [Row],
+  put: List<Row>,
+  deleted: [Name],
+  name_of: fn(Row) -> Text,
+) -> List<Row> {
+  var changed = Set.of(put.map(name_of))
+  for name in deleted { changed.add(name) }
+  (saved.filter(row => not changed.has(name_of(row))) + put).sorted_by(name_of)
+}
+
+// They may name records that aren't among them.
+fn records_after(saved: Records, plan: Plan) -> Records {
+  Plan { put, delete } = plan
+  hosts = put.hosts.map(host => host.settings.value.row(host.name))
+  links = put.links.map(link => link.settings.value.row(link.name))
+  contracts = put.contracts.map(contract => contract.terms.value.row(contract.product))
+  workloads = put.workloads.map(workload => workload.settings.value.row(workload.name))
+  Records {
+    clusters: merged(saved.clusters, put.clusters, delete.clusters, row => row.name),
+    hosts: merged(saved.hosts, hosts, delete.hosts, row => row.name),
+    links: merged(saved.links, links, delete.links, row => row.name),
+    contracts: merged(saved.contracts, contracts, delete.contracts, row => row.product),
+    workloads: merged(saved.workloads, workloads, delete.workloads, row => row.name),
+  }
+}
+
+// The paths of hosts come before those of workloads, and each list is in order of name.
+fn first_left_out(saved: Records, plan: Plan) -> Refusal? {
+  silent_hosts = plan.put.hosts.filter(host => host.settings.value.cluster is none)
+  for host in saved.hosts {
+    if host.cluster is some(cluster) and silent_hosts.any(put => put.name == host.name) {
+      return :field_left_out("/hosts/{host.name}", :cluster, :cluster(cluster))
+    }
+  }
+
+  silent_workloads = plan.put.workloads.filter(put => put.settings.value.recovery_site is none)
+  for workload in saved.workloads {
+    site = workload.recovery_site() else continue
+    if silent_workloads.any(put => put.name == workload.name) {
+      return :field_left_out("/workloads/{workload.name}", :recovery_site, site)
+    }
+  }
+
+  none
+}
+
+fn paths_of(records: Records) -> Set<Text> {
+  var paths = Set<Text>()
+  for row in records.clusters { paths.add("/clusters/{row.name}") }
+  for row in records.hosts { paths.add("/hosts/{row.name}") }
+  for row in records.links { paths.add("/links/{row.name}") }
+  for row in records.workloads { paths.add("/workloads/{row.name}") }
+  for row in records.contracts { paths.add("/contracts/{row.product}") }
+  paths
+}
+
+// The paths of the records that name one which isn't there.
+fn dangling(records: Records) -> List<Text> {
+  known = paths_of(records)
+  var paths = List<Text>()
+  for host in records.hosts {
+    if host.cluster is some(cluster) and not known.has("/clusters/{cluster}") {
+      paths.push("/hosts/{host.name}")
+    }
+  }
+
+  for row in records.links {
+    link = row.link()
+    if not known.has(link.from.path()) or not known.has(link.to.path()) {
+      paths.push("/links/{link.name}")
+    }
+  }
+
+  for workload in records.workloads {
+    if not known.has("/hosts/{workload.host}")
+        or workload.products.any(product => not known.has("/contracts/{product}"))
+        or (workload.recovery_site() is some(site) and not known.has(site.path())) {
+      paths.push("/workloads/{workload.name}")
+    }
+  }
+
+  paths
+}
+
+fn check_names(saved: Records, plan: Plan, after: Records) {
+  (existing, put, broken) = (paths_of(saved), Set.of(plan.put.names().paths()), dangling(after))
+  unknown = plan.delete.paths().filter(path => not existing.has(path))
+    + broken.filter(path => put.has(path))
+  if unknown.min() is some(path) { fail Refusal.not_recorded(path) }
+  if broken.min() is some(path) { fail Refusal.in_use(path) }
+}
+
+fn Quota.used(self, estate: Estate) -> Int {
+  match self {
+    :clusters => estate.clusters.size
+    :hosts => estate.hosts.size
+    :links => estate.links.size
+    :workloads => estate.workloads.size
+    :contracts => estate.contracts.size
+  }
+}
+
+// The plan has to have passed `validate`.
+pub fn estate_after(saved: Records, plan: Plan) -> Estate {
+  if first_left_out(saved, plan) is some(refusal) { fail refusal }
+  records = records_after(saved, plan)
+  check_names(saved, plan, records)
+
+  after = records.estate()
+  if recovery.first_unprotected(after) is some(at) {
+    fail Refusal.recovery_site_lost("/workloads/{after.workloads[at].name}")
+  }
+
+  for quota in Quota.all {
+    if quota.used(after) > quota.most { fail Refusal.over_quota(quota) }
+  }
+
+  after
+}
