@@ -36,18 +36,25 @@ fn reply_with_sentence(
   http.json(failure.status, body.finish())
 }
 
-// The body has no `field`, and saving it as it is would remove `saved`.
-pub fn field_left_out(field: Literal, saved: PlaceName) -> error.Error {
-  place = match saved {
+const left_out: Literal =
+  `was left out, but is saved as {place}. Send it again, or null to remove it.`
+
+fn in_words(place: PlaceName) -> Text {
+  match place {
     :host(name) => "host {name}"
     :cluster(name) => "cluster {name}"
   }
+}
 
-  error.with_sentence(
-    error.with_field(error.conflict(code: "field_left_out"), field),
-    `was left out, but is saved as {place}. Send it again, or null to remove it.`,
-    [("place", place)],
-  )
+// The body has no `field`, and saving it as it is would remove `saved`.
+pub fn field_left_out(field: Literal, saved: PlaceName) -> error.Error {
+  failure = error.with_field(error.conflict(code: "field_left_out"), field)
+  error.with_sentence(failure, left_out, [("place", in_words(saved))])
+}
+
+// The message that `field_left_out` is sent with.
+pub fn left_out_message(field: Str, saved: PlaceName) -> Text {
+  "{field}: {left_out.replace(`{place}`, in_words(saved))}"
 }
 
 pub fn not_recorded() -> error.Error {

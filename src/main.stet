@@ -17,6 +17,7 @@ import ./database
 import ./errors
 import ./hosts
 import ./links
+import ./plan_routes
 import ./reports
 import ./requests
 import ./workloads
@@ -32,6 +33,7 @@ fn add_routes(edit router: http.Router<User>) {
   contracts.add_routes(edit router)
   workloads.add_routes(edit router)
   reports.add_routes(edit router)
+  plan_routes.add_routes(edit router)
   router.health("/healthz", () => true)
 }
 

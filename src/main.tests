@@ -747,7 +747,7 @@ test "no write ignores a query string, and no DELETE a body" {
   with_server(() => {
     put_prod_and_dr()
     for (method, pattern) in served_routes() {
-      if method == "GET" or pattern == "/preview" { continue }
+      if method == "GET" or pattern.ends_with("/preview") { continue }
       (_, sample) = sample_write(pattern)
       path = fill_in_path(pattern, ["spare"])[0]
       good_bodies: List<Text> = if method == "DELETE" { ["", `{}`, `{ }`] } else { [sample] }
@@ -1096,6 +1096,131 @@ test "each report is the plain version's, and each preview and suggestion comes 
   })
 }
 
+// ## Plans
+
+// The bill is 11,120.72, and moving either database alone saves nothing.
+fn put_two_databases() {
+  for name in ["prod", "dr", "pod", "vault"] { put("/clusters/{name}", "") }
+  for (name, cores) in [
+    ("prod-1", 8),
+    ("prod-2", 64),
+    ("dr-1", 32),
+    ("pod-1", 16),
+    ("vault-1", 16),
+  ] {
+    put("/hosts/{name}", json.object().put("cores", cores).put("cluster", name.cut('-').0).finish())
+  }
+
+  put("/links/prod-dr", link("recovery", cluster("prod"), cluster("dr")))
+  put("/contracts/bigdb", `{"price_per_core":100.00,"counts":["cluster","migration","recovery"]}`)
+  put("/contracts/mail", `{"price_per_core":10.01,"counts":["cluster"]}`)
+  put("/workloads/orders", workload("prod-1", ["bigdb"], cluster("dr")))
+  put("/workloads/hr", workload("prod-2", ["bigdb"], cluster("dr")))
+  put("/workloads/post", workload("prod-1", ["mail"]))
+}
+
+// A PUT's body as a plan lists it.
+fn named(name: Str, body: Str) -> Text { "\{\"name\":\"{name}\",{body[1..]}" }
+
+fn on_pod(name: Str) -> Text { named(name, workload("pod-1", ["bigdb"], cluster("vault"))) }
+
+fn pod_plan_with(moved: [Text], deleted: Str = `{"links":["prod-dr"]}`) -> Text {
+  new_link = named("pod-vault", link("recovery", cluster("pod"), cluster("vault")))
+  "\{\"put\":\{\"links\":[{new_link}],\"workloads\":[{moved.join(",")}]},\"delete\":{deleted}}"
+}
+
+fn pod_plan() -> Text { pod_plan_with([on_pod("orders"), on_pod("hr")]) }
+
+const pod_reply: Text =
+  `{"total_before":11120.72,"total_after":3920.72,"increase":-7200.00,"products":[`
+    + `{"product":"bigdb","cost_before":10400.00,"cost_after":3200.00,"cores_before":104,`
+    + `"cores_after":32,"added_hosts":["pod-1","vault-1"],"removed_hosts":["dr-1","prod-1","prod-2"]}]}`
+
+fn preview(plan: Str) -> Reply { admin().post("/plans/preview", plan) }
+
+test "anyone who's signed in can preview a plan, and that saves nothing" {
+  with_server(() => {
+    put_two_databases()
+    staff = [add_account("fay", "finance"), add_account("pat", "platform")]
+    before = every_record()
+    for client in staff {
+      expect client.post("/plans/preview", pod_plan()).body == pod_reply
+    }
+
+    expect anonymous().post("/plans/preview", pod_plan()).status() == 401
+    expect every_record() == before and total() == "11120.72"
+  })
+}
+
+// The plan is refused, and nothing changes.
+fn plan_refusal(plan: Str) -> Reply {
+  before = every_record()
+  previewed = preview(plan)
+  expect every_record() == before
+  previewed
+}
+
+fn expect_plan_refused(plan: Str, code: Str, record: Str) {
+  reply = plan_refusal(plan)
+  expect refusal(reply) == code and reply.text_at("record") == record
+}
+
+test "a plan's refusal names the first record that's at fault" {
+  with_server(() => {
+    put_two_databases()
+    expect_plan_refused(pod_plan_with([on_pod("orders")]), "recovery_site_lost", "/workloads/hr")
+
+    forgetful =
+      pod_plan_with([on_pod("orders"), `{"name":"hr","host":"pod-1","products":["bigdb"]}`])
+    expect_plan_refused(forgetful, "field_left_out", "/workloads/hr")
+    expect_left_out(plan_refusal(forgetful), "recovery_site", "cluster dr")
+    expect_left_out(
+      plan_refusal(`{"put":{"hosts":[{"name":"dr-1","cores":1}]}}`),
+      "cluster",
+      "cluster dr",
+    )
+    with_null = pod_plan_with([on_pod("orders"), named("hr", workload("pod-1", ["bigdb"]))])
+    expect preview(with_null).body == pod_reply
+
+    without_vault = pod_plan_with(
+      [on_pod("orders"), on_pod("hr")],
+      `{"links":["prod-dr"],"clusters":["vault"],"hosts":["vault-1"]}`,
+    )
+    expect_plan_refused(without_vault, "not_recorded", "/links/pod-vault")
+    expect_plan_refused(`{"delete":{"hosts":["prod-1"]}}`, "in_use", "/workloads/orders")
+    expect_plan_refused(
+      `{"delete":{"hosts":["a"],"contracts":["z"]}}`,
+      "not_recorded",
+      "/contracts/z",
+    )
+  })
+}
+
+test "a plan that's bad input gets 400" {
+  with_server(() => {
+    put_two_databases()
+    too_many = List.filled_by(501, n => "\{\"name\":\"c{n}\"}").join(",")
+    prod_dr = named("prod-dr", link("recovery", cluster("prod"), cluster("dr")))
+    plans: List<Text> = [
+      `{"put":{}}`,
+      `{"put":{"clusters":[` + too_many + "]}}",
+      `{"put":{"links":[` + prod_dr + `]},"delete":{"links":["prod-dr"]}}`,
+      `{"delete":{"accounts":["pat"]}}`,
+      `{"delete":{"accounts":["pat"],"hosts":["pod-1"]}}`,
+      `{"put":{"hosts":[{"name":"esx-01","cores":0}]}}`,
+      `{"put":{"hosts":[{"name":"ESX-01","cores":1}]}}`,
+      `{"put":{"hosts":[{"name":"esx-01","cores":1,"clustre":"prod"}]}}`,
+      `{"put":{"clusters":[{"name":"lab","hosts":["prod-1"]}]}}`,
+    ]
+
+    for plan in plans { expect plan_refusal(plan).status() == 400 }
+
+    loop_link = named("l", link("recovery", host("dr-1"), host("dr-1")))
+    looped = plan_refusal(`{"put":{"links":[` + loop_link + "]}}")
+    expect looped.status() == 400 and looped.text_at("field") == "put.links[0].to"
+  })
+}
+
 // ## Races, faults and roles
 
 test "a link isn't deleted at the moment that a workload comes to need it" {
@@ -1184,6 +1309,7 @@ fn sample_write(pattern: Str) -> (Text, Text) {
     "/links/:name" => ("platform", link("recovery", host("prod-1"), host("dr-1")))
     "/workloads/:name" => ("platform", workload("dr-1", []))
     "/contracts/:product" => ("finance", `{"price_per_core":2,"counts":[]}`)
+    "/plans/preview" => ("finance", `{"put":{"clusters":[{"name":"spare"}]}}`)
     else => panic("every route that writes has a sample")
   }
 }
@@ -1199,7 +1325,7 @@ test "once a token has ended, no request that began with it changes anything" {
   with_server(() => {
     put_prod_and_dr()
     for (method, pattern) in served_routes() {
-      if method == "GET" or pattern == "/preview" { continue }
+      if method == "GET" or pattern.ends_with("/preview") { continue }
       (least_role, sample) = sample_write(pattern)
       body: Text = if method == "DELETE" { `{}` } else { sample }
       path = fill_in_path(pattern, ["spare"])[0]
@@ -1236,6 +1362,7 @@ fn set_up_staff(name: Str) -> Customer {
   _ = pat.put("/workloads/{name}", workload(name, ["{name}-db", "{name}-etl"], cluster(name)))
   _ = pat.put("/workloads/{name}-2", workload(name, ["{name}-db"], host("{name}-dr")))
   _ = fay.post("/preview", new_link)
+  _ = fay.post("/plans/preview", "\{\"delete\":\{\"links\":[\"{name}-back\"]}}")
   Customer {
     people: [pat, fay],
     staff: [admin()],
@@ -1282,6 +1409,7 @@ test "only an admin can tell who has an account" {
       _ = outsider.put("/workloads/auditor", workload("auditor", []))
       _ = outsider.put("/hosts/spare", `{"cores":1}`)
       _ = outsider.delete("/hosts/spare")
+      _ = outsider.post("/plans/preview", `{"delete":{"workloads":["auditor"]}}`)
     }
   })
 }
