@@ -158,3 +158,12 @@ pub fn installations(_: SignedIn<User>) -> sql.Rows<Installations> {
 pub fn installations_to_edit(_: Platform) -> sql.Writable<Installations, sql.Everyone> {
   Installations.rows()
 }
+
+// Waits for the writes that are under way, and holds up the rest until the transaction ends. Reads
+// go on. A workload is written before its installations, so this order can't deadlock with that.
+pub fn lock_estate(edit tx: Tx) {
+  tx.execute("""
+    lock table cluster, host, link, contract, workload, installation
+    in share row exclusive mode
+    """)
+}

@@ -31,14 +31,17 @@ fn put_cluster(
 ) -> Cluster {
   // The body is optional. Reading it refuses anything but an empty object.
   if not body.bytes.is_empty() { _ = new.read() }
+  save_cluster(caller, edit tx, name)
+  Cluster { name }
+}
 
+pub fn save_cluster(caller: Platform, edit tx: Tx, name: Name) {
   tx.execute("""
     insert into {access.clusters_to_edit(caller)} (name) values ({name})
     on conflict (name) do nothing
     """)
-  Cluster { name }
 }
 
-fn delete_cluster(caller: Platform, edit tx: Tx, name: Name) {
+pub fn delete_cluster(caller: Platform, edit tx: Tx, name: Name) {
   tx.must_change("delete from {access.clusters_to_edit(caller)} where name = {name}")
 }

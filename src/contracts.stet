@@ -25,7 +25,7 @@ fn list_contracts(caller: SignedIn<User>, paging: Paging) -> Page<Contract> {
   db.page<Contract>(access.contracts(caller), "product", paging.page())
 }
 
-fn put_contract(caller: Finance, edit tx: Tx, product: Name, terms: Terms) -> Contract {
+pub fn put_contract(caller: Finance, edit tx: Tx, product: Name, terms: Terms) -> Contract {
   contract = terms.row(product)
   tx.execute("""
     insert into {access.contracts_to_edit(caller)} (product, price_per_core, counts)
@@ -36,6 +36,6 @@ fn put_contract(caller: Finance, edit tx: Tx, product: Name, terms: Terms) -> Co
   contract
 }
 
-fn delete_contract(caller: Finance, edit tx: Tx, product: Name) {
+pub fn delete_contract(caller: Finance, edit tx: Tx, product: Name) {
   tx.must_change("delete from {access.contracts_to_edit(caller)} where product = {product}")
 }

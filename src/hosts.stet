@@ -32,7 +32,7 @@ fn saved_cluster(caller: Platform, edit tx: Tx, name: Name) -> Name? {
   tx.one<Host>("select * from {access.hosts_to_edit(caller)} where name = {name}")?.cluster
 }
 
-fn put_host(caller: Platform, edit tx: Tx, name: Name, new: HostSettings) -> Host {
+pub fn put_host(caller: Platform, edit tx: Tx, name: Name, new: HostSettings) -> Host {
   if new.cluster is none and saved_cluster(caller, edit tx, name) is some(saved) {
     fail errors.field_left_out("cluster", :cluster(saved))
   }
@@ -46,6 +46,6 @@ fn put_host(caller: Platform, edit tx: Tx, name: Name, new: HostSettings) -> Hos
   host
 }
 
-fn delete_host(caller: Platform, edit tx: Tx, name: Name) {
+pub fn delete_host(caller: Platform, edit tx: Tx, name: Name) {
   tx.must_change("delete from {access.hosts_to_edit(caller)} where name = {name}")
 }

@@ -65,7 +65,7 @@ fn list_links(caller: SignedIn<User>, paging: Paging) -> Page<Link> {
   Page { items: page.items.map(row => row.link()), next: page.next }
 }
 
-fn put_link(caller: Platform, edit tx: Tx, name: Name, new: LinkSettings) -> Link {
+pub fn put_link(caller: Platform, edit tx: Tx, name: Name, new: LinkSettings) -> Link {
   new.validate()
   tx.execute("""
     insert into {access.links_to_edit(caller)}
@@ -81,6 +81,6 @@ fn put_link(caller: Platform, edit tx: Tx, name: Name, new: LinkSettings) -> Lin
   Link { name, kind: new.kind, from: new.from, to: new.to, two_way: new.two_way }
 }
 
-fn delete_link(caller: Platform, edit tx: Tx, name: Name) {
+pub fn delete_link(caller: Platform, edit tx: Tx, name: Name) {
   tx.must_change("delete from {access.links_to_edit(caller)} where name = {name}")
 }

@@ -1,5 +1,5 @@
 // Reads the whole estate from the database, as it was at one moment.
-import server/db { Db }
+import server/db { Db, Tx }
 import server/http { SignedIn }
 import ./access { User }
 import ./clusters { Cluster }
@@ -32,13 +32,24 @@ pub fn read_records(caller: SignedIn<User>) -> Records {
   claim db.snapshot.calls.size <= 1
   claim never uses Db except [db.snapshot, db.Tx.all]
 
-  db.snapshot(tx => Records {
+  db.snapshot(tx => read_tables(caller, edit tx))
+}
+
+// Nobody else can change these records until the transaction ends. It has to be at read committed,
+// or it would see them as they were before it waited for the lock.
+pub fn lock_records(caller: SignedIn<User>, edit tx: Tx) -> Records {
+  access.lock_estate(edit tx)
+  read_tables(caller, edit tx)
+}
+
+fn read_tables(caller: SignedIn<User>, edit tx: Tx) -> Records {
+  Records {
     clusters: tx.all<Cluster>("select * from {access.clusters(caller)} order by name"),
     hosts: tx.all<hosts.Host>("select * from {access.hosts(caller)} order by name"),
     links: tx.all<LinkRow>("select * from {access.links(caller)} order by name"),
     contracts: tx.all<Contract>("select * from {access.contracts(caller)} order by product"),
     workloads: tx.all<WorkloadRow>("select * from {workloads.with_products(caller)} order by name"),
-  })
+  }
 }
 
 type Positions { of_name: Map<Text, Size> }

@@ -23,7 +23,7 @@ import ./requests
 import ./workloads
 
 fn add_routes(edit router: http.Router<User>) {
-  // Every write is a PUT or a DELETE by name, so repeating one adds no second record.
+  // Every write puts or deletes records by name, so repeating one adds no second record.
   router.ignore_idempotency_keys()
 
   accounts.add_routes(edit router)
@@ -53,7 +53,7 @@ fn main() {
   http_config.validate(host)
 
   // Transactions behave as if they ran one at a time, across all copies of the server. So what a
-  // handler has checked is still true when it commits.
+  // handler has checked is still true when it commits. Applying a plan takes a lock instead.
   var opened = db.open_from_settings(db.all_serializable())
   opened.migrate<database.Migrations>()
 

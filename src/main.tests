@@ -3,6 +3,7 @@ import json { Json }
 import keys { FakeKeys }
 import random
 import sim { FaultKind }
+import sql
 import tasks
 import server/access_test { Customer }
 import server/db { Schema }
@@ -752,7 +753,7 @@ test "no write ignores a query string, and no DELETE a body" {
       path = fill_in_path(pattern, ["spare"])[0]
       good_bodies: List<Text> = if method == "DELETE" { ["", `{}`, `{ }`] } else { [sample] }
       for good in good_bodies {
-        if method == "DELETE" { put(path, sample) } else { _ = admin().delete(path) }
+        prepare_sample(method, path, sample)
         before = every_record()
         for query in ["dry_run=true", "a", "=", "&", "?"] {
           expect admin().call(method, "{path}?{query}", good).status() == 400
@@ -1138,6 +1139,12 @@ const pod_reply: Text =
 
 fn preview(plan: Str) -> Reply { admin().post("/plans/preview", plan) }
 
+fn with_total(plan: Str, agreed: Str) -> Text { "\{\"total_after\":{agreed},{plan[1..]}" }
+
+fn apply(client: TestClient, plan: Str, agreed: Str) -> Reply {
+  client.post("/plans/apply", with_total(plan, agreed))
+}
+
 test "anyone who's signed in can preview a plan, and that saves nothing" {
   with_server(() => {
     put_two_databases()
@@ -1152,10 +1159,140 @@ test "anyone who's signed in can preview a plan, and that saves nothing" {
   })
 }
 
-// The plan is refused, and nothing changes.
+test "platform staff apply a plan, and get the preview's reply" {
+  with_server(() => {
+    put_two_databases()
+    (fay, pat) = (add_account("fay", "finance"), add_account("pat", "platform"))
+    expect apply(anonymous(), pod_plan(), "3920.72").status() == 401
+    expect apply(fay, pod_plan(), "3920.72").status() == 403 and total() == "11120.72"
+    expect apply(pat, pod_plan(), "3920.72").body == pod_reply and total() == "3920.72"
+
+    again = apply(pat, pod_plan(), "3920.72")
+    expect refusal(again) == "not_recorded" and again.text_at("record") == "/links/prod-dr"
+  })
+}
+
+fn expect_bill_changed(reply: Reply, total_after: Str) {
+  expect refusal(reply) == "bill_changed" and reply.json_at("total_after") == total_after
+  expect not reply.contains("record")
+}
+
+test "a plan is only saved at the bill that was agreed to" {
+  with_server(() => {
+    put_two_databases()
+    put("/hosts/pod-1", `{"cores":24,"cluster":"pod"}`)
+    before = every_record()
+    for agreed in ["3920.72", "4720.71", "4720.73", "-4720.72"] {
+      expect_bill_changed(apply(admin(), pod_plan(), agreed), "4720.72")
+    }
+
+    expect admin().post("/plans/apply", pod_plan()).status() == 400
+    for agreed in ["null", "4720.721"] { expect apply(admin(), pod_plan(), agreed).status() == 400 }
+
+    agreed_plan = with_total(pod_plan(), "4720.72")
+    expect admin().post("/plans/apply?dry_run=true", agreed_plan).status() == 400
+    expect preview(agreed_plan).status() == 400
+    expect every_record() == before
+    expect apply(admin(), pod_plan(), "4720.72").status() == 200 and total() == "4720.72"
+  })
+}
+
+test "only the end of a plan is judged, so it can swap a site with its standby" {
+  with_server(() => {
+    put_two_databases()
+    reversed = named("prod-dr", link("recovery", cluster("dr"), cluster("prod")))
+    moved = ["orders", "hr"].map(name => named(name, workload("dr-1", ["bigdb"], cluster("prod"))))
+    plan = `{"put":{"links":[` + reversed + `],"workloads":[` + moved.join(",") + "]}}"
+    expect apply(admin(), plan, "11120.72").body
+      == `{"total_before":11120.72,"total_after":11120.72,"increase":0.00,"products":[]}`
+    expect admin().get("/workloads").json_at("items")
+      == "[{moved[1]},{moved[0]},{`{"name":"post","host":"prod-1","products":["mail"]}`}]"
+
+    labs =
+      `{"put":{"hosts":[{"name":"lab","cores":1,"cluster":"lab"}],"clusters":[{"name":"lab"}]}}`
+    expect apply(admin(), labs, "11120.72").status() == 200
+  })
+}
+
+test "with 5,000 hosts, a plan can replace one but not add one" {
+  set_time_limit(2m)
+  spares: Sql = "insert into host select 'spare-' || n, 1, null from generate_series(1, 4995) n"
+  test_db.run(main, database.Migrations.steps, inserts: [spares], () => {
+    put_two_databases()
+    over = plan_refusal(`{"put":{"hosts":[{"name":"dr-2","cores":48,"cluster":"dr"}]}}`)
+    expect over.body == `{"error":"There can be at most 5,000 hosts.","code":"over_quota"}`
+
+    plan =
+      `{"put":{"hosts":[{"name":"dr-2","cores":48,"cluster":"dr"}]},"delete":{"hosts":["dr-1"]}}`
+    expect apply(admin(), plan, "12720.72").json_at("products")
+      == `[{"product":"bigdb","cost_before":10400.00,"cost_after":12000.00,"cores_before":104,`
+        + `"cores_after":120,"added_hosts":["dr-2"],"removed_hosts":["dr-1"]}]`
+    expect total() == "12720.72"
+  })
+}
+
+test "only finance staff apply a plan of contracts, and only an admin one that mixes the two" {
+  with_server(() => {
+    put_two_databases()
+    (fay, pat) = (add_account("fay", "finance"), add_account("pat", "platform"))
+    mixed = `{"delete":{"contracts":["mail"],"workloads":["post"]}}`
+    terms =
+      `{"put":{"contracts":[{"product":"bigdb","price_per_core":100.00,"counts":["cluster"]}]}}`
+    if each(false, true) {
+      for client in [pat, fay] { expect apply(client, mixed, "10400.00").status() == 403 }
+      expect apply(admin(), mixed, "10400.00").json_at("products")
+        == `[{"product":"mail","cost_before":720.72,"cost_after":0.00,"cores_before":72,`
+          + `"cores_after":0,"added_hosts":[],"removed_hosts":["prod-1","prod-2"]}]`
+      expect total() == "10400.00"
+    } else {
+      expect pat.post("/plans/preview", terms).json_at("total_after") == "7920.72"
+      expect apply(pat, terms, "7920.72").status() == 403
+      expect apply(fay, terms, "7920.72").status() == 200 and total() == "7920.72"
+    }
+  })
+}
+
+test "each kind of change in a plan needs the role that its own route does, after 400 and before 409" {
+  with_server(() => {
+    put_prod_and_dr()
+    (fay, pat) = (add_account("fay", "finance"), add_account("pat", "platform"))
+    for (method, pattern) in served_routes() {
+      if method != "PUT" or pattern == "/accounts/:name" { continue }
+      (role, body) = sample_write(pattern)
+      (list, key) = pattern[1..].cut_text("/:")
+      rest = if body == `{}` { "}" } else { ",{body[1..]}" }
+      record = "\{\"{key else panic("a PUT has a name")}\":\"spare\"{rest}"
+      putting = "\{\"put\":\{\"{list}\":[{record}]}}"
+      deleting = "\{\"delete\":\{\"{list}\":[\"spare\"]}}"
+      (right, wrong) = if role == "finance" { (fay, pat) } else { (pat, fay) }
+
+      before = every_record()
+      expect apply(wrong, deleting.replace(`"spare"`, `"spare","spare"`), "0").status() == 400
+      expect apply(wrong, deleting, "0").status() == 403
+      for plan in [putting, deleting] {
+        unchanged = every_record()
+        expect apply(wrong, plan, "0").status() == 403 and every_record() == unchanged
+        expect apply(right, plan, "0").status() == 200 and every_record() != unchanged
+      }
+
+      expect every_record() == before
+    }
+
+    // An empty list changes nothing, and so needs no role.
+    expect apply(pat, `{"put":{"clusters":[{"name":"a"}],"contracts":[]}}`, "0").status() == 200
+  })
+}
+
+// Both routes refuse the plan in the same way, whatever the total, and nothing changes.
 fn plan_refusal(plan: Str) -> Reply {
   before = every_record()
   previewed = preview(plan)
+  for agreed in ["3920.72", "0"] {
+    applied = apply(admin(), plan, agreed)
+    expect applied.status() == previewed.status()
+    expect applied.body == previewed.body
+  }
+
   expect every_record() == before
   previewed
 }
@@ -1310,8 +1447,15 @@ fn sample_write(pattern: Str) -> (Text, Text) {
     "/workloads/:name" => ("platform", workload("dr-1", []))
     "/contracts/:product" => ("finance", `{"price_per_core":2,"counts":[]}`)
     "/plans/preview" => ("finance", `{"put":{"clusters":[{"name":"spare"}]}}`)
+    "/plans/apply" => ("platform", `{"put":{"clusters":[{"name":"spare"}]},"total_after":0}`)
     else => panic("every route that writes has a sample")
   }
+}
+
+// Readies the record that a sample changes, so that the request would make a difference.
+fn prepare_sample(method: Str, path: Str, sample: Str) {
+  if method == "DELETE" { return put(path, sample) }
+  _ = admin().delete(if path == "/plans/apply" { "/clusters/spare" } else { path })
 }
 
 fn every_record() -> List<Text> {
@@ -1330,7 +1474,7 @@ test "once a token has ended, no request that began with it changes anything" {
       body: Text = if method == "DELETE" { `{}` } else { sample }
       path = fill_in_path(pattern, ["spare"])[0]
       for role in [least_role, "admin"] {
-        if method == "DELETE" { put(path, sample) } else { _ = admin().delete(path) }
+        prepare_sample(method, path, sample)
         var before = List<Text>()
         status = send_slowly(add_account("eve", role), method, path, body, () => {
           end_token("eve", role, ending)
@@ -1363,6 +1507,8 @@ fn set_up_staff(name: Str) -> Customer {
   _ = pat.put("/workloads/{name}-2", workload(name, ["{name}-db"], host("{name}-dr")))
   _ = fay.post("/preview", new_link)
   _ = fay.post("/plans/preview", "\{\"delete\":\{\"links\":[\"{name}-back\"]}}")
+  spare = "\{\"put\":\{\"clusters\":[\{\"name\":\"{name}-spare\"}]}}"
+  _ = apply(pat, spare, total())
   Customer {
     people: [pat, fay],
     staff: [admin()],
@@ -1410,6 +1556,7 @@ test "only an admin can tell who has an account" {
       _ = outsider.put("/hosts/spare", `{"cores":1}`)
       _ = outsider.delete("/hosts/spare")
       _ = outsider.post("/plans/preview", `{"delete":{"workloads":["auditor"]}}`)
+      _ = apply(outsider, `{"put":{"clusters":[{"name":"auditor"}]}}`, "0")
     }
   })
 }

@@ -1,20 +1,30 @@
 // The routes that price a plan and save it.
+import format { Flat }
 import json { Json }
+import server/db { Tx }
 import server/http { Request, SignedIn }
 import server/verbs { Verbs }
-import ./access { User }
+import ./access { Finance, Platform, User }
+import ./clusters
 import ./comparison { Comparison }
+import ./contracts
 import ./errors
 import ./estate { Money }
+import ./hosts
+import ./links
 import ./loading { Records }
 import ./outcomes { Refusal }
 import ./plans { Plan }
+import ./workloads
 
 pub fn add_routes(edit router: http.Router<User>) {
   router.with(
     http.Options { slow: :finish },
     group => group.read("POST /plans/preview", preview_plan),
   )
+
+  // A plan is priced inside its transaction, where `compute` can't be used. Only one is at a time.
+  router.with(http.Options { cpu: 5s }, group => group.write("POST /plans/apply", apply_plan))
 }
 
 data RefusalReply is Json {
@@ -74,4 +84,63 @@ fn preview_plan(caller: SignedIn<User>, request: Request, plan: Plan) -> http.Re
     priced = price(saved, plan) catch refusal { return refusal_reply(refusal) }
     http.json(200, json.encode(priced))
   })
+}
+
+// Each change is made as its own route would make it. The database checks quotas and recovery sites
+// at the commit, but names at once. So a record is put after what it names, and deleted before.
+fn save(platform: Platform?, finance: Finance?, edit tx: Tx, plan: Plan) {
+  Plan { put, delete } = plan
+  if finance is some(caller) {
+    for new in put.contracts {
+      _ = contracts.put_contract(caller, edit tx, new.product, new.terms.value)
+    }
+  }
+
+  if platform is some(caller) {
+    for new in put.clusters { clusters.save_cluster(caller, edit tx, new.name) }
+    for new in put.hosts {
+      _ = hosts.put_host(caller, edit tx, new.name, new.settings.value)
+    }
+
+    for new in put.links {
+      _ = links.put_link(caller, edit tx, new.name, new.settings.value)
+    }
+
+    for new in put.workloads {
+      _ = workloads.put_workload(caller, edit tx, new.name, new.settings.value)
+    }
+
+    for name in delete.workloads { workloads.delete_workload(caller, edit tx, name) }
+    for name in delete.links { links.delete_link(caller, edit tx, name) }
+    for name in delete.hosts { hosts.delete_host(caller, edit tx, name) }
+    for name in delete.clusters { clusters.delete_cluster(caller, edit tx, name) }
+  }
+
+  if finance is some(caller) {
+    for product in delete.contracts { contracts.delete_contract(caller, edit tx, product) }
+  }
+}
+
+data AgreedPlan is Json { plan: Flat<Plan>, total_after: Money }
+
+fn apply(caller: SignedIn<User>, edit tx: Tx, plan: Plan, agreed_total: Money) -> http.Response {
+  var platform: Platform? = none, finance: Finance? = none
+  if plan.changes_infrastructure() { platform = Platform.admit(copy caller, (), edit tx) }
+  if plan.changes_contracts() { finance = Finance.admit(copy caller, (), edit tx) }
+
+  saved = loading.lock_records(caller, edit tx)
+  priced = price(saved, plan) catch refusal { return refusal_reply(refusal) }
+  if priced.total_after != agreed_total { return refusal_reply(:bill_changed(priced.total_after)) }
+
+  save(platform, finance, edit tx, plan)
+  http.json(200, json.encode(priced))
+}
+
+fn apply_plan(caller: SignedIn<User>, agreed: AgreedPlan) -> http.Response {
+  agreed.plan.value.validate()
+
+  // A serializable transaction may miss a write that commits while it runs, and so leave a bill
+  // that nobody agreed to. This one locks the other writers out instead. A write that then waits
+  // for it starts again if the plan changed its row, or anything that a database rule reads for it.
+  db.read_committed(tx => apply(caller, edit tx, agreed.plan.value, agreed.total_after))
 }

@@ -55,6 +55,16 @@ pub fn Names.paths(self) -> List<Text> {
     + @contracts.map(name => "/contracts/{name}")
 }
 
+fn Names.has_infrastructure(self) -> Bool {
+  @clusters.size + @hosts.size + @links.size + @workloads.size > 0
+}
+
+pub fn Plan.changes_infrastructure(self) -> Bool {
+  @put.names().has_infrastructure() or @delete.has_infrastructure()
+}
+
+pub fn Plan.changes_contracts(self) -> Bool { @put.contracts.size + @delete.contracts.size > 0 }
+
 // Fails with 400 for what's wrong with the plan itself, whatever is saved.
 pub fn Plan.validate(self) {
   paths = @put.names().paths() + @delete.paths()

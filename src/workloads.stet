@@ -76,7 +76,7 @@ fn saved_site(caller: Platform, edit tx: Tx, name: Name) -> PlaceName? {
   places.from_columns(saved.site_host, saved.site_cluster)
 }
 
-fn put_workload(caller: Platform, edit tx: Tx, name: Name, new: WorkloadSettings) -> Workload {
+pub fn put_workload(caller: Platform, edit tx: Tx, name: Name, new: WorkloadSettings) -> Workload {
   if new.recovery_site is none and saved_site(caller, edit tx, name) is some(saved) {
     fail errors.field_left_out("recovery_site", saved)
   }
@@ -99,6 +99,6 @@ fn put_workload(caller: Platform, edit tx: Tx, name: Name, new: WorkloadSettings
   Workload { name, host: row.host, products: row.products, recovery_site: row.recovery_site() }
 }
 
-fn delete_workload(caller: Platform, edit tx: Tx, name: Name) {
+pub fn delete_workload(caller: Platform, edit tx: Tx, name: Name) {
   tx.must_change("delete from {access.workloads_to_edit(caller)} where name = {name}")
 }
