@@ -15,6 +15,7 @@ import server/test_db
 import server/two_worlds
 import ./estate { Estate, Host, Link, Money, Place, Workload }
 import ./model { Clash, Edit, EditKind }
+import ./model_plans
 import ./model_replies { place_json }
 
 with scenarios
@@ -870,6 +871,8 @@ fn send_edit(estate: Estate, change: Edit) -> Reply {
 }
 
 fn expect_listed(estate: Estate) {
+  expect admin().get("/clusters").json_at("items") == model_replies.clusters(estate)
+  expect admin().get("/contracts").json_at("items") == model_replies.contracts(estate)
   expect admin().get("/hosts").json_at("items") == model_replies.hosts(estate)
   expect admin().get("/links").json_at("items") == model_replies.links(estate)
   expect admin().get("/workloads").json_at("items") == model_replies.workloads(estate)
@@ -1358,7 +1361,126 @@ test "a plan that's bad input gets 400" {
   })
 }
 
+// A plan that's taken stays, and the next starts from there.
+test "each plan is refused, or previewed and saved, as the plain version says" {
+  set_time_limit(5m)
+  var rng = random.new(u64(each(500..503)))
+  with_server(() => {
+    var estate = model_plans.empty_estate(), outcomes = Set<Text>()
+    for _ in 0..100 {
+      changes = model_plans.random_plan(edit rng, estate)
+      plan = model_plans.plan_json(changes)
+      previewed = preview(plan)
+      match model_plans.verdict(estate, changes) {
+        :refused(code, record) => {
+          expect refusal(previewed) == code and previewed.text_at("record") == record
+          applied = apply(admin(), plan, owed(estate))
+          expect applied.status() == 409 and applied.body == previewed.body
+          outcomes.add(code)
+        }
+        :leaves(after) => {
+          expect previewed.body == model_replies.comparison(estate, after)
+          a_cent_less = Money.units(model.cents(after) - 1).text()
+          expect_bill_changed(apply(admin(), plan, a_cent_less), owed(after))
+          expect apply(admin(), plan, owed(after)).body == previewed.body
+          estate = after
+          outcomes.add("saved")
+        }
+      }
+
+      expect_listed(estate)
+      expect admin().get("/bill").body == model_replies.bill(estate)
+    }
+
+    expect outcomes.size == 5
+  })
+}
+
 // ## Races, faults and roles
+
+test "of two plans at once, just one is saved, and the other is told the new bill" {
+  set_time_limit(5m)
+  with_server(() => {
+    put_two_databases()
+    (pat, sam) = (add_account("pat", "platform"), add_account("sam", "platform"))
+    move_post = `{"put":{"workloads":[{"name":"post","host":"pod-1","products":["mail"]}]}}`
+    (pod, post) = simulate(
+      only: [],
+      () => tasks.all(
+        () => apply(pat, pod_plan(), "3920.72"),
+        () => apply(sam, move_post, "10560.16"),
+      ),
+    )
+
+    if pod.status() == 200 {
+      expect total() == "3920.72"
+      expect_bill_changed(post, "3360.16")
+    } else {
+      expect post.status() == 200 and total() == "10560.16"
+      expect_bill_changed(pod, "3360.16")
+    }
+  })
+}
+
+// None of these writes reads anything that the plan changes, so being serializable wouldn't do.
+test "a plan isn't saved after a write that changes its bill, however close they are" {
+  set_time_limit(5m)
+  (path, body, with_both) = each(
+    ("/hosts/pod-1", `{"cores":24,"cluster":"pod"}`, "4720.72"),
+    ("/contracts/mail", `{"price_per_core":0,"counts":[]}`, "3200.00"),
+  )
+  with_server(() => {
+    put_two_databases()
+    pat = add_account("pat", "platform")
+    (applied, total_once_written) = simulate(
+      only: [],
+      () => tasks.all(
+        () => apply(pat, pod_plan(), "3920.72"),
+        () => {
+          put(path, body)
+          total()
+        },
+      ),
+    )
+
+    // If the plan was saved, that was first, so whoever made the write sees both.
+    if applied.status() == 200 {
+      expect total_once_written == with_both
+    } else {
+      expect_bill_changed(applied, with_both)
+    }
+  })
+}
+
+fn expect_whole_plans(only: [FaultKind] = FaultKind.all, except: [FaultKind] = []) {
+  with_server(() => {
+    first = `{"put":{"hosts":[{"name":"a","cores":1}],`
+      + `"contracts":[{"product":"db","price_per_core":20,"counts":[]}],`
+      + `"workloads":[{"name":"w","host":"a","products":["db"]}]}}`
+    second =
+      first.replace(`"a","cores":1`, `"b","cores":3`).replace(`"a"`, `"b"`).replace("20", "7")
+    expect apply(admin(), first, "20").status() == 200
+    replies = simulate(only: only, except: except, () => tasks.map_index(2, i => {
+      if i == 0 { apply(admin(), second, "21") } else { admin().get("/bill") }
+    }))
+
+    // Part of the plan would give 7.00 or 60.00.
+    if replies[1].end is :status(200) { expect replies[1].json_at("total") is "20.00" | "21.00" }
+    expect becomes_true(5m, () => admin().get("/bill").end is :status(200))
+    left = (total(), admin().get("/hosts").int_at("items.size"))
+    expect left == ("21.00", 2) or (left == ("20.00", 1) and replies[0].end is not :status(200))
+  })
+}
+
+test "a plan is saved and shown whole or not at all, whichever message is lost" {
+  set_time_limit(5m)
+  expect_whole_plans(only: lost_messages)
+}
+
+test "a plan is saved and shown whole or not at all, whatever else fails" {
+  set_time_limit(5m)
+  expect_whole_plans(except: lost_messages)
+}
 
 test "a link isn't deleted at the moment that a workload comes to need it" {
   with_server(() => {

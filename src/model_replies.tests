@@ -22,6 +22,20 @@ pub fn place_json(estate: Estate, place: Place) -> Text {
   }
 }
 
+pub fn clusters(estate: Estate) -> Text {
+  array(estate.clusters.map(name => json.object().put("name", name).finish()))
+}
+
+pub fn contracts(estate: Estate) -> Text {
+  array(estate.contracts.map(contract => {
+    json.object()
+      .put("product", contract.product)
+      .put("price_per_core", contract.price_per_core)
+      .put("counts", contract.counts)
+      .finish()
+  }))
+}
+
 pub fn hosts(estate: Estate) -> Text {
   array(estate.hosts.map(host => {
     in_cluster = host.cluster.map(at => ",\"cluster\":{json.quote(estate.clusters[at])}") else ""
