@@ -38,6 +38,32 @@ def replace_rows(tables):
     sql("\n".join(lines))
 
 
+def count_sessions(condition):
+    return int(sql(f"select count(*) from pg_stat_activity where datname = current_database() and {condition}"))
+
+
+def count_waiting():
+    return count_sessions("wait_event_type = 'Lock'")
+
+
+def wait_for(is_ready):
+    for _ in range(600):
+        if is_ready():
+            return
+        time.sleep(0.05)
+    raise SystemExit("it never happened")
+
+
+@contextlib.contextmanager
+def holding(statement):
+    """Runs a statement in a transaction that keeps its locks until the block ends, and then commits."""
+    with subprocess.Popen(PSQL, stdin=subprocess.PIPE, stdout=subprocess.DEVNULL, text=True) as holder:
+        print(f"begin; {statement}; select 'held';", file=holder.stdin, flush=True)
+        wait_for(lambda: count_sessions("state = 'idle in transaction' and query like '%held%'") == 1)
+        yield
+        print("commit;", file=holder.stdin, flush=True)
+
+
 def wait_until_ready():
     for _ in range(600):
         try:

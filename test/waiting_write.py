@@ -1,24 +1,7 @@
 #!/usr/bin/env python3
 """Ends a token while a write that it began is waiting for a lock, which a scene can't hold."""
-import subprocess, time
 from concurrent.futures import ThreadPoolExecutor
-from service import PSQL, call, running_server, sql
-
-
-def count_sessions(condition):
-    return int(sql(f"select count(*) from pg_stat_activity where datname = current_database() and {condition}"))
-
-
-def count_waiting():
-    return count_sessions("wait_event_type = 'Lock'")
-
-
-def wait_for(is_ready):
-    for _ in range(600):
-        if is_ready():
-            return
-        time.sleep(0.05)
-    raise SystemExit("it never happened")
+from service import call, count_waiting, holding, running_server, wait_for
 
 
 def try_ending(cluster, end_token):
@@ -28,9 +11,7 @@ def try_ending(cluster, end_token):
 
     token = call("PUT", "/accounts/eve", {"role": "platform"})["token"]
     with ThreadPoolExecutor() as threads:
-        with subprocess.Popen(PSQL, stdin=subprocess.PIPE, text=True) as holder:
-            print("begin; lock table cluster in share mode;", file=holder.stdin, flush=True)
-            wait_for(lambda: count_sessions("state = 'idle in transaction' and query like 'lock%'") == 1)
+        with holding("lock table cluster in share mode"):
             write = threads.submit(call, "PUT", f"/clusters/{cluster}", token=token)
             wait_for(lambda: count_waiting() == 1)
             ending = threads.submit(clusters_once_ended)
