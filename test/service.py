@@ -10,7 +10,7 @@ def call(method, path, body=None, status=200, token=ADMIN_TOKEN):
     request = urllib.request.Request(
         os.environ["URL"] + path,
         method=method,
-        data=None if body is None else json.dumps(body).encode(),
+        data=None if body is None else json.dumps(body, separators=(",", ":")).encode(),
         headers={"authorization": f"Bearer {token}", "content-type": "application/json"},
     )
     began = time.monotonic()
