@@ -57,10 +57,23 @@ pub fn is_protected(estate: Estate, workload: Workload) -> Bool {
     and estate.links.any(link => fails_over(estate, link, workload.host, site))
 }
 
+spec fn is_failover(link: Link, way: (Place, Place)) -> Bool {
+  link.kind is :recovery
+    and (way == (link.from, link.to) or (link.two_way and way == (link.to, link.from)))
+}
+
 // The start and the end of each way that a recovery link can be taken.
 fn failovers(estate: Estate) -> Set<(Place, Place)> {
+  claim every way: (Place, Place) {
+    result.has(way) == any link in estate.links { is_failover(link, way) }
+  }
+
   var ends = Set<(Place, Place)>()
-  for link in estate.links {
+  for at, link in estate.links {
+    invariant every way: (Place, Place) {
+      ends.has(way) == any done in estate.links[..at] { is_failover(done, way) }
+    }
+
     if link.kind is not :recovery { continue }
     ends.add((link.from, link.to))
     if link.two_way { ends.add((link.to, link.from)) }
@@ -80,6 +93,13 @@ fn widened(estate: Estate, place: Place) -> Place {
 
 // Like `is_protected`, but it looks the link up by its ends, and doesn't search for it.
 fn is_protected_by(estate: Estate, workload: Workload, ends: Set<(Place, Place)>) -> Bool {
+  require workload.host < estate.hosts.size
+  proved require every way: (Place, Place) {
+    ends.has(way) == any link in estate.links { is_failover(link, way) }
+  }
+
+  claim result == has_recovery_site(estate, workload)
+
   site = workload.recovery_site else return true
   here = Place.host(workload.host)
   if not has_host(estate, site) or encloses(estate, site, here) { return false }
@@ -92,6 +112,14 @@ fn is_protected_by(estate: Estate, workload: Workload, ends: Set<(Place, Place)>
 
 // The position of the first workload that doesn't have its site.
 pub fn first_unprotected(estate: Estate) -> Size? {
+  claim if result is some(at) {
+    at < estate.workloads.size and not has_recovery_site(estate, estate.workloads[at])
+  }
+
+  claim every workload in estate.workloads[..result else estate.workloads.size] {
+    has_recovery_site(estate, workload)
+  }
+
   ends = failovers(estate)
   estate.workloads.find_where(workload => not is_protected_by(estate, workload, ends))
 }
