@@ -38,6 +38,8 @@ pub fn read_records(caller: SignedIn<User>) -> Records {
 // Nobody else can change these records until the transaction ends. It has to be at read committed,
 // or it would see them as they were before it waited for the lock.
 pub fn lock_records(caller: SignedIn<User>, edit tx: Tx) -> Records {
+  claim before read_tables(_, _) { access.lock_estate returned _ }
+
   access.lock_estate(edit tx)
   read_tables(caller, edit tx)
 }

@@ -6,6 +6,7 @@ import ./names { Name }
 import ./places { PlaceName }
 import ./plans { Plan }
 import ./recovery
+import ./rules { has_recovery_site }
 
 // The database keeps the same quotas, by its migrations.
 pub table Quota | most: Int {
@@ -55,8 +56,25 @@ fn records_after(saved: Records, plan: Plan) -> Records {
   }
 }
 
+// No record that has a cluster or a recovery site is put with that field left out.
+spec fn says_what_it_removes(saved: Records, plan: Plan) -> Bool {
+  (every host in saved.hosts {
+    host.cluster is none or every put in plan.put.hosts {
+      put.name != host.name or put.settings.value.cluster is not none
+    }
+  })
+    and every workload in saved.workloads {
+      (workload.site_host is none and workload.site_cluster is none)
+        or every put in plan.put.workloads {
+          put.name != workload.name or put.settings.value.recovery_site is not none
+        }
+    }
+}
+
 // The paths of hosts come before those of workloads, and each list is in order of name.
 fn first_left_out(saved: Records, plan: Plan) -> Refusal? {
+  claim (result is none) == says_what_it_removes(saved, plan)
+
   silent_hosts = plan.put.hosts.filter(host => host.settings.value.cluster is none)
   for host in saved.hosts {
     if host.cluster is some(cluster) and silent_hosts.any(put => put.name == host.name) {
@@ -133,6 +151,20 @@ fn Quota.used(self, estate: Estate) -> Int {
 
 // The plan has to have passed `validate`.
 pub fn estate_after(saved: Records, plan: Plan) -> Estate {
+  // A plan that's accepted gets around none of these rules for single writes.
+  claim if succeeds { says_what_it_removes(saved, plan) }
+  claim if succeeds {
+    every workload in result.workloads { has_recovery_site(result, workload) }
+  }
+
+  claim if succeeds {
+    result.clusters.size <= 2_000
+      and result.hosts.size <= 5_000
+      and result.links.size <= 10_000
+      and result.workloads.size <= 10_000
+      and result.contracts.size <= 100
+  }
+
   if first_left_out(saved, plan) is some(refusal) { fail refusal }
   records = records_after(saved, plan)
   check_names(saved, plan, records)

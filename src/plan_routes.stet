@@ -4,9 +4,9 @@ import json { Json }
 import server/db { Tx }
 import server/http { Request, SignedIn }
 import server/verbs { Verbs }
-import ./access { Finance, Platform, User }
+import ./access { Finance, Platform, Role, User }
 import ./clusters
-import ./comparison { Comparison }
+import ./comparison { Comparison, is_comparison_of }
 import ./contracts
 import ./errors
 import ./estate { Money }
@@ -73,6 +73,12 @@ fn refusal_reply(refusal: Refusal) -> http.Response {
 }
 
 fn price(saved: Records, plan: Plan) -> Comparison {
+  claim if succeeds {
+    any outcomes.estate_after(records, changes) returned left {
+      records == saved and changes == plan and is_comparison_of(result, saved.estate(), left)
+    }
+  }
+
   after = outcomes.estate_after(saved, plan)
   comparison.compare(saved.estate(), after)
 }
@@ -121,9 +127,41 @@ fn save(platform: Platform?, finance: Finance?, edit tx: Tx, plan: Plan) {
   }
 }
 
+spec fn has_role(caller: SignedIn<User>, role: Role) -> Bool {
+  caller.role == Int(role) or caller.role == Int(Role.admin)
+}
+
+spec fn lists_no_contracts(plan: Plan) -> Bool {
+  plan.put.contracts.is_empty() and plan.delete.contracts.is_empty()
+}
+
+spec fn lists_no_infrastructure(plan: Plan) -> Bool {
+  (plan.put.clusters.is_empty() and plan.delete.clusters.is_empty())
+    and (plan.put.hosts.is_empty() and plan.delete.hosts.is_empty())
+    and (plan.put.links.is_empty() and plan.delete.links.is_empty())
+    and (plan.put.workloads.is_empty() and plan.delete.workloads.is_empty())
+}
+
 data AgreedPlan is Json { plan: Flat<Plan>, total_after: Money }
 
 fn apply(caller: SignedIn<User>, edit tx: Tx, plan: Plan, agreed_total: Money) -> http.Response {
+  // What's saved is this plan, and only once it has been priced on locked records at that total.
+  claim before save(_, _, _, saving) {
+    saving == plan and any loading.lock_records(_, _) returned locked {
+      any price(records, changes) returned agreed {
+        records == locked and changes == plan and agreed.total_after == agreed_total
+      }
+    }
+  }
+
+  claim if succeeds { (result.status == 200) == (save returned _) }
+
+  // The caller has the role for every change, so `save` skips none.
+  claim before save(may_build, may_price, _, _) {
+    (lists_no_infrastructure(plan) or (may_build is not none and has_role(caller, :platform)))
+      and (lists_no_contracts(plan) or (may_price is not none and has_role(caller, :finance)))
+  }
+
   var platform: Platform? = none, finance: Finance? = none
   if plan.changes_infrastructure() { platform = Platform.admit(copy caller, (), edit tx) }
   if plan.changes_contracts() { finance = Finance.admit(copy caller, (), edit tx) }
