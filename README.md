@@ -1,6 +1,6 @@
 # Everywhere It Could Run
 
-Some software contracts charge for every physical machine that a program *could* run on. This HTTP service follows where virtual machines can move or fail over, prices the hosts that they reach, previews the bill for a new link, and suggests single links to cut or workloads to move. It keeps one company's records in Postgres 14 or later.
+Some software contracts charge for every physical machine that a program *could* run on. This HTTP service follows where virtual machines can move or fail over, prices the hosts that they reach, previews the bill for a new link, suggests single links to cut or workloads to move, and prices and saves a plan of several changes as one. It keeps one company's records in Postgres 14 or later.
 
 ## Running it
 
@@ -75,16 +75,54 @@ A suggested move takes no account of a host's capacity. It can go from 64 cores 
 
 Bad input gets 400, as does a write with a query string, or a DELETE with any body but none or `{}`. A write gets 409 if it names something that isn't recorded, deletes something that's in use, passes a quota, or would leave a workload without its recovery site. NOTES.md has the finer rules, and any open question.
 
+## Plans
+
+A plan is several changes, priced as one and saved as one. This one goes on from the example. It replaces the recovery site's host, which `orders` can't be without, and cuts the link to the lab.
+
+```sh
+plan='"put":{"hosts":[{"name":"dr-2","cores":48,"cluster":"dr"}]},
+  "delete":{"hosts":["dr-1"],"links":["prod-lab"]}'
+api POST /plans/preview "{$plan}"
+api POST /plans/apply "{$plan,\"total_after\":285060.00}"
+```
+
+Both reply in the same way:
+
+```json
+{"total_before":817172.00,"total_after":285060.00,"increase":-532112.00,"products":[{"product":"bigdb","cost_before":817172.00,"cost_after":285060.00,"cores_before":344,"cores_after":120,"added_hosts":["dr-2"],"removed_hosts":["dr-1","lab-1"]}]}
+{"total_before":817172.00,"total_after":285060.00,"increase":-532112.00,"products":[{"product":"bigdb","cost_before":817172.00,"cost_after":285060.00,"cores_before":344,"cores_after":120,"added_hosts":["dr-2"],"removed_hosts":["dr-1","lab-1"]}]}
+```
+
+- `put` and `delete` can each have `clusters`, `hosts`, `links`, `workloads` and `contracts`. `delete` lists names. `put` lists whole records: the PUT's body plus `name`, or `product` for a contract.
+- A plan has 1 to 500 changes, and changes no record twice. Otherwise it gets 400. Like any body, it can be at most 65,536 bytes, or it gets 413.
+- Only the estate at the end is judged, quotas included, so the order of the changes never matters.
+- `products` has a line for each product whose cost, charged cores or charged hosts would differ. Products and hosts are in order of name.
+- Any role may preview a plan, which saves nothing. Applying one takes the bill that was agreed to, as `total_after`, and needs the role for every change. So only an admin can mix contracts with infrastructure.
+
+After 401, 400 and 403, both routes give 409 with the first `code` here that fits. `record` is a path, such as `/workloads/orders`, and the first in byte order if several fit.
+
+| `code` | When | Also in the reply |
+|-|-|-|
+| `field_left_out` | A record leaves out its saved cluster or recovery site | That `record`, and the `field` |
+| `not_recorded` | The plan deletes a record that doesn't exist, or puts one that names something that wouldn't | That `record` |
+| `in_use` | A record that the plan leaves alone names one that it deletes | The `record` left alone |
+| `recovery_site_lost` | A workload wouldn't have its recovery site | That `record` |
+| `over_quota` | A quota would be passed | |
+| `bill_changed` | On applying, the bill wouldn't be the `total_after` that was sent | The `total_after` that it would be |
+
 ## What's proved, and what's tested
 
 These are **proved** for any records, against the definitions in src/rules.stet. The proofs start at the rows that were read, and end at a reply's fields, names included. They cover the calls that return, so they don't rule out a 500.
 
 - **The bill.** A product is charged for a host exactly when some chain of moves that its contract counts leads there from an installation. Each such host's cores are charged once for that product. Each line has its own product's figures, and the total is their sum.
 - **A product's bill** lists each charged host once, and those lines add up to its cost. The workload on a line has the product. Either it's on that host, or the line's last move is a counted one from a charged host.
-- **A preview** gives the bills without and with the link that was sent. It has a line for just the products that would reach more hosts, with the right hosts, cores and increase, and the lines add up to the whole increase. A new link never lowers the bill.
+- **A link's preview** gives the bills without and with the link that was sent. It has a line for just the products that would reach more hosts, with the right hosts, cores and increase, and the lines add up to the whole increase. A new link never lowers the bill.
 - **A suggestion** saves more than nothing, and its saving is exactly the fall in the bill from making the one change that it names. Every workload that had its recovery site still has it: the site has a host, the workload runs outside it, and one recovery link leads to all of it. The search for suggestions isn't proved, so each one that it finds is priced and checked on every call, and dropped if it fails.
 - **Recovery.** That check refuses a change only if it would leave some workload without its site.
-- **Reading.** The records are read in one snapshot of the database, and no report's route is one that writes.
+- **A plan's figures** are the bills of the saved estate and of the one that was worked out for the plan. There's a line for just the products whose cost, cores or hosts differ, with the right figures and the hosts added and removed. Working out that second estate is only tested.
+- **A plan is accepted only if** it leaves out no saved cluster or recovery site, and that second estate is within the quotas and gives every workload its site.
+- **A plan is saved only if** the caller has the role for every change, and it was priced at the total that was sent, on records that were read after asking for the lock. The reply is 200 just when the changes were sent to the database. What the lock and those statements do is only tested.
+- **Reading.** For a report or a preview, the records are read in one snapshot of the database, and no report's route is one that writes.
 - **Roles.** The check on changing the infrastructure admits only platform staff and admins, the one on contracts only finance staff and admins, and the one on accounts only admins. Those people are refused only if a second look at their token fails. That look isn't proved.
 
 These are **checked at run time:**
@@ -104,6 +142,10 @@ These are **only tested:**
 - That no PUT or POST accepts a body with a field that it doesn't know, or one that isn't a JSON object. That no write accepts a query string, and no DELETE a body but `{}`.
 - That a refused write changes nothing. Each write is one transaction, and the tests read the records back after refusals.
 - That checking a write reads only a few rows for each record, even if most links lead to one site.
-- That a bill never shows half of a write, even with crashes and lost replies.
+- That a bill never shows half of a write or of a plan, and that a plan is saved whole or not at all, even with crashes and lost replies.
+- The estate that a plan leaves, which refusal it gets, and the order of its lines. 10,000 drawn plans are compared with a plain version. Another 300 go through both routes, which have to agree, and the records are read back.
+- That a plan leaves the agreed bill while others write. Plans race each other and single writes, and test/waiting_plan.py stops each halfway to send the other. A write that waited for a plan is still refused if the plan has made it unsafe.
 
 test/largest.py fills every quota and calls each report. On four cores, a bill, a preview or a change to a link then took 0.2 to 0.7 s, and 100 suggestions 5 to 13 s, depending on the machine. A dozen such requests for suggestions at once can all pass the limit of 30 s and get 504. The longest preview is about 50 MB. The server used 600 to 800 MB for 32 such bills at once.
+
+test/largest_plan.py does the same for plans of 500 changes, and fails if either route takes 10 s. Each took 0.2 to 0.7 s, and the longest reply is about 50 MB. Plans are applied one at a time, and other writes to the estate wait meanwhile, so 20 at once took 9 s in all.
