@@ -2,7 +2,7 @@
 
 ## Open questions about the spec
 
-None.
+- May a required recovery site be switched off, as a cold standby? For now it can't. Nothing can move to a host that's off, so rule 8 refuses to switch off a site's last host, even though it's empty.
 
 ## Rules that must always hold
 
@@ -21,19 +21,23 @@ None.
 13. A plan is saved whole or not at all, and no report shows part of one. Once saved, it leaves exactly the bill that we agreed to, even if someone else is writing at that moment.
 14. A plan's preview gives exactly the figures, or the 409, that applying it to the same records with the right total would give.
 15. No plan gets around a rule that holds for single writes.
+16. We're never charged for a host that's off, and no workload is ever on one.
+17. Switching a host off and then on again leaves the bill and every record as they were.
 
 ## Other rules
 
-- A workload has its recovery site if it runs outside the site, and one recovery link leads straight from its host or cluster to all of the site. A chain of links doesn't count, since a stop on the way can be down too.
+- A workload has its recovery site if the site has a host that's on, it runs outside the site, and one recovery link leads straight from its host or cluster to all of the site. A chain of links doesn't count, since a stop on the way can be down too.
 - Sharing a cluster is a kind of link, called `cluster`. A contract that doesn't count it treats a workload as pinned to its host.
 - A contract is one product at one price for each core. There are no core factors, minimums, currencies or periods.
-- A suggested move takes no account of a host's capacity. It can go to any host that keeps the workload's recovery site, including another workload's site.
+- A suggested move takes no account of a host's capacity. It can go to any host that's on and keeps the workload's recovery site, including another workload's site.
 - The limits in README.md are high enough, and a write that would pass one is refused.
 - Suggestions aren't rationed, though many requests for them at once can all time out.
-- A link from a cluster can be taken from any of its hosts, and a link to a cluster reaches all of them. Moves of different kinds chain, as long as the contract counts each.
-- A contract that counts migration and not `cluster` still pays for a whole cluster if a link leads back into it.
+- A link from a cluster can be taken from any of its hosts, and a link to a cluster reaches all of them that are on. Moves of different kinds chain, as long as the contract counts each.
+- A contract that counts migration and not `cluster` still pays for a whole cluster if a link leads back into it. The way back has to be through hosts that are on.
 - A recovery link that a contract counts is charged whether or not the workload requires that site.
-- A cluster that's a required recovery site has to have a host, and a link to the cluster itself. A link to each of its hosts won't do.
+- A cluster that's a required recovery site has to have a link to the cluster itself. A link to each of its hosts won't do. All but one of its hosts can be off.
+- A host is only switched on by a request that says so, even when two people write to it at once.
+- A link to or from a host that's off can still be saved or previewed. It carries nothing until the host is on.
 - A product needs a contract before it can be installed. A price with a fraction of a cent is refused, not rounded.
 - A name is 1 to 100 lower-case letters, digits, dots, dashes or underscores, and doesn't begin with a dot. A path with any other name gets 404. A host and a cluster may share a name.
 - A link's two ends have to differ. Several links may join the same places, and cutting one of those may then save nothing.
