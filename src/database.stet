@@ -180,5 +180,6 @@ pub Migrations is db.Schema {
       message: "A workload has to run outside its recovery site, with a recovery link to all of it.",
     ).ignorable(),
     db_rules.drop("workload_has_recovery_site").ignorable(),
+    db.step("add_host_off", "alter table host add column off boolean not null default false"),
   ]
 }

@@ -2,6 +2,7 @@
 import error
 import json
 import server/http
+import ./names { Name }
 import ./places { PlaceName }
 
 pub fn respond(request: http.Request, failure: error.Error) -> http.Response {
@@ -36,25 +37,36 @@ fn reply_with_sentence(
   http.json(failure.status, body.finish())
 }
 
-const left_out: Literal =
-  `was left out, but is saved as {place}. Send it again, or null to remove it.`
+// A field that a body doesn't have, with what's saved in it. Saving the body would lose that.
+pub type LeftOut = cluster(Name) | recovery_site(PlaceName) | off
 
-fn in_words(place: PlaceName) -> Text {
-  match place {
-    :host(name) => "host {name}"
-    :cluster(name) => "cluster {name}"
+pub fn LeftOut.field(self) -> Literal {
+  match self {
+    :cluster(_) => "cluster"
+    :recovery_site(_) => "recovery_site"
+    :off => "off"
   }
 }
 
-// The body has no `field`, and saving it as it is would remove `saved`.
-pub fn field_left_out(field: Literal, saved: PlaceName) -> error.Error {
-  failure = error.with_field(error.conflict(code: "field_left_out"), field)
-  error.with_sentence(failure, left_out, [("place", in_words(saved))])
+const left_out_sentence: Literal = `was left out, but is saved as {advice}.`
+
+fn LeftOut.advice(self) -> Text {
+  match self {
+    :cluster(name) | :recovery_site(:cluster(name)) =>
+      "cluster {name}. Send it again, or null to remove it"
+    :recovery_site(:host(name)) => "host {name}. Send it again, or null to remove it"
+    :off => "true. Send it again, or false to switch the host on"
+  }
+}
+
+pub fn field_left_out(left_out: LeftOut) -> error.Error {
+  failure = error.with_field(error.conflict(code: "field_left_out"), left_out.field())
+  error.with_sentence(failure, left_out_sentence, [("advice", left_out.advice())])
 }
 
 // The message that `field_left_out` is sent with.
-pub fn left_out_message(field: Str, saved: PlaceName) -> Text {
-  "{field}: {left_out.replace(`{place}`, in_words(saved))}"
+pub fn LeftOut.message(self) -> Text {
+  "{@field()}: {left_out_sentence.replace(`{advice}`, @advice())}"
 }
 
 pub fn not_recorded() -> error.Error {

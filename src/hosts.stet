@@ -16,34 +16,45 @@ pub fn add_routes(edit router: http.Router<User>) {
   router.change("DELETE /hosts/:name", delete_host)
 }
 
-// `cluster` is none if it was left out, and some(none) if it was null.
-pub data HostSettings is Json { cores: Cores, cluster: Name?? }
-pub data Host is Json, Row { name: Name, cores: Cores, cluster: Name? }
+// A field is none if it was left out. `cluster` is some(none) if it was null, which `off` can't be.
+pub data HostSettings { cores: Cores, cluster: Name??, off: Bool? }
+pub HostSettings is Json { null_is_none = false }
+
+pub data Host is Json, Row { name: Name, cores: Cores, cluster: Name?, off: Bool }
 
 pub fn HostSettings.row(self, name: Name) -> Host {
-  Host { name, cores: @cores, cluster: @cluster else none }
+  Host { name, cores: @cores, cluster: @cluster else none, off: @off else false }
 }
 
 fn list_hosts(caller: SignedIn<User>, paging: Paging) -> Page<Host> {
   db.page<Host>(access.hosts(caller), "name", paging.page())
 }
 
-fn saved_cluster(caller: Platform, edit tx: Tx, name: Name) -> Name? {
-  tx.one<Host>("select * from {access.hosts_to_edit(caller)} where name = {name}")?.cluster
+fn saved_host(caller: Platform, edit tx: Tx, name: Name) -> Host? {
+  tx.one<Host>("select * from {access.hosts_to_edit(caller)} where name = {name}")
 }
 
-pub fn put_host(caller: Platform, edit tx: Tx, name: Name, new: HostSettings) -> Host {
-  if new.cluster is none and saved_cluster(caller, edit tx, name) is some(saved) {
-    fail errors.field_left_out("cluster", :cluster(saved))
+fn put_host(caller: Platform, edit tx: Tx, name: Name, new: HostSettings) -> Host {
+  if (new.cluster is none or new.off is none) and saved_host(caller, edit tx, name) is some(saved) {
+    if new.cluster is none and saved.cluster is some(cluster) {
+      fail errors.field_left_out(:cluster(cluster))
+    }
+
+    if new.off is none and saved.off { fail errors.field_left_out(:off) }
   }
 
   host = new.row(name)
-  tx.execute("""
-    insert into {access.hosts_to_edit(caller)} (name, cores, cluster)
-    values ({name}, {host.cores}, {host.cluster})
-    on conflict (name) do update set cores = excluded.cores, cluster = excluded.cluster
-    """)
+  save_host(caller, edit tx, host)
   host
+}
+
+pub fn save_host(caller: Platform, edit tx: Tx, host: Host) {
+  tx.execute("""
+    insert into {access.hosts_to_edit(caller)} (name, cores, cluster, off)
+    values ({host.name}, {host.cores}, {host.cluster}, {host.off})
+    on conflict (name) do update
+    set cores = excluded.cores, cluster = excluded.cluster, off = excluded.off
+    """)
 }
 
 pub fn delete_host(caller: Platform, edit tx: Tx, name: Name) {

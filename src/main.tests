@@ -132,9 +132,9 @@ test "hosts are replaced by name, listed a page at a time, and deleted" {
     put("/hosts/a", `{"cores":16,"cluster":null}`)
 
     first = admin().get("/hosts?limit=1")
-    expect first.json_at("items") == `[{"name":"a","cores":16}]`
+    expect first.json_at("items") == `[{"name":"a","cores":16,"off":false}]`
     expect admin().get("/hosts?after={first.text_at("next")}").json_at("items")
-      == `[{"name":"b","cores":8,"cluster":"prod"}]`
+      == `[{"name":"b","cores":8,"cluster":"prod","off":false}]`
 
     expect admin().delete("/hosts/b").status() == 204 and admin().delete("/hosts/b").status() == 404
     expect admin().delete("/clusters/prod").status() == 204
@@ -553,8 +553,8 @@ test "a field that's left out is refused after 400, 401 and 403, and before any 
 test "a record that's new, or has no cluster or site, can leave the field out" {
   with_server(() => {
     put_protected_database()
-    expect admin().put("/hosts/solo", `{"cores":4}`).body == `{"name":"solo","cores":4}`
-    expect admin().put("/hosts/solo", `{"cores":6}`).body == `{"name":"solo","cores":6}`
+    expect admin().put("/hosts/solo", `{"cores":4}`).body == `{"name":"solo","cores":4,"off":false}`
+    expect admin().put("/hosts/solo", `{"cores":6}`).body == `{"name":"solo","cores":6,"off":false}`
     for _ in 0..2 {
       expect admin().put("/workloads/wiki", `{"host":"solo","products":[]}`).body
         == `{"name":"wiki","host":"solo","products":[]}`
@@ -577,7 +577,8 @@ test "a host that joins a cluster stays in it, though someone else leaves that o
 
     expect joined.status() == 200
     if other.status() != 200 { expect_left_out(other, "cluster", "cluster dr") }
-    expect admin().get("/hosts").json_at("items.4") == `{"name":"solo","cores":6,"cluster":"dr"}`
+    expect admin().get("/hosts").json_at("items.4")
+      == `{"name":"solo","cores":6,"cluster":"dr","off":false}`
   })
 }
 
@@ -595,6 +596,7 @@ fn every_subset(members: List<(Text, Text)>) -> List<Text> {
 test "a record that's listed can be put back whole, but not with any of its fields left out" {
   with_server(() => {
     put_protected_database()
+    put("/hosts/spare", `{"cores":4,"cluster":"prod","off":true}`)
     _ = add_account("pat", "platform")
     before = every_record()
     for (method, pattern) in served_routes() {
@@ -612,10 +614,13 @@ test "a record that's listed can be put back whole, but not with any of its fiel
           }
         }
 
-        for n, body in every_subset(members) {
+        // A host that's on needn't say so.
+        bodies = every_subset(members)
+        whole = [bodies[0], bodies[0].replace(`,"off":false`, "")]
+        for body in bodies {
           status = admin().put(path, body).status()
           expect every_record() == before
-          expect if n == 0 { status == 200 } else { status is 400 | 409 }
+          expect if whole.has(body) { status == 200 } else { status is 400 | 409 }
         }
       }
     }
@@ -669,7 +674,8 @@ test "of two writes at once, one that leaves a place out never undoes what the o
       else => solo_fields(list, :left_out, if is_saved { 3 } else { 2 })
     }
 
-    expect admin().get("/{list}").body.contains("\{\"name\":\"solo\",{fields}}")
+    rest = if list == "hosts" { `,"off":false` } else { "" }
+    expect admin().get("/{list}").body.contains("\{\"name\":\"solo\",{fields}{rest}}")
   })
 }
 
@@ -1393,6 +1399,89 @@ test "each plan is refused, or previewed and saved, as the plain version says" {
     }
 
     expect outcomes.size == 5
+  })
+}
+
+// ## Hosts that are off
+
+// The bill is 10,800.00, and the only way to the lab is through `hop`.
+fn put_estate_with_a_hop() {
+  for name in ["prod", "lab"] { put("/clusters/{name}", "") }
+  put("/hosts/prod-1", `{"cores":8,"cluster":"prod"}`)
+  put("/hosts/prod-2", `{"cores":64,"cluster":"prod"}`)
+  put("/hosts/lab-1", `{"cores":32,"cluster":"lab"}`)
+  put("/hosts/hop", `{"cores":4}`)
+  put("/hosts/tiny", `{"cores":2}`)
+  put("/links/prod-hop", link("migration", cluster("prod"), host("hop")))
+  put("/links/hop-lab", link("migration", host("hop"), cluster("lab")))
+  put("/contracts/bigdb", `{"price_per_core":100.00,"counts":["cluster","migration","recovery"]}`)
+  put("/workloads/orders", workload("prod-1", ["bigdb"]))
+}
+
+fn hosts_plan(records: [Text]) -> Text { `{"put":{"hosts":[` + records.join(",") + "]}}" }
+
+test "a host that was saved before hosts could be off is on" {
+  old_steps = database.Migrations.steps[..17]
+  old_host: Sql = "insert into host values ('old', 4, null)"
+  test_db.run(main, old_steps, inserts: [old_host], () => {
+    expect admin().get("/hosts").json_at("items") == `[{"name":"old","cores":4,"off":false}]`
+  })
+}
+
+test "a host that's off has to say whether it still is, after saying its cluster" {
+  with_server(() => {
+    put_estate_with_a_hop()
+    expect admin().put("/hosts/prod-2", `{"cores":64,"cluster":"prod","off":true}`).body
+      == `{"name":"prod-2","cores":64,"cluster":"prod","off":true}`
+
+    before = every_record()
+    for (body, field) in [
+      (`{"cores":96,"cluster":"prod"}`, "off"),
+      (`{"cores":96,"cluster":null}`, "off"),
+      (`{"cores":96,"cluster":"nowhere"}`, "off"),
+      (`{"cores":96}`, "cluster"),
+      (`{"cores":96,"off":true}`, "cluster"),
+    ] {
+      (alone, planned) =
+        (admin().put("/hosts/prod-2", body), plan_refusal(hosts_plan([named("prod-2", body)])))
+      for reply in [alone, planned] {
+        expect refusal(reply) == "field_left_out" and reply.text_at("field") == field
+      }
+
+      expect planned.text_at("record") == "/hosts/prod-2"
+      expect planned.text_at("error") == alone.text_at("error")
+    }
+
+    expect admin().put("/hosts/prod-2", `{"cores":96,"cluster":"prod"}`).text_at("error")
+      == "off: was left out, but is saved as true. Send it again, or false to switch the host on."
+
+    for value in ["null", `"yes"`, `"true"`, "0", "1", "[]"] {
+      body = `{"cores":96,"cluster":"prod","off":` + value + "}"
+      expect admin().put("/hosts/prod-2", body).status() == 400
+      expect plan_refusal(hosts_plan([named("prod-2", body)])).status() == 400
+    }
+
+    expect every_record() == before
+  })
+}
+
+test "a host that's switched off stays off, though someone else leaves that out at once" {
+  set_time_limit(5m)
+  (is_saved, other_body) = (each(false, true), each(`{"cores":6}`, `{"cores":6,"cluster":null}`))
+  with_server(() => {
+    if is_saved { put("/hosts/solo", `{"cores":4}`) }
+    (pat, sam) = (add_account("pat", "platform"), add_account("sam", "platform"))
+    (switched, other) = simulate(
+      only: [],
+      () => tasks.all(
+        () => pat.put("/hosts/solo", `{"cores":5,"cluster":null,"off":true}`),
+        () => sam.put("/hosts/solo", other_body),
+      ),
+    )
+
+    expect switched.status() == 200
+    if other.status() != 200 { expect refusal(other) == "field_left_out" }
+    expect admin().get("/hosts").json_at("items") == `[{"name":"solo","cores":5,"off":true}]`
   })
 }
 

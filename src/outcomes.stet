@@ -1,9 +1,9 @@
 // Works out what a plan would leave, or why it's refused. Previewing and applying both ask here.
 // Only the estate at the end is judged, so the order of the changes never matters.
+import ./errors { LeftOut }
 import ./estate { Estate, Money }
 import ./loading { Records }
 import ./names { Name }
-import ./places { PlaceName }
 import ./plans { Plan }
 import ./recovery
 import ./rules { has_recovery_site }
@@ -17,11 +17,9 @@ pub table Quota | most: Int {
   contracts     | 100
 }
 
-pub type OptionalField = cluster | recovery_site
-
 // They're in the order that they're looked for. A `record` is a path.
 pub type Refusal =
-  | field_left_out(record: Text, field: OptionalField, saved: PlaceName)
+  | field_left_out(record: Text, LeftOut)
   | not_recorded(record: Text)
   | in_use(record: Text)
   | recovery_site_lost(record: Text)
@@ -56,11 +54,13 @@ fn records_after(saved: Records, plan: Plan) -> Records {
   }
 }
 
-// No record that has a cluster or a recovery site is put with that field left out.
+// No record that has a cluster or a recovery site, or is off, is put with that field left out.
 spec fn says_what_it_removes(saved: Records, plan: Plan) -> Bool {
   (every host in saved.hosts {
-    host.cluster is none or every put in plan.put.hosts {
-      put.name != host.name or put.settings.value.cluster is not none
+    every put in plan.put.hosts {
+      put.name != host.name
+        or ((host.cluster is none or put.settings.value.cluster is not none)
+          and (not host.off or put.settings.value.off is not none))
     }
   })
     and every workload in saved.workloads {
@@ -75,10 +75,15 @@ spec fn says_what_it_removes(saved: Records, plan: Plan) -> Bool {
 fn first_left_out(saved: Records, plan: Plan) -> Refusal? {
   claim (result is none) == says_what_it_removes(saved, plan)
 
-  silent_hosts = plan.put.hosts.filter(host => host.settings.value.cluster is none)
+  without_cluster = plan.put.hosts.filter(host => host.settings.value.cluster is none)
+  without_off = plan.put.hosts.filter(host => host.settings.value.off is none)
   for host in saved.hosts {
-    if host.cluster is some(cluster) and silent_hosts.any(put => put.name == host.name) {
-      return :field_left_out("/hosts/{host.name}", :cluster, :cluster(cluster))
+    if host.cluster is some(cluster) and without_cluster.any(put => put.name == host.name) {
+      return :field_left_out("/hosts/{host.name}", :cluster(cluster))
+    }
+
+    if host.off and without_off.any(put => put.name == host.name) {
+      return :field_left_out("/hosts/{host.name}", :off)
     }
   }
 
@@ -86,7 +91,7 @@ fn first_left_out(saved: Records, plan: Plan) -> Refusal? {
   for workload in saved.workloads {
     site = workload.recovery_site() else continue
     if silent_workloads.any(put => put.name == workload.name) {
-      return :field_left_out("/workloads/{workload.name}", :recovery_site, site)
+      return :field_left_out("/workloads/{workload.name}", :recovery_site(site))
     }
   }
 

@@ -14,7 +14,7 @@ fn plan_of(changes: [Change]) -> Plan { json.decode_strict<Plan>(model_plans.pla
 fn verdict(saved: Records, plan: Plan) -> Verdict {
   :leaves(estate_after(saved, plan) catch refusal {
     return match refusal {
-      :field_left_out(record, _, _) => :refused("field_left_out", record)
+      :field_left_out(record, _) => :refused("field_left_out", record)
       :not_recorded(record) => :refused("not_recorded", record)
       :in_use(record) => :refused("in_use", record)
       :recovery_site_lost(record) => :refused("recovery_site_lost", record)

@@ -8,7 +8,6 @@ import ./access { Finance, Platform, Role, User }
 import ./clusters
 import ./comparison { Comparison, is_comparison_of }
 import ./contracts
-import ./errors
 import ./estate { Money }
 import ./hosts
 import ./links
@@ -37,10 +36,10 @@ data RefusalReply is Json {
 
 fn refusal_reply(refusal: Refusal) -> http.Response {
   reply = match refusal {
-    :field_left_out(record, field, saved) => RefusalReply {
-      error: errors.left_out_message(field.name, saved),
+    :field_left_out(record, left_out) => RefusalReply {
+      error: left_out.message(),
       code: "field_left_out",
-      field: field.name,
+      field: left_out.field(),
       record,
     }
     :not_recorded(record) => RefusalReply {
@@ -105,7 +104,7 @@ fn save(platform: Platform?, finance: Finance?, edit tx: Tx, plan: Plan) {
   if platform is some(caller) {
     for new in put.clusters { clusters.save_cluster(caller, edit tx, new.name) }
     for new in put.hosts {
-      _ = hosts.put_host(caller, edit tx, new.name, new.settings.value)
+      hosts.save_host(caller, edit tx, new.settings.value.row(new.name))
     }
 
     for new in put.links {

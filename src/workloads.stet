@@ -78,7 +78,7 @@ fn saved_site(caller: Platform, edit tx: Tx, name: Name) -> PlaceName? {
 
 pub fn put_workload(caller: Platform, edit tx: Tx, name: Name, new: WorkloadSettings) -> Workload {
   if new.recovery_site is none and saved_site(caller, edit tx, name) is some(saved) {
-    fail errors.field_left_out("recovery_site", saved)
+    fail errors.field_left_out(:recovery_site(saved))
   }
 
   row = new.row(name)

@@ -32,7 +32,7 @@ def load(links, workloads, kinds_of=mixed_kinds):
 
     replace_rows({
         "cluster": [[name("c", n)] for n in range(CLUSTERS)],
-        "host": [[name("h", n), CORES, name("c", n * CLUSTERS // HOSTS)] for n in range(HOSTS)],
+        "host": [[name("h", n), CORES, name("c", n * CLUSTERS // HOSTS), False] for n in range(HOSTS)],
         "link": [
             [name("l", n), kind, *columns(start), *columns(end), two_way]
             for n, (kind, start, end, two_way) in enumerate(links)

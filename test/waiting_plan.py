@@ -22,8 +22,9 @@ def reset():
     replace_rows({
         "cluster": [["dr"], ["vault"], ["lab"], ["pod"]],
         "host": [
-            ["prod-1", 8, None], ["dr-1", 32, "dr"], ["pod-1", 16, "pod"], ["vault-1", 16, "vault"],
-            ["solo", 1, None], ["retired", 1, None], ["unused", 1, "pod"],
+            ["prod-1", 8, None, False], ["dr-1", 32, "dr", False], ["pod-1", 16, "pod", False],
+            ["vault-1", 16, "vault", False], ["solo", 1, None, False], ["retired", 1, None, False],
+            ["unused", 1, "pod", False],
         ],
         "link": [
             ["prod-dr", "recovery", "prod-1", None, None, "dr", False],

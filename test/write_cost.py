@@ -56,7 +56,7 @@ def draw_estate(rng):
     needed = [("recovery", *columns) for columns in links.values()]
     return {
         "cluster": [[f"c{n}"] for n in range(cluster_count)],
-        "host": [[f"h{n}", 1, cluster_of[n]] for n in range(HOSTS)],
+        "host": [[f"h{n}", 1, cluster_of[n], False] for n in range(HOSTS)],
         "link": [[f"l{n}", *columns] for n, columns in enumerate(extra + needed)],
         "workload": workloads,
     }
@@ -64,7 +64,7 @@ def draw_estate(rng):
 
 def writes_to(estate):
     _, home, site_host, site_cluster = estate["workload"][0]
-    standby = site_host or next(name for name, _, cluster in estate["host"] if cluster == site_cluster)
+    standby = site_host or next(name for name, _, cluster, _ in estate["host"] if cluster == site_cluster)
     yield "insert into link values ('new', 'migration', 'h0', null, 'h1', null, false)"
     yield "update link set two_way = true where name = 'l0'"
     yield "delete from link where name = 'l0'"
@@ -118,7 +118,7 @@ def try_one_recovery_site():
     ends = [(name, None, None, "dr") for name in hosts] + [(None, "dr", name, None) for name in hosts]
     replace_rows({
         "cluster": [["dr"]],
-        "host": [[name, 1, None] for name in hosts] + [["standby", 1, "dr"]],
+        "host": [[name, 1, None, False] for name in hosts] + [["standby", 1, "dr", False]],
         "link": [[f"l{n}", "recovery", *columns, False] for n, columns in enumerate(ends)],
         "workload": [[f"w{n}", hosts[n % len(hosts)], None, "dr"] for n in range(10000)],
     })
