@@ -181,5 +181,11 @@ pub Migrations is db.Schema {
     ).ignorable(),
     db_rules.drop("workload_has_recovery_site").ignorable(),
     db.step("add_host_off", "alter table host add column off boolean not null default false"),
+    db_rules.always(
+      "off_host_is_empty",
+      "host",
+      "not off or not exists (select 1 from workload where workload.host = host.name)",
+      message: "No workload can be on a host that's off.",
+    ),
   ]
 }

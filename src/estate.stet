@@ -14,7 +14,7 @@ pub type Price = Money where 0 <= it <= 1_000_000
 
 pub type Place = host(Size) | cluster(Size)
 
-pub data Host { name: Text, cores: Cores, cluster: Size? }
+pub data Host { name: Text, cores: Cores, cluster: Size?, off: Bool = false }
 pub data Link { name: Text, kind: Kind, from: Place, to: Place, two_way: Bool }
 pub data Contract is Json, Row { product: Text, price_per_core: Price, counts: List<Kind> }
 

@@ -96,6 +96,7 @@ pub fn Records.estate(self) -> Estate {
       name: host.name,
       cores: host.cores,
       cluster: host.cluster.map(name => cluster_at.of(name)),
+      off: host.off,
     }),
     links: @links.map(row => {
       link = row.link()

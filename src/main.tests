@@ -1485,6 +1485,66 @@ test "a host that's switched off stays off, though someone else leaves that out 
   })
 }
 
+fn is_refused_as_off(reply: Reply) -> Bool {
+  reply.status() == 409 and reply.text_at("error") == "No workload can be on a host that's off."
+}
+
+const prod_1_off: Str = `{"cores":8,"cluster":"prod","off":true}`
+
+test "a host with a workload can't be switched off, and one that's off can't be given one" {
+  with_server(() => {
+    put_estate_with_a_hop()
+    put("/hosts/tiny", `{"cores":2,"off":true}`)
+    before = every_record()
+    expect is_refused_as_off(admin().put("/hosts/prod-1", prod_1_off))
+    expect_plan_refused(hosts_plan([named("prod-1", prod_1_off)]), "host_off", "/workloads/orders")
+
+    for (name, body) in [("orders", workload("tiny", ["bigdb"])), ("wiki", workload("tiny", []))] {
+      expect is_refused_as_off(admin().put("/workloads/{name}", body))
+      plan = `{"put":{"workloads":[` + named(name, body) + "]}}"
+      expect_plan_refused(plan, "host_off", "/workloads/{name}")
+    }
+
+    expect every_record() == before
+  })
+}
+
+test "in a plan, a host that's off comes after a record in use, and before a lost recovery site" {
+  with_server(() => {
+    put_two_databases()
+    put_off = `{"put":{"hosts":[` + named("prod-1", prod_1_off) + `]},"delete":`
+    expect_plan_refused(put_off + `{"contracts":["mail"]}}`, "in_use", "/workloads/post")
+    expect_plan_refused(put_off + `{"links":["prod-dr"]}}`, "host_off", "/workloads/orders")
+  })
+}
+
+test "a host isn't switched off at the moment that a workload comes to it" {
+  set_time_limit(5m)
+  name = each("orders", "new")
+  with_server(() => {
+    for host in ["a", "b"] { put("/hosts/{host}", `{"cores":1}`) }
+    put("/workloads/orders", workload("a", []))
+    (pat, sam) = (add_account("pat", "platform"), add_account("sam", "platform"))
+    (switched, moved) = simulate(
+      only: [],
+      () => tasks.all(
+        () => pat.put("/hosts/b", `{"cores":1,"off":true}`),
+        () => sam.put("/workloads/{name}", workload("b", [])),
+      ),
+    )
+
+    is_off = switched.status() == 200
+    expect if is_off {
+      is_refused_as_off(moved)
+    } else {
+      moved.status() == 200 and is_refused_as_off(switched)
+    }
+
+    expect admin().get("/hosts").json_at("items.1.off") == "{is_off}"
+    expect admin().get("/workloads").body.contains(`"host":"b"`) != is_off
+  })
+}
+
 // ## Races, faults and roles
 
 test "of two plans at once, just one is saved, and the other is told the new bill" {
@@ -1708,6 +1768,7 @@ fn set_up_staff(name: Str) -> Customer {
   _ = pat.put("/clusters/{name}", "")
   _ = pat.put("/hosts/{name}", `{"cores":2}`)
   _ = pat.put("/hosts/{name}-dr", "\{\"cores\":1,\"cluster\":\"{name}\"}")
+  _ = pat.put("/hosts/{name}-spare", `{"cores":2,"off":true}`)
   _ = pat.put("/links/{name}", new_link)
   _ = pat.put("/links/{name}-back", link("migration", cluster(name), host(name)))
   for product in ["{name}-db", "{name}-etl"] {

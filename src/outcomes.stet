@@ -6,7 +6,7 @@ import ./loading { Records }
 import ./names { Name }
 import ./plans { Plan }
 import ./recovery
-import ./rules { has_recovery_site }
+import ./rules { has_recovery_site, is_on }
 
 // The database keeps the same quotas, by its migrations.
 pub table Quota | most: Int {
@@ -22,6 +22,7 @@ pub type Refusal =
   | field_left_out(record: Text, LeftOut)
   | not_recorded(record: Text)
   | in_use(record: Text)
+  | host_off(record: Text)
   | recovery_site_lost(record: Text)
   | over_quota(Quota)
   | bill_changed(total_after: Money)
@@ -159,7 +160,9 @@ pub fn estate_after(saved: Records, plan: Plan) -> Estate {
   // A plan that's accepted gets around none of these rules for single writes.
   claim if succeeds { says_what_it_removes(saved, plan) }
   claim if succeeds {
-    every workload in result.workloads { has_recovery_site(result, workload) }
+    every workload in result.workloads {
+      is_on(result, workload.host) and has_recovery_site(result, workload)
+    }
   }
 
   claim if succeeds {
@@ -175,6 +178,10 @@ pub fn estate_after(saved: Records, plan: Plan) -> Estate {
   check_names(saved, plan, records)
 
   after = records.estate()
+  if after.workloads.first_where(workload => after.hosts[workload.host].off) is some(stranded) {
+    fail Refusal.host_off("/workloads/{stranded.name}")
+  }
+
   if recovery.first_unprotected(after) is some(at) {
     fail Refusal.recovery_site_lost("/workloads/{after.workloads[at].name}")
   }

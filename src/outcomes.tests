@@ -17,6 +17,7 @@ fn verdict(saved: Records, plan: Plan) -> Verdict {
       :field_left_out(record, _) => :refused("field_left_out", record)
       :not_recorded(record) => :refused("not_recorded", record)
       :in_use(record) => :refused("in_use", record)
+      :host_off(record) => :refused("host_off", record)
       :recovery_site_lost(record) => :refused("recovery_site_lost", record)
       :over_quota(_) | :bill_changed(_) => panic("these estates are small, and have no agreed bill")
     }

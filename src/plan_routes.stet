@@ -52,6 +52,11 @@ fn refusal_reply(refusal: Refusal) -> http.Response {
       code: "in_use",
       record,
     }
+    :host_off(record) => RefusalReply {
+      error: "This workload would be on a host that's off.",
+      code: "host_off",
+      record,
+    }
     :recovery_site_lost(record) => RefusalReply {
       error: "This workload wouldn't have its recovery site.",
       code: "recovery_site_lost",
@@ -91,7 +96,7 @@ fn preview_plan(caller: SignedIn<User>, request: Request, plan: Plan) -> http.Re
   })
 }
 
-// Each change is made as its own route would make it. The database checks quotas and recovery sites
+// Each change is made as its own route would make it. The database checks its rules and quotas
 // at the commit, but names at once. So a record is put after what it names, and deleted before.
 fn save(platform: Platform?, finance: Finance?, edit tx: Tx, plan: Plan) {
   Plan { put, delete } = plan

@@ -4,6 +4,10 @@ import ./estate { Estate, Kind, Link, Place, Workload }
 
 // ## Where a product could run
 
+pub spec fn is_on(estate: Estate, host: Int) -> Bool {
+  estate.hosts.get(host) is some(machine) and not machine.off
+}
+
 pub spec fn is_in(estate: Estate, host: Int, place: Place) -> Bool {
   0 <= host < estate.hosts.size and match place {
     :host(only) => host == only

@@ -6,7 +6,7 @@ from service import call, count_waiting, holding, replace_rows, running_server, 
 # It moves `orders` to the pod, with `vault` as its site, and makes the hundredth contract.
 PLAN = {
     "put": {
-        "hosts": [{"name": "solo", "cores": 1, "cluster": "lab"}],
+        "hosts": [{"name": "solo", "cores": 1, "cluster": "lab"}, {"name": "spare", "cores": 1, "off": True}],
         "contracts": [{"product": "last", "price_per_core": 0, "counts": []}],
         "workloads": [
             {"name": "orders", "host": "pod-1", "products": ["db", "p1"], "recovery_site": {"cluster": "vault"}},
@@ -24,7 +24,7 @@ def reset():
         "host": [
             ["prod-1", 8, None, False], ["dr-1", 32, "dr", False], ["pod-1", 16, "pod", False],
             ["vault-1", 16, "vault", False], ["solo", 1, None, False], ["retired", 1, None, False],
-            ["unused", 1, "pod", False],
+            ["unused", 1, "pod", False], ["spare", 1, None, False],
         ],
         "link": [
             ["prod-dr", "recovery", "prod-1", None, None, "dr", False],
@@ -61,6 +61,9 @@ def try_writes_during_a_plan():
         ("PUT", "/hosts/solo", {"cores": 2}, "was left out"),
         ("PUT", "/workloads/wiki", {"host": "solo", "products": []}, "was left out"),
         ("PUT", "/workloads/new", {"host": "retired", "products": []}, "hasn't been recorded"),
+        ("PUT", "/hosts/spare", {"cores": 2, "cluster": None}, "was left out"),
+        ("PUT", "/workloads/new", {"host": "spare", "products": []}, "that's off"),
+        ("PUT", "/hosts/unused", {"cores": 1, "cluster": "pod", "off": True}, "that's off"),
         ("DELETE", "/contracts/p1", None, "still names"),
         ("DELETE", "/clusters/lab", None, "still names"),
         ("DELETE", "/hosts/unused", None, "still names"),

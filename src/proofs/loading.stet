@@ -2,7 +2,7 @@
 part of loading
 
 spec fn is_host_of(estate: Estate, host: Host, row: hosts.Host) -> Bool {
-  host.name == row.name and host.cores == row.cores and match host.cluster {
+  host.name == row.name and host.cores == row.cores and host.off == row.off and match host.cluster {
     none => row.cluster is none
     some(at) => row.cluster is some(name) and estate.is_named(:cluster(at), :cluster(name))
   }
