@@ -1485,6 +1485,63 @@ test "a host that's switched off stays off, though someone else leaves that out 
   })
 }
 
+// Puts a host back as it's listed, apart from `off`.
+fn switch(name: Str, off: Bool) -> Reply {
+  listed = json.decode<List<hosts.Host>>(admin().get("/hosts").json_at("items"))
+  saved = listed.first_where(other => other.name == name) else panic("there's no such host")
+  in_cluster = saved.cluster.map(cluster => json.quote(cluster)) else "null"
+  admin().put("/hosts/{name}", "\{\"cores\":{saved.cores},\"cluster\":{in_cluster},\"off\":{off}}")
+}
+
+fn switch_off(name: Str) { expect switch(name, off: true).status() == 200 }
+
+test "a host that's off stays in its cluster, and is charged for again once it's on" {
+  with_server(() => {
+    put_estate_with_a_hop()
+    before = every_record()
+    put("/hosts/prod-2", `{"cores":64,"cluster":"prod","off":true}`)
+    expect total() == "4400.00"
+    charged = json.decode<List<ChargedHost>>(admin().get("/bill/bigdb").json_at("hosts"))
+    expect charged.map(line => line.host) == ["hop", "lab-1", "prod-1"]
+    expect admin().get("/hosts").json_at("items")
+      == `[{"name":"hop","cores":4,"off":false},`
+        + `{"name":"lab-1","cores":32,"cluster":"lab","off":false},`
+        + `{"name":"prod-1","cores":8,"cluster":"prod","off":false},`
+        + `{"name":"prod-2","cores":64,"cluster":"prod","off":true},`
+        + `{"name":"tiny","cores":2,"off":false}]`
+
+    put("/hosts/prod-2", `{"cores":64,"cluster":"prod","off":false}`)
+    expect total() == "10800.00" and every_record() == before
+  })
+}
+
+test "nothing moves to or through a host that's off, even by a previewed link" {
+  with_server(() => {
+    put_estate_with_a_hop()
+    switch_off("hop")
+    expect total() == "7200.00" and admin().get("/links").int_at("items.size") == 2
+
+    to_hop = admin().post("/preview", link("migration", cluster("prod"), host("hop")))
+    expect to_hop.json_at("increase") == "0.00" and to_hop.json_at("products") == "[]"
+    to_lab = admin().post("/preview", link("migration", cluster("prod"), cluster("lab")))
+    expect to_lab.json_at("increase") == "3200.00"
+    expect to_lab.json_at("products.0.added_hosts") == `["lab-1"]`
+  })
+}
+
+test "a plan can empty a host and switch it off" {
+  with_server(() => {
+    put_estate_with_a_hop()
+    plan = `{"put":{"hosts":[{"name":"prod-1","cores":8,"cluster":"prod","off":true}],`
+      + `"workloads":[{"name":"orders","host":"prod-2","products":["bigdb"]}]}}`
+    previewed = preview(plan)
+    expect previewed.json_at("products")
+      == `[{"product":"bigdb","cost_before":10800.00,"cost_after":10000.00,"cores_before":108,`
+        + `"cores_after":100,"added_hosts":[],"removed_hosts":["prod-1"]}]`
+    expect apply(admin(), plan, "10000.00").body == previewed.body and total() == "10000.00"
+  })
+}
+
 fn is_refused_as_off(reply: Reply) -> Bool {
   reply.status() == 409 and reply.text_at("error") == "No workload can be on a host that's off."
 }

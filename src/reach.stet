@@ -4,8 +4,9 @@
 // pairs needn't be listed, the search goes by *stops*. Each host is a stop, and each cluster has
 // two: an exit, which its hosts lead to, and an entry, which leads to its hosts. They have to be
 // separate, since leaving a cluster mustn't reach its other hosts unless the contract counts that.
+// No arc leads to a host that's off.
 import ./estate { Estate, Kind, Place }
-import ./rules { can_move, could_run, could_run_within, is_counted, is_in, is_installed }
+import ./rules { can_move, could_run, could_run_within, is_counted, is_in, is_installed, is_on }
 
 part proofs/reach
 
@@ -26,6 +27,8 @@ pub fn entry_of(estate: Estate, place: Place) -> Int {
   }
 }
 
+fn is_off(estate: Estate, stop: Int) -> Bool { estate.hosts.get(stop) is some(host) and host.off }
+
 pub type Via = membership | cluster(Size) | link(Size)
 pub data Arc { from: Int, to: Int, via: Via }
 
@@ -40,7 +43,9 @@ pub fn Arc.is_followed(self, estate: Estate, counts: [Kind]) -> Bool {
 pub fn arcs_of(estate: Estate) -> List<Arc> {
   claim every arc: Arc { result.has(arc) == is_arc(estate, arc) }
 
-  membership_arcs(estate) + cluster_arcs(estate) + link_arcs(estate)
+  var arcs = membership_arcs(estate) + cluster_arcs(estate) + link_arcs(estate)
+  arcs.retain(arc => not is_off(estate, arc.to))
+  arcs
 }
 
 fn membership_arcs(estate: Estate) -> List<Arc> {
@@ -147,7 +152,9 @@ pub fn Network.search(self, product: Size) -> List<Cause?> {
   for at, workload in @estate.workloads {
     invariant every done in 0..at { has_start(@estate, product, causes, done) }
 
-    if workload.products.has(product) and causes[workload.host] is none {
+    if workload.products.has(product)
+        and causes[workload.host] is none
+        and not is_off(@estate, workload.host) {
       causes[workload.host] = :installed(at)
       found.push(workload.host)
     }

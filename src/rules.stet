@@ -31,11 +31,13 @@ pub spec fn is_counted(estate: Estate, product: Int, kind: Kind) -> Bool {
 }
 
 // Whether one move of a kind that the product's contract counts leads from one host to another.
+// Nothing can move to a host that's off, and so nothing can move through it.
 pub spec fn can_move(estate: Estate, product: Int, from: Int, to: Int) -> Bool {
-  (is_counted(estate, product, :cluster) and share_a_cluster(estate, from, to))
-    or any link in estate.links {
-      is_counted(estate, product, link.kind) and carries(estate, link, from, to)
-    }
+  is_on(estate, to)
+    and ((is_counted(estate, product, :cluster) and share_a_cluster(estate, from, to))
+      or any link in estate.links {
+        is_counted(estate, product, link.kind) and carries(estate, link, from, to)
+      })
 }
 
 pub spec fn is_installed(estate: Estate, product: Int, host: Int) -> Bool {
@@ -49,7 +51,10 @@ pub spec data Moves { count: Int }
 pub spec fn could_run_within(estate: Estate, product: Int, host: Int, moves: Int) -> Bool {
   decreases moves
 
-  if moves <= 0 { return is_installed(estate, product, host) }
+  if moves <= 0 {
+    return is_on(estate, host) and is_installed(estate, product, host)
+  }
+
   could_run_within(estate, product, host, moves - 1) or any from in 0..estate.hosts.size {
     could_run_within(estate, product, from, moves - 1) and can_move(estate, product, from, host)
   }
