@@ -187,5 +187,24 @@ pub Migrations is db.Schema {
       "not off or not exists (select 1 from workload where workload.host = host.name)",
       message: "No workload can be on a host that's off.",
     ),
+
+    // Nothing can fail over to a host that's off. With a rule for each kind of site, a write looks
+    // at a site once, and not once for each workload that requires it.
+    db_rules.always(
+      "recovery_host_is_on",
+      "host",
+      "not off or not exists (select 1 from workload where workload.site_host = host.name)",
+      message: "A workload's recovery site has to have a host that's on.",
+    ),
+    db_rules.always(
+      "recovery_cluster_is_on",
+      "workload",
+      """
+        site_cluster is null
+          or exists (select 1 from host where cluster = workload.site_cluster and not off)
+        """,
+      message: "A workload's recovery site has to have a host that's on.",
+    ),
+    db_rules.drop("recovery_site_has_a_host"),
   ]
 }

@@ -1575,6 +1575,38 @@ test "in a plan, a host that's off comes after a record in use, and before a los
   })
 }
 
+test "a recovery site has to keep a host that's on" {
+  (site, is_whole_cluster) = each((cluster("dr"), true), (host("dr-1"), false))
+  with_server(() => {
+    put_protected_database()
+    put("/hosts/dr-2", `{"cores":4,"cluster":"dr"}`)
+    put("/workloads/orders", workload("prod-1", ["bigdb"], site))
+    switch_off("dr-2")
+    expect total() == "12000.00"
+
+    before = every_record()
+    expect is_refused_for_recovery(switch("dr-1", off: true))
+    expect is_refused_for_recovery(
+      admin().put("/workloads/new", workload("prod-1", [], host("dr-2")))
+    )
+    if is_whole_cluster {
+      expect is_refused_for_recovery(admin().delete("/hosts/dr-1"))
+      expect is_refused_for_recovery(admin().put("/hosts/dr-1", `{"cores":16,"cluster":null}`))
+    }
+
+    first_off = `{"name":"dr-1","cores":16,"cluster":"dr","off":true}`
+    expect_plan_refused(hosts_plan([first_off]), "recovery_site_lost", "/workloads/orders")
+    expect every_record() == before
+
+    swap = hosts_plan([first_off, `{"name":"dr-2","cores":4,"cluster":"dr","off":false}`])
+    if is_whole_cluster {
+      expect apply(admin(), swap, "10800.00").status() == 200
+    } else {
+      expect_plan_refused(swap, "recovery_site_lost", "/workloads/orders")
+    }
+  })
+}
+
 test "a host isn't switched off at the moment that a workload comes to it" {
   set_time_limit(5m)
   name = each("orders", "new")

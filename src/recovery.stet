@@ -3,7 +3,8 @@
 import ./estate { Estate, Link, Place, Workload }
 import ./reach
 import ./rules {
-  can_recover, carries, has_link_cut, has_recovery_site, is_in, keeps_recovery_sites, leads_to_site,
+  can_recover, carries, has_link_cut, has_recovery_site, is_in, is_on, keeps_recovery_sites,
+  leads_to_site,
 }
 
 // Whether `inner` is `outer`, or one of its hosts.
@@ -14,14 +15,16 @@ fn encloses(estate: Estate, outer: Place, inner: Place) -> Bool {
       and estate.hosts[host].cluster == cluster)
 }
 
-fn has_host(estate: Estate, site: Place) -> Bool {
-  claim result == any host in 0..estate.hosts.size { is_in(estate, host, site) }
+// Whether the site has a host that's on.
+fn has_standby(estate: Estate, site: Place) -> Bool {
+  claim result
+    == any host in 0..estate.hosts.size { is_in(estate, host, site) and is_on(estate, host) }
 
   prove if site is :host(host) and host < estate.hosts.size { is_in(estate, host, site) }
 
   match site {
-    :host(host) => host < estate.hosts.size
-    :cluster(cluster) => estate.hosts.any(host => host.cluster == cluster)
+    :host(host) => host < estate.hosts.size and not estate.hosts[host].off
+    :cluster(cluster) => estate.hosts.any(host => host.cluster == cluster and not host.off)
   }
 }
 
@@ -37,10 +40,10 @@ pub fn is_protected(estate: Estate, workload: Workload) -> Bool {
   require workload.host < estate.hosts.size
   claim result == has_recovery_site(estate, workload)
 
-  // If its host goes down, it has another to go to, and can use any host of the site.
+  // If its host goes down, it has another that's on, and a link to every host of the site.
   claim if result and workload.recovery_site is some(required) {
     (any standby in 0..estate.hosts.size {
-      standby != workload.host and is_in(estate, standby, required)
+      standby != workload.host and is_on(estate, standby) and is_in(estate, standby, required)
     })
       and every standby in 0..estate.hosts.size {
         if is_in(estate, standby, required) {
@@ -52,7 +55,7 @@ pub fn is_protected(estate: Estate, workload: Workload) -> Bool {
   }
 
   site = workload.recovery_site else return true
-  has_host(estate, site)
+  has_standby(estate, site)
     and not encloses(estate, site, :host(workload.host))
     and estate.links.any(link => fails_over(estate, link, workload.host, site))
 }
@@ -102,7 +105,7 @@ fn is_protected_by(estate: Estate, workload: Workload, ends: Set<(Place, Place)>
 
   site = workload.recovery_site else return true
   here = Place.host(workload.host)
-  if not has_host(estate, site) or encloses(estate, site, here) { return false }
+  if not has_standby(estate, site) or encloses(estate, site, here) { return false }
   (around_here, around_site) = (widened(estate, here), widened(estate, site))
   ends.has((here, site))
     or ends.has((here, around_site))
@@ -127,7 +130,7 @@ pub fn first_unprotected(estate: Estate) -> Size? {
 // The hosts on which the workload would have its site, in order.
 pub fn safe_hosts(estate: Estate, workload: Workload) -> List<Size> {
   site = workload.recovery_site else return List.filled_by(estate.hosts.size, host => host)
-  if not has_host(estate, site) { return [] }
+  if not has_standby(estate, site) { return [] }
   var is_linked = List.filled(reach.stop_count(estate), false)
   for link in estate.links {
     if link.kind is not :recovery { continue }

@@ -103,10 +103,10 @@ pub spec fn leads_to_site(estate: Estate, link: Link, host: Int, site: Place) ->
       or (link.two_way and is_in(estate, host, link.to) and covers(estate, link.from, site)))
 }
 
-// The site has a host, this host is outside it, and one recovery link leads from here to all of it.
-// The database refuses a workload for which this is false.
+// The site has a host that's on, this host is outside it, and one recovery link leads from here to
+// all of it. The database refuses a workload for which this is false.
 pub spec fn can_recover(estate: Estate, host: Int, site: Place) -> Bool {
-  (any standby in 0..estate.hosts.size { is_in(estate, standby, site) })
+  (any standby in 0..estate.hosts.size { is_in(estate, standby, site) and is_on(estate, standby) })
     and not is_in(estate, host, site)
     and any link in estate.links { leads_to_site(estate, link, host, site) }
 }

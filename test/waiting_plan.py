@@ -70,6 +70,7 @@ def try_writes_during_a_plan():
         ("DELETE", "/links/pod-vault", None, "recovery site"),
         ("DELETE", "/hosts/vault-1", None, "recovery site"),
         ("PUT", "/hosts/pod-1", {"cores": 16, "cluster": None}, "recovery site"),
+        ("PUT", "/hosts/vault-1", {"cores": 16, "cluster": "vault", "off": True}, "recovery site"),
         ("PUT", "/workloads/new", needs_prod_dr, "recovery site"),
         ("PUT", "/contracts/one-too-many", {"price_per_core": 0, "counts": []}, "at most"),
     ]:
