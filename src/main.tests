@@ -1529,6 +1529,38 @@ test "nothing moves to or through a host that's off, even by a previewed link" {
   })
 }
 
+test "no workload is suggested to move to a host that's off" {
+  with_server(() => {
+    put_estate_with_a_hop()
+    for (to, saving) in [("tiny", "10600.00"), ("lab-1", "7600.00")] {
+      best = admin().get("/suggestions")
+      expect best.text_at("suggestions.0.workload") == "orders"
+      expect best.text_at("suggestions.0.to_host") == to
+      expect best.json_at("suggestions.0.saving") == saving
+      switch_off(to)
+    }
+
+    expect total() == "7600.00"
+    expect admin().get("/suggestions").json_at("suggestions")
+      == `[{"action":"move_workload","workload":"orders","from_host":"prod-1","to_host":"hop",`
+        + `"saving":7200.00,"total_after":400.00},`
+        + `{"action":"cut_link","link":"prod-hop","saving":400.00,"total_after":7200.00}]`
+  })
+}
+
+test "a two-way link to hosts that are off is no way back, so it doesn't hide a cut" {
+  dead_end = each(host("lab-1"), cluster("lab"))
+  with_server(() => {
+    put_estate_with_a_hop()
+    switch_off("lab-1")
+    put("/contracts/bigdb", `{"price_per_core":100.00,"counts":["migration"]}`)
+    put("/links/prod-lab", link("migration", cluster("prod"), dead_end, two_way: true))
+    put("/links/pair", link("migration", host("prod-1"), host("prod-2")))
+    expect admin().get("/suggestions").json_at("suggestions.1")
+      == `{"action":"cut_link","link":"pair","saving":6400.00,"total_after":1200.00}`
+  })
+}
+
 test "a plan can empty a host and switch it off" {
   with_server(() => {
     put_estate_with_a_hop()

@@ -127,9 +127,18 @@ pub fn first_unprotected(estate: Estate) -> Size? {
   estate.workloads.find_where(workload => not is_protected_by(estate, workload, ends))
 }
 
-// The hosts on which the workload would have its site, in order.
+fn hosts_that_are_on(estate: Estate) -> List<Size> {
+  var hosts = List<Size>()
+  for at, host in estate.hosts {
+    if not host.off { hosts.push(at) }
+  }
+
+  hosts
+}
+
+// The hosts that are on, and where the workload would have its site, in order.
 pub fn safe_hosts(estate: Estate, workload: Workload) -> List<Size> {
-  site = workload.recovery_site else return List.filled_by(estate.hosts.size, host => host)
+  site = workload.recovery_site else return hosts_that_are_on(estate)
   if not has_standby(estate, site) { return [] }
   var is_linked = List.filled(reach.stop_count(estate), false)
   for link in estate.links {
@@ -142,6 +151,7 @@ pub fn safe_hosts(estate: Estate, workload: Workload) -> List<Size> {
 
   var hosts = List<Size>()
   for at, host in estate.hosts {
+    if host.off { continue }
     is_cluster_linked =
       host.cluster is some(cluster) and is_linked[reach.exit_of(estate, :cluster(cluster))]
     if (is_linked[at] or is_cluster_linked) and not encloses(estate, site, :host(at)) {

@@ -146,8 +146,10 @@ pub spec fn has_link_cut(before: Estate, link: Int, after: Estate) -> Bool {
     and after.workloads == before.workloads
 }
 
+// A workload can only be moved to a host that's on.
 pub spec fn has_workload_moved(before: Estate, workload: Int, to: Size, after: Estate) -> Bool {
   0 <= workload < before.workloads.size
+    and is_on(before, to)
     and after.workloads == before.workloads.with_item_at(workload, Workload {
       ..before.workloads[workload],
       host: to,

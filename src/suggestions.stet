@@ -60,7 +60,7 @@ fn ranked_candidates(estate: Estate) -> List<Suggestion> {
   candidates.sorted_by(candidate => -candidate.saving.units)
 }
 
-// Returns none if the change would take away a recovery site.
+// Returns none if the change would take away a recovery site, or is a move to a host that's off.
 fn safely_changed(estate: Estate, change: Change) -> Estate? {
   claim if result is some(after) {
     is_changed(estate, change, after) and keeps_recovery_sites(estate, after)
@@ -81,6 +81,7 @@ fn safely_changed(estate: Estate, change: Change) -> Estate? {
       Estate { ..estate, links }
     }
     :move(workload, to) => {
+      if estate.hosts[to].off { return none }
       var workloads = copy estate.workloads
       workloads[workload].host = to
       after = Estate { ..estate, workloads }
