@@ -796,7 +796,8 @@ fn put_link_of(estate: Estate, at: Size) {
 
 fn send_host(estate: Estate, saved: Host) -> Reply {
   in_cluster = saved.cluster.map(at => json.quote(estate.clusters[at])) else "null"
-  admin().put("/hosts/{saved.name}", "\{\"cores\":{saved.cores},\"cluster\":{in_cluster}}")
+  body = "\{\"cores\":{saved.cores},\"cluster\":{in_cluster},\"off\":{saved.off}}"
+  admin().put("/hosts/{saved.name}", body)
 }
 
 fn send_workload(estate: Estate, saved: Workload, on_host: Str) -> Reply {
@@ -833,6 +834,17 @@ fn delete_estate(estate: Estate) {
 
 fn owed(estate: Estate) -> Text { Money.units(model.cents(estate)).text() }
 
+// The PUT would leave `after`. It has to be saved if that's allowed, and otherwise refused for a
+// rule that it breaks.
+fn expect_judged(reply: Reply, after: Estate) {
+  expect if model.is_allowed(after) {
+    reply.status() == 200
+  } else {
+    (not model.has_recovery_sites(after) and is_refused_for_recovery(reply))
+      or (not model.off_hosts_are_empty(after) and is_refused_as_off(reply))
+  }
+}
+
 // The database has its own statement of the recovery rule, so this also shows that it takes the
 // changes that the suggestions' tests call safe.
 test "every cut and move is refused or priced as the plain version says" {
@@ -856,11 +868,8 @@ test "every cut and move is refused or priced as the plain version says" {
       for to, target in estate.hosts {
         (after, reply) =
           (model.with_move(estate, at, to), send_workload(estate, saved, target.name))
-        if model.has_recovery_sites(after) {
-          expect reply.status() == 200 and total() == owed(after)
-        } else {
-          expect is_refused_for_recovery(reply)
-        }
+        expect_judged(reply, after)
+        if model.is_allowed(after) { expect total() == owed(after) }
       }
 
       expect send_workload(estate, saved, estate.hosts[saved.host].name).status() == 200
@@ -886,7 +895,7 @@ fn expect_listed(estate: Estate) {
 
 // The database only looks again at the workloads that a write could affect, so each column that the
 // rule reads is edited here. An edit that's taken stays, and the next starts from there.
-test "an edit is refused just when the plain version would lose a recovery site" {
+test "an edit is refused just when the plain version would lose a site or use a host that's off" {
   set_time_limit(5m)
   var rng = random.new(u64(each(200..204)))
   with_server(() => {
@@ -899,8 +908,8 @@ test "an edit is refused just when the plain version would lose a recovery site"
         for kind in EditKind.all {
           change = model.random_edit(edit rng, estate, kind)
           (after, reply) = (model.with_edit(estate, change), send_edit(estate, change))
-          is_safe = model.has_recovery_sites(after)
-          expect if is_safe { reply.status() == 200 } else { is_refused_for_recovery(reply) }
+          expect_judged(reply, after)
+          is_safe = model.is_allowed(after)
           if is_safe { estate = after }
           outcomes.increment((kind, is_safe))
         }
@@ -920,7 +929,8 @@ test "an edit is refused just when the plain version would lose a recovery site"
 // Sends a host or a workload that has no place, and leaves that field out.
 fn send_edit_without_a_place(estate: Estate, change: Edit) -> Reply {
   match change {
-    :host(_, saved) => admin().put("/hosts/{saved.name}", "\{\"cores\":{saved.cores}}")
+    :host(_, saved) =>
+      admin().put("/hosts/{saved.name}", "\{\"cores\":{saved.cores},\"off\":{saved.off}}")
     :link(_, _) => panic("a link has no field to leave out")
     :workload(_, saved) => {
       products: List<Text> = saved.products.map(at => estate.contracts[at].product)
@@ -956,21 +966,13 @@ test "leaving a place out is refused just when one is saved, and null removes it
           expect_listed(estate)
           outcomes.add((field, if place is :host(_) { "a host" } else { "a cluster" }))
 
-          with_null = send_edit(estate, change)
-          is_safe = model.has_recovery_sites(after)
-          expect if is_safe {
-            with_null.status() == 200
-          } else {
-            is_refused_for_recovery(with_null)
-          }
-
-          if is_safe { estate = after }
+          expect_judged(send_edit(estate, change), after)
         } else {
-          expect reply.status() == 200
-          estate = after
+          expect_judged(reply, after)
           outcomes.add((field, "nothing"))
         }
 
+        if model.is_allowed(after) { estate = after }
         expect_listed(estate)
       }
 
@@ -1398,7 +1400,7 @@ test "each plan is refused, or previewed and saved, as the plain version says" {
       expect admin().get("/bill").body == model_replies.bill(estate)
     }
 
-    expect outcomes.size == 5
+    expect outcomes.size == 6
   })
 }
 
@@ -1604,6 +1606,47 @@ test "in a plan, a host that's off comes after a record in use, and before a los
     put_off = `{"put":{"hosts":[` + named("prod-1", prod_1_off) + `]},"delete":`
     expect_plan_refused(put_off + `{"contracts":["mail"]}}`, "in_use", "/workloads/post")
     expect_plan_refused(put_off + `{"links":["prod-dr"]}}`, "host_off", "/workloads/orders")
+  })
+}
+
+test "switching any host off and on again leaves every record and the bill as they were" {
+  set_time_limit(5m)
+  var rng = random.new(600)
+  with_server(() => {
+    for _ in 0..25 {
+      estate = model.random_estate_with_a_spare(edit rng)
+      put_estate(estate)
+      for at, saved in estate.hosts {
+        if saved.off { continue }
+        after = model.with_switch(estate, at, off: true)
+        expect_judged(switch(saved.name, off: true), after)
+        if model.is_allowed(after) {
+          expect total() == owed(after)
+          expect switch(saved.name, off: false).status() == 200
+        }
+
+        expect_listed(estate)
+        expect admin().get("/bill").body == model_replies.bill(estate)
+      }
+
+      delete_estate(estate)
+    }
+  })
+}
+
+test "of a site's last two hosts, just one is switched off, even at the same moment" {
+  set_time_limit(5m)
+  with_server(() => {
+    put_protected_database()
+    put("/hosts/dr-2", `{"cores":16,"cluster":"dr"}`)
+    staff = [add_account("pat", "platform"), add_account("sam", "platform")]
+    replies = simulate(only: [], () => tasks.map_index(2, i => {
+      staff[i].put("/hosts/dr-{i + 1}", `{"cores":16,"cluster":"dr","off":true}`)
+    }))
+
+    expect replies.count(reply => reply.status() == 200) == 1
+    expect replies.count(reply => is_refused_for_recovery(reply)) == 1
+    expect total() == "12000.00"
   })
 }
 

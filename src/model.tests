@@ -15,6 +15,10 @@ pub fn hosts_in(estate: Estate, place: Place) -> List<Size> {
   hosts
 }
 
+fn live_hosts_in(estate: Estate, place: Place) -> List<Size> {
+  hosts_in(estate, place).filter(host => not estate.hosts[host].off)
+}
+
 // Every pair of hosts that one move of these kinds leads between.
 pub fn moves(estate: Estate, kinds: [Kind]) -> List<(Size, Size)> {
   var ends = List<(Place, Place)>()
@@ -30,8 +34,8 @@ pub fn moves(estate: Estate, kinds: [Kind]) -> List<(Size, Size)> {
 
   var pairs = List<(Size, Size)>()
   for (from, to) in ends {
-    for a in hosts_in(estate, from) {
-      for b in hosts_in(estate, to) { pairs.push((a, b)) }
+    for a in live_hosts_in(estate, from) {
+      for b in live_hosts_in(estate, to) { pairs.push((a, b)) }
     }
   }
 
@@ -74,8 +78,7 @@ fn with_cluster(estate: Estate, place: Place) -> List<Place> {
 }
 
 pub fn can_recover(estate: Estate, host: Size, site: Place) -> Bool {
-  standbys = hosts_in(estate, site)
-  if standbys.is_empty() or standbys.has(host) { return false }
+  if live_hosts_in(estate, site).is_empty() or hosts_in(estate, site).has(host) { return false }
   (starts, ends) = (with_cluster(estate, :host(host)), with_cluster(estate, site))
   estate.links.any(link => {
     is_forward = starts.has(link.from) and ends.has(link.to)
@@ -88,6 +91,18 @@ pub fn has_recovery_sites(estate: Estate) -> Bool {
   estate.workloads.all(workload => {
     can_recover(estate, workload.host, workload.recovery_site else return true)
   })
+}
+
+pub fn off_hosts_are_empty(estate: Estate) -> Bool {
+  estate.workloads.all(workload => not estate.hosts[workload.host].off)
+}
+
+pub fn is_allowed(estate: Estate) -> Bool {
+  has_recovery_sites(estate) and off_hosts_are_empty(estate)
+}
+
+pub fn with_switch(estate: Estate, at: Size, off: Bool) -> Estate {
+  with_edit(estate, :host(at, Host { ..estate.hosts[at], off }))
 }
 
 pub fn without_link(estate: Estate, link: Size) -> Estate {
@@ -115,7 +130,7 @@ pub fn best_moves(estate: Estate, price: fn(Estate) -> Int) -> List<(Size, Size,
     for host in 0..estate.hosts.size {
       after = with_move(estate, workload, host)
       saving = before - price(after)
-      if saving > most and has_recovery_sites(after) {
+      if saving > most and is_allowed(after) {
         choice = host
         most = saving
       }
@@ -162,7 +177,8 @@ pub fn random_link(edit rng: random.Rng, name: Str, hosts: Size, clusters: Size)
 }
 
 // It may have empty clusters, lone hosts, cycles, parallel links, free products and tied prices.
-// `scale` multiplies how many clusters, hosts and links it may have.
+// Some have hosts that are off. `scale` multiplies how many clusters, hosts and links it
+// may have.
 pub fn random_estate(edit rng: random.Rng, scale: Size = 1) -> Estate {
   clusters = List.filled_by(1 + rng.below(4 * scale), at => "c{at}")
   hosts = List.filled_by(1 + rng.below(9 * scale), at => Host {
@@ -205,7 +221,14 @@ pub fn random_estate(edit rng: random.Rng, scale: Size = 1) -> Estate {
     }
   }
 
-  Estate { ..without_sites, workloads }
+  var estate = Estate { ..without_sites, workloads }
+  if rng.below(2) == 0 { return estate }
+  for at in 0..hosts.size {
+    switched = with_switch(estate, at, off: true)
+    if rng.below(2) == 0 and is_allowed(switched) { estate = switched }
+  }
+
+  estate
 }
 
 pub fn random_estate_with_a_site(edit rng: random.Rng) -> Estate {
@@ -253,6 +276,17 @@ pub fn random_named_estate(edit rng: random.Rng) -> Estate {
   with_awkward_names(edit rng, drawn)
 }
 
+// It has a host that can be switched off, which would lower the bill.
+pub fn random_estate_with_a_spare(edit rng: random.Rng) -> Estate {
+  loop {
+    estate = random_named_estate(edit rng)
+    for at in 0..estate.hosts.size {
+      switched = with_switch(estate, at, off: true)
+      if is_allowed(switched) and cents(switched) < cents(estate) { return estate }
+    }
+  }
+}
+
 // ## Random edits
 
 // A record that's put in place of the one at a position.
@@ -282,6 +316,7 @@ pub fn place_at_stake(estate: Estate, change: Edit) -> Place? {
 
 pub type EditKind =
   | host_cluster
+  | host_off
   | link_kind
   | link_from
   | link_to
@@ -304,6 +339,8 @@ pub fn random_edit(edit rng: random.Rng, estate: Estate, kind: EditKind) -> Edit
       ..estate.hosts[host_at],
       cluster: if rng.below(4) == 0 { none } else { pick(edit rng, estate.clusters.size) },
     })
+    :host_off =>
+      :host(host_at, Host { ..estate.hosts[host_at], off: not estate.hosts[host_at].off })
     :link_kind => :link(link_at, Link {
       ..link,
       kind: if link.kind is :recovery { :migration } else { :recovery },
@@ -330,7 +367,7 @@ pub fn random_edit_without_a_place(edit rng: random.Rng, estate: Estate) -> Edit
   :workload(at, Workload { ..estate.workloads[at], host, recovery_site: none })
 }
 
-// Two edits that each keep every recovery site, but don't together.
+// Two edits that are each allowed, but together would lose a recovery site.
 pub data Clash { estate: Estate, edits: List<Edit> }
 
 pub fn random_clash(edit rng: random.Rng, kinds: [EditKind]) -> Clash {
@@ -338,7 +375,7 @@ pub fn random_clash(edit rng: random.Rng, kinds: [EditKind]) -> Clash {
     estate = random_estate_with_a_site(edit rng)
     for _ in 0..20 {
       edits = [random_edit(edit rng, estate, kinds[0]), random_edit(edit rng, estate, kinds[1])]
-      if edits.all(change => has_recovery_sites(with_edit(estate, change)))
+      if edits.all(change => is_allowed(with_edit(estate, change)))
           and not has_recovery_sites(with_edit(with_edit(estate, edits[0]), edits[1])) {
         return Clash { estate, edits }
       }

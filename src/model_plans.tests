@@ -8,13 +8,19 @@ import ./model { EditKind }
 // A record names each other one by its path.
 pub type Record =
   | cluster
-  | host(cores: Cores, cluster: Text?)
+  | host(cores: Cores, cluster: Text?, off: Bool)
   | link(kind: Kind, from: Text, to: Text, two_way: Bool)
   | workload(host: Text, products: List<Text>, site: Text?)
   | contract(price: Price, counts: List<Kind>)
 
-// `record` is none for a deletion. `leaves_out` is whether it says nothing of a cluster or a site.
-pub data Change { path: Text, record: Record?, leaves_out: Bool = false }
+// `record` is none for a deletion. `leaves_out` is whether it says nothing of a cluster or a site,
+// and `leaves_out_off` whether it says nothing of being off.
+pub data Change {
+  path: Text,
+  record: Record?,
+  leaves_out: Bool = false,
+  leaves_out_off: Bool = false,
+}
 
 const lists: List<Text> = ["clusters", "hosts", "links", "workloads", "contracts"]
 
@@ -32,7 +38,7 @@ fn records_of(estate: Estate) -> Map<Text, Record> {
   for name in estate.clusters { records["/clusters/{name}"] = :cluster }
   for host in estate.hosts {
     records["/hosts/{host.name}"] =
-      :host(host.cores, host.cluster.map(at => path_of(estate, :cluster(at))))
+      :host(host.cores, host.cluster.map(at => path_of(estate, :cluster(at))), host.off)
   }
 
   for link in estate.links {
@@ -73,8 +79,8 @@ fn estate_of(records: Map<Text, Record>) -> Estate {
     name = name_in(path)
     match records[path] {
       :cluster => clusters.push(name)
-      :host(cores, cluster) =>
-        hosts.push(Host { name, cores, cluster: cluster.map(named => position(paths, named)) })
+      :host(cores, cluster, off) =>
+        hosts.push(Host { name, cores, cluster: cluster.map(named => position(paths, named)), off })
       :link(kind, from, to, two_way) => links.push(Link {
         name,
         kind,
@@ -98,7 +104,7 @@ fn estate_of(records: Map<Text, Record>) -> Estate {
 
 fn Record.optional_place(self) -> Text? {
   match self {
-    :host(_, cluster) => cluster
+    :host(_, cluster, _) => cluster
     :workload(_, _, site) => site
     :cluster | :link(_, _, _, _) | :contract(_, _) => none
   }
@@ -108,7 +114,7 @@ fn Record.named(self) -> List<Text> {
   var paths: List<Text> = match self {
     :link(_, from, to, _) => [from, to]
     :workload(host, products, _) => products + [host]
-    :cluster | :host(_, _) | :contract(_, _) => []
+    :cluster | :host(_, _, _) | :contract(_, _) => []
   }
 
   if @optional_place() is some(path) { paths.push(path) }
@@ -130,7 +136,8 @@ pub fn verdict(before: Estate, changes: [Change]) -> Verdict {
 
   in_order = changes.sorted_by(change => change.path[..])
   for change in in_order {
-    if change.leaves_out and saved.get(change.path)?.optional_place() is not none {
+    if (change.leaves_out and saved.get(change.path)?.optional_place() is not none)
+        or (change.leaves_out_off and saved.get(change.path) is some(:host(_, _, true))) {
       return :refused("field_left_out", change.path)
     }
   }
@@ -154,6 +161,10 @@ pub fn verdict(before: Estate, changes: [Change]) -> Verdict {
 
   after = estate_of(left)
   for workload in after.workloads {
+    if after.hosts[workload.host].off { return :refused("host_off", "/workloads/{workload.name}") }
+  }
+
+  for workload in after.workloads {
     if workload.recovery_site is some(site) and not model.can_recover(after, workload.host, site) {
       return :refused("recovery_site_lost", "/workloads/{workload.name}")
     }
@@ -174,8 +185,9 @@ fn Change.json(self) -> Text {
   name = json.quote(name_in(@path))
   fields = match @record else return name {
     :cluster => "\"name\":{name}"
-    :host(cores, cluster) => "\"name\":{name},\"cores\":{cores}"
+    :host(cores, cluster, off) => "\"name\":{name},\"cores\":{cores}"
       + @optional_field("cluster", cluster.map(path => json.quote(name_in(path))))
+      + if @leaves_out_off { "" } else { ",\"off\":{off}" }
     :link(kind, from, to, two_way) => "\"name\":{name},\"kind\":\"{kind.name}\","
       + "\"from\":{place_json(from)},\"to\":{place_json(to)},\"two_way\":{two_way}"
     :workload(host, products, site) => "\"name\":{name},\"host\":{json.quote(name_in(host))},"
@@ -228,7 +240,7 @@ pub fn empty_estate() -> Estate {
   Estate { clusters: [], hosts: [], links: [], contracts: [], workloads: [] }
 }
 
-// Either another estate altogether, or this one with a few edits, which may lose a recovery site.
+// Either another estate altogether, or this one with a few edits, which may not be allowed.
 fn random_target(edit rng: random.Rng, before: Estate) -> Estate {
   if before.links.is_empty() or before.workloads.is_empty() or rng.below(3) == 0 {
     return model.random_named_estate(edit rng)
@@ -245,7 +257,11 @@ fn random_target(edit rng: random.Rng, before: Estate) -> Estate {
 
 fn Change.without_place(self) -> Change {
   match @record {
-    some(:host(cores, _)) => Change { path: @path, record: :host(cores, none), leaves_out: true }
+    some(:host(cores, _, off)) => Change {
+      path: @path,
+      record: :host(cores, none, off),
+      leaves_out: true,
+    }
     some(:workload(host, products, _)) => Change {
       path: @path,
       record: :workload(host, products, none),
@@ -253,6 +269,11 @@ fn Change.without_place(self) -> Change {
     }
     else => self
   }
+}
+
+fn Change.without_off(self) -> Change {
+  some(:host(cores, cluster, _)) = @record else return self
+  Change { ..self, record: :host(cores, cluster, false), leaves_out_off: true }
 }
 
 // Some forget a change, leave a field out, or delete a record that may be in use or not be there.
@@ -263,6 +284,10 @@ pub fn random_plan(edit rng: random.Rng, before: Estate) -> List<Change> {
     if rng.below(4) == 0 {
       changes =
         changes.map(change => if rng.below(2) == 0 { change.without_place() } else { change })
+    }
+
+    if rng.below(4) == 0 {
+      changes = changes.map(change => if rng.below(2) == 0 { change.without_off() } else { change })
     }
 
     if rng.below(4) == 0 {

@@ -39,7 +39,7 @@ pub fn contracts(estate: Estate) -> Text {
 pub fn hosts(estate: Estate) -> Text {
   array(estate.hosts.map(host => {
     in_cluster = host.cluster.map(at => ",\"cluster\":{json.quote(estate.clusters[at])}") else ""
-    "\{\"name\":{json.quote(host.name)},\"cores\":{host.cores}{in_cluster},\"off\":false}"
+    "\{\"name\":{json.quote(host.name)},\"cores\":{host.cores}{in_cluster},\"off\":{host.off}}"
   }))
 }
 

@@ -45,7 +45,7 @@ test "a plan leaves the estate, or gets the refusal, that the plain version says
     }
   }
 
-  expect outcomes.size == 5 and outcomes.all((_, count) => count > 300)
+  expect outcomes.size == 6 and outcomes.all((_, count) => count > 300)
 }
 
 test "a quota counts what's left at the end, and is the last thing to be refused for" {
