@@ -23,20 +23,19 @@ pub fn savings(estate: Estate) -> List<Money> {
 }
 
 // Both directions of a link share its node, so that they're cut together. That also leads from
-// either end back to all of that end, as a trip there and back would. A link to a place with no
+// either end back to all of that end, as a trip there and back would. A link to a cluster with no
 // host that's on allows no such trip, or any other, so it's left out.
 fn usable_arcs(estate: Estate) -> List<Arc> {
   with_hosts = Set.of(estate.hosts.filter_map(host => if host.off { none } else { host.cluster }))
   reach.arcs_of(estate).filter(arc => {
     :link(at) = arc.via else return true
-    link = estate.links[at]
-    has_host_on(estate, link.from, with_hosts) and has_host_on(estate, link.to, with_hosts)
+    has_host(estate.links[at].from, with_hosts) and has_host(estate.links[at].to, with_hosts)
   })
 }
 
-fn has_host_on(estate: Estate, place: Place, clusters_with_hosts: Set<Size>) -> Bool {
+fn has_host(place: Place, clusters_with_hosts: Set<Size>) -> Bool {
   match place {
-    :host(host) => not estate.hosts[host].off
+    :host(_) => true
     :cluster(cluster) => clusters_with_hosts.has(cluster)
   }
 }
