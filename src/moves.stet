@@ -23,6 +23,11 @@ pub fn best_moves(estate: Estate) -> List<Move> {
     footprints.push(Footprint(estate, routes, product))
   }
 
+  var hosts_on = List<Size>()
+  for at, host in estate.hosts {
+    if not host.off { hosts_on.push(at) }
+  }
+
   var moves = List<Move>()
   for at, workload in estate.workloads {
     if not workload.products.any(product => footprints[product].only_by.has(at)) { continue }
@@ -42,7 +47,7 @@ pub fn best_moves(estate: Estate) -> List<Move> {
       }
     }
 
-    to = recovery.safe_hosts(estate, workload).min_by(host => costs[host]) else continue
+    to = recovery.safe_hosts(estate, workload, hosts_on).min_by(host => costs[host]) else continue
     saving = costs[workload.host] - costs[to]
     if saving > 0 { moves.push(Move { workload: at, to, saving }) }
   }

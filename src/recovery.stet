@@ -127,18 +127,9 @@ pub fn first_unprotected(estate: Estate) -> Size? {
   estate.workloads.find_where(workload => not is_protected_by(estate, workload, ends))
 }
 
-fn hosts_that_are_on(estate: Estate) -> List<Size> {
-  var hosts = List<Size>()
-  for at, host in estate.hosts {
-    if not host.off { hosts.push(at) }
-  }
-
-  hosts
-}
-
-// The hosts that are on, and where the workload would have its site, in order.
-pub fn safe_hosts(estate: Estate, workload: Workload) -> List<Size> {
-  site = workload.recovery_site else return hosts_that_are_on(estate)
+// Those of the candidates on which the workload would have its site.
+pub fn safe_hosts(estate: Estate, workload: Workload, candidates: [Size]) -> List<Size> {
+  site = workload.recovery_site else return copy candidates
   if not has_standby(estate, site) { return [] }
   var is_linked = List.filled(reach.stop_count(estate), false)
   for link in estate.links {
@@ -150,10 +141,9 @@ pub fn safe_hosts(estate: Estate, workload: Workload) -> List<Size> {
   }
 
   var hosts = List<Size>()
-  for at, host in estate.hosts {
-    if host.off { continue }
-    is_cluster_linked =
-      host.cluster is some(cluster) and is_linked[reach.exit_of(estate, :cluster(cluster))]
+  for at in candidates {
+    is_cluster_linked = estate.hosts[at].cluster is some(cluster)
+      and is_linked[reach.exit_of(estate, :cluster(cluster))]
     if (is_linked[at] or is_cluster_linked) and not encloses(estate, site, :host(at)) {
       hosts.push(at)
     }

@@ -21,7 +21,7 @@ fn workload_on(host: Size, site: Place) -> Workload {
   Workload { name: "w", host, products: [], recovery_site: site }
 }
 
-test "a host is safe for a site just when it's on, and the plain version can recover from it" {
+test "a host is safe for a site just when the plain version can recover from it" {
   var safe_count = 0
   for seed in 0..2_000 {
     var rng = random.new(u64(seed))
@@ -32,8 +32,7 @@ test "a host is safe for a site just when it's on, and the plain version can rec
     for site in sites {
       safe = hosts.filter(host => model.can_recover(estate, host, site))
       expect hosts.filter(host => is_protected(estate, workload_on(host, site))) == safe
-      expect safe_hosts(estate, workload_on(0, site))
-        == safe.filter(host => not estate.hosts[host].off)
+      expect safe_hosts(estate, workload_on(0, site), hosts) == safe
       safe_count += safe.size
     }
   }
