@@ -40,6 +40,26 @@ def try_longest_reply():
     assert [line["removed_hosts"] for line in closed["products"]] == [others] * CONTRACTS
 
 
+def try_switching_off():
+    """A plan switches off 500 hosts of a chain, which cuts it, and another switches them on again."""
+    print("switching off")
+    links, _ = chain()
+    load(links, [(0, None)] * WORKLOADS, kinds_of=lambda _: ["migration"])
+
+    def switch(off):
+        numbers = range(100, 100 + CHANGES)
+        hosts = [{"name": name("h", n), "cores": CORES, "cluster": name("c", n * 2 // 5), "off": off} for n in numbers]
+        return preview_and_apply({"put": {"hosts": hosts}})["total_after"]
+
+    assert switch(True) == CONTRACTS * 100 * CORES * PRICE
+    moved = {"host": name("h", 100), "products": []}
+    assert "that's off" in call("PUT", f"/workloads/{name('w', 0)}", moved, status=409)["error"]
+
+    # The links before this one each have a way around them.
+    assert call("GET", "/suggestions?limit=1")["suggestions"][0]["link"] == name("l", 3)
+    assert switch(False) == CONTRACTS * HOSTS * CORES * PRICE
+
+
 def try_quotas():
     """The preview has its own copy of the quotas. The plans that pass show that none is too low."""
     for kind, record in [
@@ -82,6 +102,7 @@ def try_shape(shape):
 with running_server():
     try_longest_reply()
     estates.name_size = 0
+    try_switching_off()
     for shape in [chain, star, mesh]:
         try_shape(shape)
     try_quotas()

@@ -71,6 +71,7 @@ def writes_to(estate):
     yield f"insert into host select 'new', 1, cluster from host where name = '{standby}'"
     for host in [home, standby]:
         yield f"update host set cluster = null where name = '{host}'"
+        yield f"update host set off = true where name = '{host}'"
         yield f"delete from host where name = '{host}'"
     yield "insert into workload select 'new', host, site_host, site_cluster from workload where name = 'w0'"
     yield "update workload set host = 'h0' where name = 'w0'"
@@ -129,6 +130,22 @@ def try_one_recovery_site():
     assert time.monotonic() - began < 3, "saving one link took seconds"
 
 
+def try_site_that_is_mostly_off():
+    """Every workload requires one cluster, and only the last of its hosts is on."""
+    estate = {
+        "cluster": [["dr"]],
+        "host": [[f"h{n}", 1, "dr", n < HOSTS - 1] for n in range(HOSTS)] + [["home", 1, None, False]],
+        "link": [["l", "recovery", "home", None, None, "dr", False]],
+        "workload": [[f"w{n}", "home", None, "dr"] for n in range(WORKLOADS)],
+    }
+    replace_rows(estate)
+    sql("vacuum cluster, host, link, workload")
+    writes = [f"update host set off = not off where name = '{name}'" for name in ["h0", f"h{HOSTS - 1}", "home"]]
+    for plan in ["custom", "generic"]:
+        assert max(count_reads(writes, plan)) <= MOST_READS_PER_RECORD * (HOSTS + WORKLOADS)
+
+
 with running_server():
     try_drawn_estates()
+    try_site_that_is_mostly_off()
     try_one_recovery_site()
