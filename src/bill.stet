@@ -1,7 +1,9 @@
 // Prices the hosts that each product could run on.
 import ./estate { Estate, Money }
 import ./reach { Network }
-import ./rules { cents_owed, cents_owed_for, cores_owed, cores_owed_for, could_run }
+import ./rules {
+  cents_owed, cents_owed_for, cores_owed, cores_owed_for, could_run, could_run_within, is_on,
+}
 
 // What one product costs. `is_charged` has an item for each host.
 pub data Charge { is_charged: List<Bool>, cores: Int, cost: Money }
@@ -24,13 +26,43 @@ pub spec fn is_bill_of(bill: Bill, estate: Estate) -> Bool {
     and every product, charge in bill.charges { is_right(charge, estate, product) }
 }
 
+proof fn is_on_if_reached(estate: Estate, product: Int, host: Int, moves: Int) {
+  require could_run_within(estate, product, host, moves)
+  claim is_on(estate, host)
+  decreases moves
+
+  if moves > 0 and could_run_within(estate, product, host, moves - 1) {
+    is_on_if_reached(estate, product, host, moves - 1)
+  }
+}
+
+proof fn nothing_runs_while_off(estate: Estate, product: Int) {
+  claim every host in 0..estate.hosts.size {
+    if could_run(estate, product, host) { is_on(estate, host) }
+  }
+
+  prove every host in 0..estate.hosts.size {
+    every moves: rules.Moves {
+      if could_run_within(estate, product, host, moves.count) { is_on(estate, host) }
+    }
+  } by {
+    is_on_if_reached(estate, product, host, moves.count)
+  }
+}
+
 pub fn charge_for(network: Network, product: Size) -> Charge {
   claim is_right(result, network.estate, product)
 
   // However many installations and routes there are, no more cores are charged than exist.
   claim 0 <= result.cores <= network.estate.hosts.sum(host => host.cores)
 
+  // No host that's off is charged, whatever links or workloads name it.
+  claim every at, host in network.estate.hosts {
+    if host.off { not result.is_charged[at] }
+  }
+
   estate = network.estate
+  proof nothing_runs_while_off(estate, product)
   causes = network.search(product)
   is_charged = List.filled_by(estate.hosts.size, host => causes[host] is not none)
   var cores = 0

@@ -31,9 +31,10 @@ spec fn is_link_arc(estate: Estate, arc: Arc, count: Int) -> Bool {
 }
 
 pub spec fn is_arc(estate: Estate, arc: Arc) -> Bool {
-  is_membership_arc(estate, arc, estate.hosts.size)
-    or is_cluster_arc(estate, arc, estate.clusters.size)
-    or is_link_arc(estate, arc, estate.links.size)
+  (arc.to >= estate.hosts.size or is_on(estate, arc.to))
+    and (is_membership_arc(estate, arc, estate.hosts.size)
+      or is_cluster_arc(estate, arc, estate.clusters.size)
+      or is_link_arc(estate, arc, estate.links.size))
 }
 
 spec fn is_followed(estate: Estate, product: Int, arc: Arc) -> Bool {
@@ -46,7 +47,7 @@ spec fn is_followed(estate: Estate, product: Int, arc: Arc) -> Bool {
 
 // ## Nothing is found that the product couldn't reach
 
-// An exit is reachable if one of its cluster's hosts is, and an entry if all of them are.
+// An exit is reachable if one of its cluster's hosts is, and an entry if all that are on are.
 spec fn is_reachable(estate: Estate, product: Int, stop: Int) -> Bool {
   (hosts, clusters) = (estate.hosts.size, estate.clusters.size)
   if stop < hosts { return could_run(estate, product, stop) }
@@ -57,7 +58,7 @@ spec fn is_reachable(estate: Estate, product: Int, stop: Int) -> Bool {
   }
 
   every at, host in estate.hosts {
-    if host.cluster is some(cluster) and cluster == stop - hosts - clusters {
+    if host.cluster is some(cluster) and cluster == stop - hosts - clusters and not host.off {
       could_run(estate, product, at)
     }
   }
@@ -94,9 +95,12 @@ proof fn crossing_keeps_reachable(estate: Estate, product: Int, from: Place, to:
   require from.is_among(estate.hosts.size, estate.clusters.size)
   require to.is_among(estate.hosts.size, estate.clusters.size)
   require is_reachable(estate, product, exit_of(estate, from))
+  require if to is :host(host) { is_on(estate, host) }
   require every a in 0..estate.hosts.size {
     every b in 0..estate.hosts.size {
-      if is_in(estate, a, from) and is_in(estate, b, to) { can_move(estate, product, a, b) }
+      if is_in(estate, a, from) and is_in(estate, b, to) and is_on(estate, b) {
+        can_move(estate, product, a, b)
+      }
     }
   }
 
@@ -104,7 +108,10 @@ proof fn crossing_keeps_reachable(estate: Estate, product: Int, from: Place, to:
 
   prove every a in 0..estate.hosts.size {
     every b in 0..estate.hosts.size {
-      if is_in(estate, a, from) and could_run(estate, product, a) and is_in(estate, b, to) {
+      if is_in(estate, a, from)
+          and could_run(estate, product, a)
+          and is_in(estate, b, to)
+          and is_on(estate, b) {
         could_run(estate, product, b)
       }
     }
@@ -142,7 +149,9 @@ spec fn lists_all(found: [Int], causes: [Cause?]) -> Bool {
 }
 
 spec fn has_start(estate: Estate, product: Size, causes: [Cause?], workload: Int) -> Bool {
-  if estate.workloads.get(workload) is some(start) and start.products.has(product) {
+  if estate.workloads.get(workload) is some(start)
+      and start.products.has(product)
+      and is_on(estate, start.host) {
     is_found(causes, start.host)
   } else {
     true
@@ -184,7 +193,7 @@ proof fn cross(
   via: Via,
 ) {
   require is_closed(estate, product, causes), is_found(causes, a)
-  require is_in(estate, a, from), is_in(estate, b, to)
+  require is_in(estate, a, from), is_in(estate, b, to), is_on(estate, b)
   require is_arc(estate, arc_between(estate, from, to, via))
   require is_followed(estate, product, arc_between(estate, from, to, via))
   claim is_found(causes, b)
