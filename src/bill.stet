@@ -26,27 +26,9 @@ pub spec fn is_bill_of(bill: Bill, estate: Estate) -> Bool {
     and every product, charge in bill.charges { is_right(charge, estate, product) }
 }
 
-proof fn is_on_if_reached(estate: Estate, product: Int, host: Int, moves: Int) {
-  require could_run_within(estate, product, host, moves)
-  claim is_on(estate, host)
-  decreases moves
-
-  if moves > 0 and could_run_within(estate, product, host, moves - 1) {
-    is_on_if_reached(estate, product, host, moves - 1)
-  }
-}
-
 proof fn nothing_runs_while_off(estate: Estate, product: Int) {
   claim every host in 0..estate.hosts.size {
     if could_run(estate, product, host) { is_on(estate, host) }
-  }
-
-  prove every host in 0..estate.hosts.size {
-    every moves: rules.Moves {
-      if could_run_within(estate, product, host, moves.count) { is_on(estate, host) }
-    }
-  } by {
-    is_on_if_reached(estate, product, host, moves.count)
   }
 }
 

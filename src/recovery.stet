@@ -20,8 +20,6 @@ fn has_standby(estate: Estate, site: Place) -> Bool {
   claim result
     == any host in 0..estate.hosts.size { is_in(estate, host, site) and is_on(estate, host) }
 
-  prove if site is :host(host) and host < estate.hosts.size { is_in(estate, host, site) }
-
   match site {
     :host(host) => host < estate.hosts.size and not estate.hosts[host].off
     :cluster(cluster) => estate.hosts.any(host => host.cluster == cluster and not host.off)
