@@ -57,12 +57,16 @@ A PUT creates a record or replaces all of it. Each kind also has a DELETE at the
 |-|-|-|-:|
 | `/accounts/NAME` | admin | `role`: `platform`, `finance` or `admin`. The reply has a new `token`, and the old one ends | |
 | `/clusters/NAME` | platform | None, or `{}`. A host joins by its own `cluster` | 2,000 |
-| `/hosts/NAME` | platform | `cores` (1 to 10,000), and an optional `cluster` | 5,000 |
+| `/hosts/NAME` | platform | `cores` (1 to 10,000), an optional `cluster`, and `off` (`true` or `false`) | 5,000 |
 | `/links/NAME` | platform | `kind` (`migration` or `recovery`), the places `from` and `to`, and `two_way` | 10,000 |
 | `/workloads/NAME` | platform | `host`, up to 10 `products`, and an optional place, `recovery_site` | 10,000 |
 | `/contracts/PRODUCT` | finance | `price_per_core` (0 to 1,000,000.00), and `counts`: any of `cluster`, `migration` and `recovery` | 100 |
 
 A PUT can only leave out `cluster` or `recovery_site` if the record is new or has none. Otherwise it gets 409, with the `code` `field_left_out`, the field's name in `field`, and the saved place in `error`. Send that place again to keep it, or `null` to remove it. This refusal comes after 400, 401 and 403, and before any other 409.
+
+A host with `"off":true` is switched off. Nothing can run on it, or move to it or through it, so it's charged for no product and no workload is suggested to move there. It keeps its cluster and its links, and counts toward the quota. A write gets 409 if it would leave a workload on a host that's off, or a required recovery site with no host that's on.
+
+`off` can be left out if the host is new or on, and is then `false`. Leaving it out for a host that's off gets `field_left_out` too, with the `field` `off`, or `cluster` if a saved cluster is left out as well. The PUT's reply and the list show `off` for every host.
 
 | Report | What it gives |
 |-|-|
@@ -73,7 +77,7 @@ A PUT can only leave out `cluster` or `recovery_site` if the record is new or ha
 
 A suggested move takes no account of a host's capacity. It can go from 64 cores to a host of 1, so check that the workload fits.
 
-Bad input gets 400, as does a write with a query string, or a DELETE with any body but none or `{}`. A write gets 409 if it names something that isn't recorded, deletes something that's in use, passes a quota, or would leave a workload without its recovery site. NOTES.md has the finer rules, and any open question.
+Bad input gets 400, as does a write with a query string, or a DELETE with any body but none or `{}`. A write gets 409 if it names something that isn't recorded, deletes something that's in use, passes a quota, or would leave a workload on a host that's off or without its recovery site. NOTES.md has the finer rules, and any open question.
 
 ## Plans
 
@@ -103,9 +107,10 @@ After 401, 400 and 403, both routes give 409 with the first `code` here that fit
 
 | `code` | When | Also in the reply |
 |-|-|-|
-| `field_left_out` | A record leaves out its saved cluster or recovery site | That `record`, and the `field` |
+| `field_left_out` | A record leaves out its saved cluster or recovery site, or a host that's off leaves out `off` | That `record`, and the `field` |
 | `not_recorded` | The plan deletes a record that doesn't exist, or puts one that names something that wouldn't | That `record` |
 | `in_use` | A record that the plan leaves alone names one that it deletes | The `record` left alone |
+| `host_off` | A workload would be on a host that's off | That workload, as `record` |
 | `recovery_site_lost` | A workload wouldn't have its recovery site | That `record` |
 | `over_quota` | A quota would be passed | |
 | `bill_changed` | On applying, the bill wouldn't be the `total_after` that was sent | The `total_after` that it would be |
@@ -114,31 +119,33 @@ After 401, 400 and 403, both routes give 409 with the first `code` here that fit
 
 These are **proved** for any records, against the definitions in src/rules.stet. The proofs start at the rows that were read, and end at a reply's fields, names included. They cover the calls that return, so they don't rule out a 500.
 
-- **The bill.** A product is charged for a host exactly when some chain of moves that its contract counts leads there from an installation. Each such host's cores are charged once for that product. Each line has its own product's figures, and the total is their sum.
+- **The bill.** A product is charged for a host exactly when some chain of moves that its contract counts leads there from an installation, through hosts that are all on. A host that's off is never charged. Each such host's cores are charged once for that product. Each line has its own product's figures, and the total is their sum.
 - **A product's bill** lists each charged host once, and those lines add up to its cost. The workload on a line has the product. Either it's on that host, or the line's last move is a counted one from a charged host.
 - **A link's preview** gives the bills without and with the link that was sent. It has a line for just the products that would reach more hosts, with the right hosts, cores and increase, and the lines add up to the whole increase. A new link never lowers the bill.
-- **A suggestion** saves more than nothing, and its saving is exactly the fall in the bill from making the one change that it names. Every workload that had its recovery site still has it: the site has a host, the workload runs outside it, and one recovery link leads to all of it. The search for suggestions isn't proved, so each one that it finds is priced and checked on every call, and dropped if it fails.
-- **Recovery.** That check refuses a change only if it would leave some workload without its site.
+- **A suggestion** saves more than nothing, and its saving is exactly the fall in the bill from making the one change that it names. A move is to a host that's on. Every workload that had its recovery site still has it: the site has a host that's on, the workload runs outside it, and one recovery link leads to all of it. The search for suggestions isn't proved, so each one that it finds is priced and checked on every call, and dropped if it fails.
+- **Recovery.** That check refuses a change only if it would leave some workload without its site, or is a move to a host that's off.
 - **A plan's figures** are the bills of the saved estate and of the one that was worked out for the plan. There's a line for just the products whose cost, cores or hosts differ, with the right figures and the hosts added and removed. Working out that second estate is only tested.
-- **A plan is accepted only if** it leaves out no saved cluster or recovery site, and that second estate is within the quotas and gives every workload its site.
+- **A plan is accepted only if** it leaves out no saved cluster or recovery site, nor `off` for a host that's off, and that second estate is within the quotas and gives every workload its site and a host that's on.
 - **A plan is saved only if** the caller has the role for every change, and it was priced at the total that was sent, on records that were read after asking for the lock. The reply is 200 just when the changes were sent to the database. What the lock and those statements do is only tested.
 - **Reading.** For a report or a preview, the records are read in one snapshot of the database, and no report's route is one that writes.
 - **Roles.** The check on changing the infrastructure admits only platform staff and admins, the one on contracts only finance staff and admins, and the one on accounts only admins. Those people are refused only if a second look at their token fails. That look isn't proved.
 
 These are **checked at run time:**
 
-- By the database, on every write: that each workload has its recovery site, that names refer to records, and the quotas.
+- By the database, on every write: that each workload has its recovery site and is on a host that's on, that names refer to records, and the quotas.
 - By the server, on every report: that the records came in order of name, with no name twice.
 
 These are **only tested:**
 
 - That no better suggestion is missed, and their order. An empty list would pass the proofs. They're compared with trying every change, on 2,000 small random estates and 60 of up to 180 hosts.
-- That the database's recovery rule, which is in SQL, is the one that the proofs use. Both are compared with a plain version. The database gets drawn cuts and moves, 4,800 drawn edits of hosts, links and workloads, and racing pairs of edits that are only safe one at a time.
+- That the database's rules on recovery and on hosts that are off, which are in SQL, are the ones that the proofs use. Both are compared with a plain version. The database gets drawn cuts and moves, 5,400 drawn edits of hosts, links and workloads, and racing pairs of edits that are only safe one at a time.
 - The SQL statements, the few lines of each handler around the proved code, and the JSON. On 200 drawn estates, every report is compared with the plain version through the routes. Each suggestion there is followed, and each previewed link that raises the bill is saved.
 - That the moves on a product's bill lead all the way back to the workload that it names.
 - That a token gets its own account's role, that each route asks for the right role, and that only an admin can tell who has an account.
 - That nothing is saved with a token once it has ended, on any route, even by a request that had already begun.
 - That a PUT never removes a cluster or a recovery site by leaving it out, even if another write races it. Every kind of record is sent back with each choice of fields missing, and 200 drawn edits are compared with the plain version.
+- That a PUT never switches a host on by leaving `off` out, even in a race, and that hosts which were saved before that field existed are on.
+- That switching a host off and on again leaves the records and the bill as they were. It's tried for each host that's on in 25 drawn estates.
 - That no PUT or POST accepts a body with a field that it doesn't know, or one that isn't a JSON object. That no write accepts a query string, and no DELETE a body but `{}`.
 - That a refused write changes nothing. Each write is one transaction, and the tests read the records back after refusals.
 - That checking a write reads only a few rows for each record, even if most links lead to one site.
