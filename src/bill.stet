@@ -1,9 +1,7 @@
 // Prices the hosts that each product could run on.
 import ./estate { Estate, Money }
 import ./reach { Network }
-import ./rules {
-  cents_owed, cents_owed_for, cores_owed, cores_owed_for, could_run, could_run_within, is_on,
-}
+import ./rules { cents_owed, cents_owed_for, cores_owed, cores_owed_for, could_run, is_on }
 
 // What one product costs. `is_charged` has an item for each host.
 pub data Charge { is_charged: List<Bool>, cores: Int, cost: Money }
