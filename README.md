@@ -117,18 +117,18 @@ After 401, 400 and 403, both routes give 409 with the first `code` here that fit
 
 ## What's proved, and what's tested
 
-These are **proved** for any records, against the definitions in src/rules.stet. The proofs start at the rows that were read, and end at a reply's fields, names included. They cover the calls that return, so they don't rule out a 500.
+These are **proved** for any records, against the definitions in src/rules.stet. The proofs go from the rows that were read to the fields of a reply. They don't cover the SQL, the JSON or the few lines that join each route to the proved code, and they don't rule out a 500. They're about this build alone: an older one on the same database still charges for hosts that are off.
 
-- **The bill.** A product is charged for a host exactly when some chain of moves that its contract counts leads there from an installation, through hosts that are all on. A host that's off is never charged. Each such host's cores are charged once for that product. Each line has its own product's figures, and the total is their sum.
-- **A product's bill** lists each charged host once, and those lines add up to its cost. The workload on a line has the product. Either it's on that host, or the line's last move is a counted one from a charged host.
+- **The bill.** A product is charged for just the hosts that it's installed on or can reach by moves that its contract counts. A host that's off is never charged or moved through. Each charged host's cores count once for that product. Each line has its own product's figures, and the total is their sum.
+- **A product's bill** lists each charged host once, and those lines add up to its cost. Each line names a workload that has the product. Either that workload is on the host, or the line shows a counted move to it from a charged host.
 - **A link's preview** gives the bills without and with the link that was sent. It has a line for just the products that would reach more hosts, with the right hosts, cores and increase, and the lines add up to the whole increase. A new link never lowers the bill.
-- **A suggestion** saves more than nothing, and its saving is exactly the fall in the bill from making the one change that it names. A move is to a host that's on. Every workload that had its recovery site still has it: the site has a host that's on, the workload runs outside it, and one recovery link leads to all of it. The search for suggestions isn't proved, so each one that it finds is priced and checked on every call, and dropped if it fails.
-- **Recovery.** That check refuses a change only if it would leave some workload without its site, or is a move to a host that's off.
-- **A plan's figures** are the bills of the saved estate and of the one that was worked out for the plan. There's a line for just the products whose cost, cores or hosts differ, with the right figures and the hosts added and removed. Working out that second estate is only tested.
-- **A plan is accepted only if** it leaves out no saved cluster or recovery site, nor `off` for a host that's off, and that second estate is within the quotas and gives every workload its site and a host that's on.
-- **A plan is saved only if** the caller has the role for every change, and it was priced at the total that was sent, on records that were read after asking for the lock. The reply is 200 just when the changes were sent to the database. What the lock and those statements do is only tested.
-- **Reading.** For a report or a preview, the records are read in one snapshot of the database, and no report's route is one that writes.
-- **Roles.** The check on changing the infrastructure admits only platform staff and admins, the one on contracts only finance staff and admins, and the one on accounts only admins. Those people are refused only if a second look at their token fails. That look isn't proved.
+- **A suggestion** lowers the bill by exactly the saving that it gives, which is never zero. It moves no workload to a host that's off, and takes away no workload's recovery site. The search for suggestions isn't proved, so each one that it finds is priced and checked on every call, and dropped if it fails.
+- **Recovery.** A workload has its site if the site has a host that's on, the workload runs outside it, and one recovery link leads to all of it. The safety check on a suggestion fails only if some workload would be without its site, or the move is to a host that's off.
+- **A plan's figures** are the bills of the saved records and of the records that the plan would leave. There's a line for just the products whose cost, cores or hosts differ, with the right figures and the hosts added and removed. Working out which records the plan would leave is only tested.
+- **A plan is accepted only if** the records that it would leave are within the quotas, and every workload in them has its recovery site and is on a host that's on. Nor can a record in the plan leave out its saved `cluster` or `recovery_site`, or `off` if the host is off.
+- **A plan is saved only if** the caller has the role for every change, and its bill is the total that was sent. That bill is worked out after asking the database to hold up other writers. That they do wait, and that all of the plan's changes are then saved, is only tested.
+- **Reading.** A report or a preview reads the records as they were at one moment. The four routes in the table of reports save nothing. That a plan's preview saves nothing is only tested.
+- **Roles.** The checks on a write admit only platform staff to the infrastructure, only finance staff to contracts, and admins to both. Only admins are admitted to the accounts. Someone with the right role is turned away only if looking up their token again fails. That lookup, and that each route uses the right check, are only tested.
 
 These are **checked at run time:**
 
@@ -150,7 +150,7 @@ These are **only tested:**
 - That a refused write changes nothing. Each write is one transaction, and the tests read the records back after refusals.
 - That checking a write reads only a few rows for each record, even if most links lead to one site.
 - That a bill never shows half of a write or of a plan, and that a plan is saved whole or not at all, even with crashes and lost replies.
-- The estate that a plan leaves, which refusal it gets, and the order of its lines. 10,000 drawn plans are compared with a plain version. Another 300 go through both routes, which have to agree, and the records are read back.
+- The records that a plan leaves, which refusal it gets, and that its lines are in order with no product twice. 10,000 drawn plans are compared with a plain version. Another 300 go through both routes, which have to agree, and the records are read back.
 - That a plan leaves the agreed bill while others write. Plans race each other and single writes, and test/waiting_plan.py stops each halfway to send the other. A write that waited for a plan is still refused if the plan has made it unsafe.
 
 test/largest.py fills every quota and calls each report. On four cores, a bill, a preview or a change to a link then took 0.2 to 0.7 s, and 100 suggestions 5 to 13 s, depending on the machine. A dozen such requests for suggestions at once can all pass the limit of 30 s and get 504. The longest preview is about 50 MB. The server used 600 to 800 MB for 32 such bills at once.
