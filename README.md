@@ -10,6 +10,17 @@ Some software contracts charge for every physical machine that a program *could*
 
 It creates its tables, and listens on 127.0.0.1:8080 unless `HOST` or `PORT` says otherwise. Set `HOSTS` to the names that it's called by. Several copies can share a database.
 
+## Backing up and restoring
+
+To back up, run this. The service can keep running.
+
+    pg_dump --format=custom --file=licenses.dump --dbname="$DATABASE_URL"
+
+To restore, stop every copy of the service. Create an empty database that the service's user owns, and set `DATABASE_URL` to it. Then run this, and start the service again.
+
+    pg_restore --no-owner --no-privileges --file=licenses.sql licenses.dump &&
+      psql --no-psqlrc --set=ON_ERROR_STOP=1 --dbname="$DATABASE_URL" --file=licenses.sql
+
 ## An example
 
 One database runs on an 8-core host, whose cluster can migrate to a lab and fail over to a recovery site.
