@@ -23,6 +23,7 @@
 15. No plan gets around a rule that holds for single writes.
 16. We're never charged for a host that's off, and no workload is ever on one.
 17. Switching a host off and then on again leaves the bill and every record as they were.
+18. After a restore by README.md's steps, no account's earlier token works.
 
 ## Other rules
 

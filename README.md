@@ -16,10 +16,15 @@ To back up, run this. The service can keep running.
 
     pg_dump --format=custom --file=licenses.dump --dbname="$DATABASE_URL"
 
-To restore, stop every copy of the service. Create an empty database that the service's user owns, and set `DATABASE_URL` to it. Then run this, and start the service again.
+To restore, stop every copy of the service. Create an empty database that the service's user owns, and set `DATABASE_URL` to it. Then run this. If the backup is plain SQL, name it licenses.sql and run only the `psql` command.
 
     pg_restore --no-owner --no-privileges --file=licenses.sql licenses.dump &&
-      psql --no-psqlrc --set=ON_ERROR_STOP=1 --dbname="$DATABASE_URL" --file=licenses.sql
+      psql --no-psqlrc --set=ON_ERROR_STOP=1 --dbname="$DATABASE_URL" --single-transaction \
+        --file=licenses.sql --command='delete from public.account'
+
+If that fails, nothing has been restored. Otherwise start this build on the new database. These steps also work for a backup of an older build's database.
+
+A backup can't know which tokens ended later, so **these steps delete every account,** and all of their tokens get 401. Make the accounts again with `ADMIN_TOKEN`, which still works. All other records are as in the backup. **A restore that's done any other way can bring ended tokens back.** A restart or an upgrade ends no token.
 
 ## An example
 
@@ -154,6 +159,7 @@ These are **only tested:**
 - That the moves on a product's bill lead all the way back to the workload that it names.
 - That a token gets its own account's role, that each route asks for the right role, and that only an admin can tell who has an account.
 - That nothing is saved with a token once it has ended, on any route, even by a request that had already begun.
+- That no token works after a restore, and that the other records are as in the backup. test/restore.py runs the commands above, on archives and on plain SQL.
 - That a PUT never removes a cluster or a recovery site by leaving it out, even if another write races it. Every kind of record is sent back with each choice of fields missing, and 200 drawn edits are compared with the plain version.
 - That a PUT never switches a host on by leaving `off` out, even in a race, and that hosts which were saved before that field existed are on.
 - That switching a host off and on again leaves the records and the bill as they were. It's tried for each host that's on in 25 drawn estates.
