@@ -478,6 +478,16 @@ test "equal savings go to cuts before moves, and then by name, as do equally che
   })
 }
 
+// The bill is 6,400.00. The cheapest host for `orders` is `b-dr`, which `wiki` requires.
+fn put_wiki_and_its_site() {
+  for name in ["a", "b"] { put("/hosts/{name}", `{"cores":64}`) }
+  put("/hosts/b-dr", `{"cores":4}`)
+  put("/links/r", link("recovery", host("b"), host("b-dr")))
+  put("/contracts/bigdb", `{"price_per_core":100.00,"counts":["cluster","migration","recovery"]}`)
+  put("/workloads/orders", workload("a", ["bigdb"]))
+  put("/workloads/wiki", workload("b", [], host("b-dr")))
+}
+
 // ## What a body leaves out
 
 // The bill is 12,000.00, and the only link is the one that `orders` needs.
@@ -1422,12 +1432,60 @@ fn put_estate_with_a_hop() {
 
 fn hosts_plan(records: [Text]) -> Text { `{"put":{"hosts":[` + records.join(",") + "]}}" }
 
+// The migrations of the last build in which no host could be off.
+type BeforeOff {}
+BeforeOff is Schema { steps = database.Migrations.steps[..17] }
+
 test "a host that was saved before hosts could be off is on" {
-  old_steps = database.Migrations.steps[..17]
   old_host: Sql = "insert into host values ('old', 4, null)"
-  test_db.run(main, old_steps, inserts: [old_host], () => {
+  test_db.run(main, BeforeOff.steps, inserts: [old_host], () => {
     expect admin().get("/hosts").json_at("items") == `[{"name":"old","cores":4,"off":false}]`
   })
+}
+
+// Every build migrates before it serves, and exits if that fails.
+fn could_start<Build: Schema>() -> Bool {
+  with db.Pool = db.new_pool() {
+    var opened = test_db.of_scene()
+    opened.migrate<Build>() catch _ { return false }
+  }
+
+  true
+}
+
+// Without `autostart`, starting doesn't wait for the server to listen.
+fn start_and_wait() {
+  start([])
+  expect becomes_true(1m, () => anonymous().get("/healthz").end is :status(200))
+}
+
+test "a build from before hosts could be off doesn't start once this one has" {
+  test_db.run(main, BeforeOff.steps, autostart: false, () => {
+    expect could_start<BeforeOff>()
+    start_and_wait()
+    expect not could_start<BeforeOff>()
+  })
+}
+
+test "an upgrade ends no token, and shuts older builds out even if hosts could already be off" {
+  // The first build with `off` ran its migrations, but didn't have them block a rollback.
+  unblocked: Sql = "update st_step set blocks_rollback = false"
+  old_account: Sql = "insert into account values ('bob', 'finance', sha256('token-of-bob'))"
+  test_db.run(
+    main,
+    database.Migrations.steps,
+    autostart: false,
+    inserts: [unblocked, old_account],
+    () => {
+      expect could_start<BeforeOff>()
+      for _ in 0..2 {
+        start_and_wait()
+        put_wiki_and_its_site()
+        expect with_token("bob", "token-of-bob").get("/bill").json_at("total") == "6400.00"
+        expect not could_start<BeforeOff>()
+      }
+    },
+  )
 }
 
 test "a host that's off has to say whether it still is, after saying its cluster" {
