@@ -38,6 +38,7 @@
 - A recovery link that a contract counts is charged whether or not the workload requires that site.
 - A cluster that's a required recovery site has to have a link to the cluster itself. A link to each of its hosts won't do. All but one of its hosts can be off.
 - A host is only switched on by a request that says so, even when two people write to it at once.
+- Only builds from before hosts could be off are refused a database. An older build that knows of `off` still starts.
 - A link to or from a host that's off can still be saved or previewed. It carries nothing until the host is on.
 - A product needs a contract before it can be installed. A price with a fraction of a cent is refused, not rounded.
 - A name is 1 to 100 lower-case letters, digits, dots, dashes or underscores, and doesn't begin with a dot. A path with any other name gets 404. A host and a cluster may share a name.

@@ -10,6 +10,8 @@ Some software contracts charge for every physical machine that a program *could*
 
 It creates its tables, and listens on 127.0.0.1:8080 unless `HOST` or `PORT` says otherwise. Set `HOSTS` to the names that it's called by. Several copies can share a database.
 
+A build from before hosts could be off would charge for them, so it refuses to start on any database that this build has started on. **A copy of one that's already running goes on serving, and has to be stopped by hand.**
+
 ## Backing up and restoring
 
 To back up, run this. The service can keep running.
@@ -133,7 +135,7 @@ After 401, 400 and 403, both routes give 409 with the first `code` here that fit
 
 ## What's proved, and what's tested
 
-These are **proved** for any records, against the definitions in src/rules.stet. The proofs go from the rows that were read to the fields of a reply. They don't cover the SQL, the JSON or the few lines that join each route to the proved code, and they don't rule out a 500. They're about this build alone: an older one on the same database still charges for hosts that are off.
+These are **proved** for any records, against the definitions in src/rules.stet. The proofs go from the rows that were read to the fields of a reply. They don't cover the SQL, the JSON or the few lines that join each route to the proved code, and they don't rule out a 500. They're about this build alone.
 
 - **The bill.** A product is charged for just the hosts that it's installed on or can reach by moves that its contract counts. A host that's off is never charged or moved through. Each charged host's cores count once for that product. Each line has its own product's figures, and the total is their sum.
 - **A product's bill** lists each charged host once, and those lines add up to its cost. Each line names a workload that has the product. Either that workload is on the host, or the line shows a counted move to it from a charged host.
@@ -160,6 +162,7 @@ These are **only tested:**
 - That a token gets its own account's role, that each route asks for the right role, and that only an admin can tell who has an account.
 - That nothing is saved with a token once it has ended, on any route, even by a request that had already begun.
 - That no token works after a restore, and that the other records are as in the backup. test/restore.py runs the commands above, on archives and on plain SQL.
+- That an upgrade ends no token, and that a build from before hosts could be off then refuses to start. The tests try that build's migrations, and not the build itself.
 - That a PUT never removes a cluster or a recovery site by leaving it out, even if another write races it. Every kind of record is sent back with each choice of fields missing, and 200 drawn edits are compared with the plain version.
 - That a PUT never switches a host on by leaving `off` out, even in a race, and that hosts which were saved before that field existed are on.
 - That switching a host off and on again leaves the records and the bill as they were. It's tried for each host that's on in 25 drawn estates.

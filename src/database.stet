@@ -5,7 +5,8 @@ import server/db_rules
 pub type Migrations {}
 
 // At startup the server runs any of these that it hasn't run before. To change a table, add a step
-// at the end, and never edit one that has run. Names sort by their bytes, whatever the locale.
+// at the end, and never edit one that has run. If an older build would give wrong answers without a
+// step, have it block a rollback. Names sort by their bytes, whatever the locale.
 pub Migrations is db.Schema {
   steps = [
     // Another app has another id, so neither starts on the other's database.
@@ -180,7 +181,10 @@ pub Migrations is db.Schema {
       message: "A workload has to run outside its recovery site, with a recovery link to all of it.",
     ).ignorable(),
     db_rules.drop("workload_has_recovery_site").ignorable(),
-    db.step("add_host_off", "alter table host add column off boolean not null default false"),
+
+    // A build that doesn't know this column would charge for hosts that are off.
+    db.step("add_host_off", "alter table host add column off boolean not null default false")
+      .block_rollback(),
     db_rules.always(
       "off_host_is_empty",
       "host",
