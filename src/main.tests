@@ -790,6 +790,50 @@ test "no write ignores a query string, and no DELETE a body" {
   })
 }
 
+fn expect_condition_refused(reply: Reply, header: Str) {
+  expect reply.status() == 400 and reply.text_at("error") == "A write takes no {header} header."
+}
+
+test "a write with a condition is refused, after 401 and before 403" {
+  with_server(() => {
+    put_wiki_and_its_site()
+    fay = add_account("fay", "finance")
+    before = every_record()
+    for (method, path, body, header, value) in [
+      ("PUT", "/hosts/a", `{"cores":96}`, "If-None-Match", "*"),
+      ("PUT", "/hosts/c", `{"cores":96}`, "If-None-Match", "*"),
+      ("DELETE", "/workloads/orders", "", "If-Match", `"x"`),
+      (
+        "PUT",
+        "/accounts/bob",
+        `{"role":"finance"}`,
+        "If-Unmodified-Since",
+        "Mon, 01 Jan 2001 00:00:00 GMT",
+      ),
+    ] {
+      for client in [admin(), fay] {
+        expect_condition_refused(client.with_header(header, value).call(method, path, body), header)
+      }
+
+      expect anonymous().with_header(header, value).call(method, path, body).status() == 401
+    }
+
+    expect every_record() == before
+  })
+}
+
+test "a plan with a condition can be previewed, but not applied" {
+  with_server(() => {
+    put_wiki_and_its_site()
+    (conditional, plan) =
+      (admin().with_header("if-match", "*"), `{"delete":{"workloads":["orders"]}}`)
+    expect conditional.post("/plans/preview", plan).json_at("total_after") == "0.00"
+    expect_condition_refused(apply(conditional, plan, "0.00"), "If-Match")
+    expect total() == "6400.00"
+    expect apply(admin(), plan, "0.00").status() == 200
+  })
+}
+
 // ## The whole server against the plain version
 
 fn link_json(estate: Estate, saved: Link) -> Text {
