@@ -8,8 +8,8 @@ import tasks
 import server/access_test { Customer }
 import server/db { Schema }
 import server/scenarios {
-  Reply, TestClient, anonymous, as_user, becomes_true, fill_in_path, kill, served_routes, start,
-  wait,
+  Call, Reply, TestClient, anonymous, as_user, becomes_true, fill_in_path, kill, served_routes,
+  start, wait,
 }
 import server/test_db
 import server/two_worlds
@@ -831,6 +831,75 @@ test "a plan with a condition can be previewed, but not applied" {
     expect_condition_refused(apply(conditional, plan, "0.00"), "If-Match")
     expect total() == "6400.00"
     expect apply(admin(), plan, "0.00").status() == 200
+  })
+}
+
+// The values of a header, with one for each line that it's sent on.
+const condition_values: List<List<Text>> = [
+  ["*"],
+  [`"x"`],
+  [`W/"x", "y"`],
+  ["Mon, 01 Jan 2001 00:00:00 GMT"],
+  ["Fri, 01 Jan 2100 00:00:00 GMT"],
+  ["soon"],
+  [""],
+  ["", ""],
+  ["*", "*"],
+]
+
+fn send_with_header(take call: Call, header: Str, values: [Text]) -> Reply {
+  for value in values { call.headers.push((header, value)) }
+  call.send()
+}
+
+// This finds each route by itself, including any that's added later.
+test "every write refuses each condition, whatever its value, and every read ignores it" {
+  header = each("If-Match", "If-None-Match", "If-Unmodified-Since")
+  with_server(() => {
+    put_prod_and_dr()
+    put("/contracts/db", `{"price_per_core":1,"counts":[]}`)
+    for (method, pattern) in served_routes() {
+      is_read = method == "GET" or pattern.ends_with("/preview")
+      sample: Text = if method == "GET" {
+        ""
+      } else {
+        sample_write(if pattern == "/preview" { "/links/:name" } else { pattern }).1
+      }
+
+      path = fill_in_path(pattern, [if is_read { "db" } else { "spare" }])[0]
+      if not is_read { prepare_sample(method, path, sample) }
+      call = admin().new_request(method, path, if method == "DELETE" { "" } else { sample })
+      before = every_record()
+      for spelling in [header, header.lower_ascii(), header.upper_ascii()] {
+        for values in condition_values {
+          reply = send_with_header(call, spelling, values)
+          if is_read {
+            expect reply.status() == 200 and reply.body == call.send().body
+          } else {
+            expect_condition_refused(reply, header)
+          }
+        }
+      }
+
+      expect every_record() == before
+      expect call.send().status() == if method == "DELETE" { 204 } else { 200 }
+    }
+  })
+}
+
+test "a condition is refused even if it isn't UTF-8, or is only meant for the next hop" {
+  header = each("If-Match", "If-None-Match", "If-Unmodified-Since")
+  value: List<u8> = each([0xff], copy "*\r\nConnection: {header}".bytes)
+  with_server(() => {
+    head =
+      "PUT /clusters/lab HTTP/1.1\r\nHost: localhost\r\nAuthorization: Bearer {admin_token}\r\n"
+    reply = scenarios.write_bytes(
+      "raw",
+      concat([head, "{header}: ", value, "\r\nContent-Length: 0\r\n\r\n"]),
+      5s,
+    )
+    expect reply.bytes().starts_with("HTTP/1.1 400") and reply.bytes().contains(header)
+    expect admin().get("/clusters").json_at("items") == "[]"
   })
 }
 
