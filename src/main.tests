@@ -790,6 +790,25 @@ test "no write ignores a query string, and no DELETE a body" {
   })
 }
 
+// This finds each route by itself, including any that's added later.
+test "a query string or a DELETE's body is refused after 401 and before 403, on every write" {
+  with_server(() => {
+    callers = ["platform", "finance"].map(role => add_account(role, role))
+    for (method, pattern) in served_routes() {
+      if method == "GET" or pattern.ends_with("/preview") { continue }
+      path = fill_in_path(pattern, ["spare"])[0]
+      (target, body) = if method == "DELETE" {
+        (path, "[]")
+      } else {
+        ("{path}?a", sample_write(pattern).1)
+      }
+
+      expect anonymous().call(method, target, body).status() == 401
+      for caller in callers { expect caller.call(method, target, body).status() == 400 }
+    }
+  })
+}
+
 fn expect_condition_refused(reply: Reply, header: Str) {
   expect reply.status() == 400 and reply.text_at("error") == "A write takes no {header} header."
 }
