@@ -16,7 +16,8 @@ pub StrictWrites is http.Order<User> {
     arrived.require_path()
     route = arrived.require_route()
     if route.writes {
-      arrived.require_caller()
+      // This would also refuse a known caller for their role, which has to come after these checks.
+      if arrived.caller() is none { arrived.require_caller() }
       error.check(not has_query(arrived.request().target()), "A write takes no query string.")
     }
 
