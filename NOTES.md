@@ -24,6 +24,7 @@
 16. We're never charged for a host that's off, and no workload is ever on one.
 17. Switching a host off and then on again leaves the bill and every record as they were.
 18. After a restore by README.md's steps, no account's earlier token works.
+19. No write is saved while a condition that was sent with it is ignored.
 
 ## Other rules
 
@@ -50,6 +51,7 @@
 - Amounts are JSON numbers with two places, so a client should read them as decimals.
 - A write that's under way when its token ends is either refused, or saved before the admin gets their reply. So one account's writes take turns. A read that's under way may still finish.
 - A write with a query string, or a DELETE with any body but none or `{}`, gets 400. That comes after 401 and before 403. A `?` with nothing after it is no query string. Reads, including both previews, ignore a query that they have no use for.
+- A write with a condition gets 400 after 401 and before 403 too. The message names the header, or the first of `If-Match`, `If-None-Match` and `If-Unmodified-Since` if there are several. Only those three headers are conditions. HTTP gives `If-Modified-Since` and `If-Range` no meaning on a write, or any of them in a chunked body's trailer, so those are ignored.
 - Only the estate at the end of a plan is judged, quotas included, so the order of its changes never matters.
 - Each record that a plan lists is a change, and needs its role, even if it's put just as it's saved. An empty list is no change.
 - A plan's preview refuses `total_after`, as it would any field that it doesn't know.

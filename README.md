@@ -95,7 +95,9 @@ A host with `"off":true` is switched off. Nothing can run on it, or move to it o
 
 A suggested move takes no account of a host's capacity. It can go from 64 cores to a host of 1, so check that the workload fits.
 
-Bad input gets 400, as does a write with a query string, or a DELETE with any body but none or `{}`. A write gets 409 if it names something that isn't recorded, deletes something that's in use, passes a quota, or would leave a workload on a host that's off or without its recovery site. NOTES.md has the finer rules, and any open question.
+Bad input gets 400, as does a write with a query string, or a DELETE with any body but none or `{}`. There are no conditional writes, so one with an `If-Match`, `If-None-Match` or `If-Unmodified-Since` header gets 400 too, whatever its value. Reads, including both previews, ignore those headers.
+
+A write gets 409 if it names something that isn't recorded, deletes something that's in use, passes a quota, or would leave a workload on a host that's off or without its recovery site. NOTES.md has the finer rules, and any open question.
 
 ## Plans
 
@@ -166,7 +168,7 @@ These are **only tested:**
 - That a PUT never removes a cluster or a recovery site by leaving it out, even if another write races it. Every kind of record is sent back with each choice of fields missing, and 200 drawn edits are compared with the plain version.
 - That a PUT never switches a host on by leaving `off` out, even in a race, and that hosts which were saved before that field existed are on.
 - That switching a host off and on again leaves the records and the bill as they were. It's tried for each host that's on in 25 drawn estates.
-- That no PUT or POST accepts a body with a field that it doesn't know, or one that isn't a JSON object. That no write accepts a query string, and no DELETE a body but `{}`.
+- That no PUT or POST accepts a body with a field that it doesn't know, or one that isn't a JSON object. That no write accepts a query string or one of the three conditional headers, and no DELETE a body but `{}`.
 - That a refused write changes nothing. Each write is one transaction, and the tests read the records back after refusals.
 - That checking a write reads only a few rows for each record, even if most links lead to one site.
 - That a bill never shows half of a write or of a plan, and that a plan is saved whole or not at all, even with crashes and lost replies.

@@ -861,8 +861,6 @@ const condition_values: List<List<Text>> = [
   ["Mon, 01 Jan 2001 00:00:00 GMT"],
   ["Fri, 01 Jan 2100 00:00:00 GMT"],
   ["soon"],
-  [""],
-  ["", ""],
   ["*", "*"],
 ]
 
@@ -906,9 +904,11 @@ test "every write refuses each condition, whatever its value, and every read ign
   })
 }
 
-test "a condition is refused even if it isn't UTF-8, or is only meant for the next hop" {
+// A test's client can't send these.
+test "a condition is refused even if it's empty, isn't UTF-8, or is only meant for the next hop" {
   header = each("If-Match", "If-None-Match", "If-Unmodified-Since")
-  value: List<u8> = each([0xff], copy "*\r\nConnection: {header}".bytes)
+  value: List<u8> =
+    each([], copy "\r\n{header}:".bytes, [0xff], copy "*\r\nConnection: {header}".bytes)
   with_server(() => {
     head =
       "PUT /clusters/lab HTTP/1.1\r\nHost: localhost\r\nAuthorization: Bearer {admin_token}\r\n"

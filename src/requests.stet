@@ -7,6 +7,9 @@ import ./access { User }
 
 pub const max_body = 65_536
 
+// The headers that make a write conditional, which none of ours can be.
+const conditions: List<Literal> = ["If-Match", "If-None-Match", "If-Unmodified-Since"]
+
 data NoFields is Json {}
 
 pub data StrictWrites {}
@@ -18,6 +21,10 @@ pub StrictWrites is http.Order<User> {
     if route.writes {
       // This would also refuse a known caller for their role, which has to come after these checks.
       if arrived.caller() is none { arrived.require_caller() }
+      for header in conditions {
+        error.check(not has_header(arrived.request(), header), "A write takes no {header} header.")
+      }
+
       error.check(not has_query(arrived.request().target()), "A write takes no query string.")
     }
 
@@ -28,6 +35,15 @@ pub StrictWrites is http.Order<User> {
 
     arrived.run(steps, route)
   }
+}
+
+fn has_header(request: http.Request, name: Str) -> Bool {
+  // Reading one fails if it was sent twice.
+  value = request.header_bytes(http.HeaderToRead.of(name)) catch error.Error { status: 400, .. } {
+    return true
+  }
+
+  value is not none
 }
 
 fn has_query(target: Str) -> Bool { target.cut('?').1 is some(query) and not query.is_empty() }
