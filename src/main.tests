@@ -488,6 +488,38 @@ fn put_wiki_and_its_site() {
   put("/workloads/wiki", workload("b", [], host("b-dr")))
 }
 
+// `more` is what follows the move's other fields.
+fn expect_only_move_to_b_dr(saving: Str, total_after: Str, more: Str = "") {
+  expect admin().get("/suggestions").json_at("suggestions")
+    == `[{"action":"move_workload","workload":"orders","from_host":"a","to_host":"b-dr",`
+      + "\"saving\":{saving},\"total_after\":{total_after}{more}}]"
+}
+
+test "a move onto a required recovery site names the first workload that requires it" {
+  with_server(() => {
+    put_wiki_and_its_site()
+    expect_only_move_to_b_dr("6000.00", "400.00", `,"to_site_of":"wiki"`)
+    put("/workloads/blog", workload("b", [], host("b-dr")))
+    expect_only_move_to_b_dr("6000.00", "400.00", `,"to_site_of":"blog"`)
+    for name in ["wiki", "blog"] { put("/workloads/{name}", workload("b", [])) }
+    expect_only_move_to_b_dr("6000.00", "400.00")
+  })
+}
+
+test "a move into a cluster that's a recovery site says so, but not if only its other host is one" {
+  with_server(() => {
+    put_wiki_and_its_site()
+    put("/clusters/dr", "")
+    put("/hosts/b-dr", `{"cores":4,"cluster":"dr"}`)
+    put("/hosts/dr-2", `{"cores":8,"cluster":"dr"}`)
+    put("/links/r", link("recovery", host("b"), cluster("dr")))
+    put("/workloads/wiki", workload("b", [], cluster("dr")))
+    expect_only_move_to_b_dr("5200.00", "1200.00", `,"to_site_of":"wiki"`)
+    put("/workloads/wiki", workload("b", [], host("dr-2")))
+    expect_only_move_to_b_dr("5200.00", "1200.00")
+  })
+}
+
 // ## What a body leaves out
 
 // The bill is 12,000.00, and the only link is the one that `orders` needs.
