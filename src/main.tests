@@ -1248,7 +1248,7 @@ test "each report is the plain version's, and each preview and suggestion comes 
   set_time_limit(5m)
   var rng = random.new(u64(each(100..104)))
   with_server(() => {
-    var increase_count = 0, suggestion_count = 0
+    var increase_count = 0, suggestion_count = 0, site_count = 0
     for _ in 0..50 {
       drawn = model.random_estate(edit rng)
       estate = model.with_awkward_names(edit rng, drawn)
@@ -1273,12 +1273,13 @@ test "each report is the plain version's, and each preview and suggestion comes 
       expect suggested.body == model_replies.suggestions(estate, 20)
       follow_suggestions(estate, suggested)
       suggestion_count += suggested.int_at("suggestions.size")
+      site_count += suggested.body.count("to_site_of")
 
       expect admin().get("/bill").body == model_replies.bill(estate)
       delete_estate(estate)
     }
 
-    expect increase_count >= 10 and suggestion_count >= 20
+    expect increase_count >= 10 and suggestion_count >= 20 and site_count >= 1
   })
 }
 

@@ -93,6 +93,18 @@ pub fn has_recovery_sites(estate: Estate) -> Bool {
   })
 }
 
+// The names of the workloads whose recovery site is the host or its cluster, in byte order.
+pub fn site_owners(estate: Estate, host: Size) -> List<Text> {
+  var names = List<Text>()
+  for workload in estate.workloads {
+    if workload.recovery_site is some(site) and hosts_in(estate, site).has(host) {
+      names.push(workload.name)
+    }
+  }
+
+  names.sorted()
+}
+
 pub fn off_hosts_are_empty(estate: Estate) -> Bool {
   estate.workloads.all(workload => not estate.hosts[workload.host].off)
 }

@@ -110,10 +110,13 @@ pub fn suggestions(estate: Estate, limit: Size) -> Text {
         .put("to_host", estate.hosts[to].name)
     }
 
-    change
-      .put("saving", suggestion.saving)
-      .put("total_after", total(estate) - suggestion.saving)
-      .finish()
+    line =
+      change.put("saving", suggestion.saving).put("total_after", total(estate) - suggestion.saving)
+    if suggestion.change is :move(_, to) and model.site_owners(estate, to) is [first, ..] {
+      return line.put("to_site_of", first).finish()
+    }
+
+    line.finish()
   })
 
   "\{\"total\":{total(estate)},\"suggestions\":{array(lines)}}"

@@ -246,7 +246,16 @@ type SuggestionCount = Int where 1 <= it <= 100
 data Wanted is http.Query { limit: SuggestionCount = 20 }
 
 data CutLine { link: Text, saving: Money, total_after: Money }
-data MoveLine { workload: Text, from_host: Text, to_host: Text, saving: Money, total_after: Money }
+
+// `to_site_of` is a workload whose required recovery site has the new host in it.
+data MoveLine {
+  workload: Text,
+  from_host: Text,
+  to_host: Text,
+  saving: Money,
+  total_after: Money,
+  to_site_of: Text?,
+}
 
 type SuggestionLine = cut_link(CutLine) | move_workload(MoveLine)
 SuggestionLine is Json { tag = :member("action") }
@@ -265,6 +274,7 @@ fn suggestion_line(estate: Estate, total: Money, suggestion: Suggestion) -> Sugg
       to_host: estate.hosts[to].name,
       saving,
       total_after,
+      to_site_of: none,
     })
   }
 }

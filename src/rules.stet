@@ -116,6 +116,25 @@ pub spec fn has_recovery_site(estate: Estate, workload: Workload) -> Bool {
   can_recover(estate, workload.host, site)
 }
 
+// Whether the workload's required recovery site is the host, or the host's cluster.
+pub spec fn fails_over_to(estate: Estate, workload: Workload, host: Int) -> Bool {
+  workload.recovery_site is some(site) and is_in(estate, host, site)
+}
+
+// It's the first name in byte order of a workload that fails over to the host, or none if none
+// does.
+pub spec fn names_site_owner(estate: Estate, host: Int, owner: Text?) -> Bool {
+  match owner {
+    none => every workload in estate.workloads { not fails_over_to(estate, workload, host) }
+    some(name) => (any workload in estate.workloads {
+      workload.name == name and fails_over_to(estate, workload, host)
+    })
+      and every workload in estate.workloads {
+        if fails_over_to(estate, workload, host) { name <= workload.name }
+      }
+  }
+}
+
 pub spec fn keeps_recovery_sites(before: Estate, after: Estate) -> Bool {
   after.workloads.size == before.workloads.size and every at, workload in before.workloads {
     after.workloads[at].recovery_site == workload.recovery_site

@@ -139,6 +139,7 @@ spec fn names_change(line: SuggestionLine, estate: Estate, change: Change) -> Bo
       and move.workload == workload.name
       and move.from_host == host_name(estate, workload.host)
       and move.to_host == host_name(estate, to)
+      and rules.names_site_owner(estate, to, move.to_site_of)
   }
 }
 
