@@ -25,6 +25,7 @@
 17. Switching a host off and then on again leaves the bill and every record as they were.
 18. After a restore by README.md's steps, no account's earlier token works.
 19. No write is saved while a condition that was sent with it is ignored.
+20. A suggested move onto a required recovery site always says so.
 
 ## Other rules
 

@@ -93,7 +93,7 @@ A host with `"off":true` is switched off. Nothing can run on it, or move to it o
 | `POST /preview` | For a link's body, the bill before and after, and the hosts that it adds. Nothing is saved |
 | `GET /suggestions?limit=20` | Up to 100 changes, largest saving first. Each is priced alone, so their savings don't add up |
 
-A suggested move takes no account of a host's capacity. It can go from 64 cores to a host of 1, so check that the workload fits.
+A suggested move takes no account of a host's capacity. It can go from 64 cores to a host of 1, so check that the workload fits. A move onto a required recovery site could use up room that another workload needs, so it has one more field, `to_site_of`. That names the workload whose site is the `to_host` or that host's cluster, or the first in byte order if there are several. Every other suggestion leaves the field out.
 
 Bad input gets 400, as does a write with a query string, or a DELETE with any body but none or `{}`. There are no conditional writes, so one with an `If-Match`, `If-None-Match` or `If-Unmodified-Since` header gets 400 too, whatever its value. Reads, including both previews, ignore those headers.
 
@@ -142,7 +142,7 @@ These are **proved** for any records, against the definitions in src/rules.stet.
 - **The bill.** A product is charged for just the hosts that it's installed on or can reach by moves that its contract counts. A host that's off is never charged or moved through. Each charged host's cores count once for that product. Each line has its own product's figures, and the total is their sum.
 - **A product's bill** lists each charged host once, and those lines add up to its cost. Each line names a workload that has the product. Either that workload is on the host, or the line shows a counted move to it from a charged host.
 - **A link's preview** gives the bills without and with the link that was sent. It has a line for just the products that would reach more hosts, with the right hosts, cores and increase, and the lines add up to the whole increase. A new link never lowers the bill.
-- **A suggestion** lowers the bill by exactly the saving that it gives, which is never zero. It moves no workload to a host that's off, and takes away no workload's recovery site. The search for suggestions isn't proved, so each one that it finds is priced and checked on every call, and dropped if it fails.
+- **A suggestion** lowers the bill by exactly the saving that it gives, which is never zero. It moves no workload to a host that's off, and takes away no workload's recovery site. A move has `to_site_of` just when its new host is in a required recovery site, and that's the first name of a workload that requires one. The search for suggestions isn't proved, so each one that it finds is priced and checked on every call, and dropped if it fails.
 - **Recovery.** A workload has its site if the site has a host that's on, the workload runs outside it, and one recovery link leads to all of it. The safety check on a suggestion fails only if some workload would be without its site, or the move is to a host that's off.
 - **A plan's figures** are the bills of the saved records and of the records that the plan would leave. There's a line for just the products whose cost, cores or hosts differ, with the right figures and the hosts added and removed. Working out which records the plan would leave is only tested.
 - **A plan is accepted only if** the records that it would leave are within the quotas, and every workload in them has its recovery site and is on a host that's on. Nor can a record in the plan leave out its saved `cluster` or `recovery_site`, or `off` if the host is off.

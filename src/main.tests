@@ -452,7 +452,7 @@ test "a move's saving counts every product, and the hosts that other installatio
     // The lone host would save 6.00 more on etl, but add 200.02 for db.
     expect admin().get("/suggestions").json_at("suggestions")
       == `[{"action":"move_workload","workload":"stock","from_host":"lab-1","to_host":"dr-1",`
-        + `"saving":192.00,"total_after":25610.56}]`
+        + `"saving":192.00,"total_after":25610.56,"to_site_of":"orders"}]`
   })
 }
 
@@ -1248,7 +1248,7 @@ test "each report is the plain version's, and each preview and suggestion comes 
   set_time_limit(5m)
   var rng = random.new(u64(each(100..104)))
   with_server(() => {
-    var increase_count = 0, suggestion_count = 0, site_count = 0
+    var increase_count = 0, suggestion_count = 0
     for _ in 0..50 {
       drawn = model.random_estate(edit rng)
       estate = model.with_awkward_names(edit rng, drawn)
@@ -1273,13 +1273,25 @@ test "each report is the plain version's, and each preview and suggestion comes 
       expect suggested.body == model_replies.suggestions(estate, 20)
       follow_suggestions(estate, suggested)
       suggestion_count += suggested.int_at("suggestions.size")
-      site_count += suggested.body.count("to_site_of")
 
       expect admin().get("/bill").body == model_replies.bill(estate)
       delete_estate(estate)
     }
 
-    expect increase_count >= 10 and suggestion_count >= 20 and site_count >= 1
+    expect increase_count >= 10 and suggestion_count >= 20
+  })
+}
+
+// Few of the estates above have such a move.
+test "a move onto a site that several workloads require is reported as the plain version says" {
+  var rng = random.new(700)
+  with_server(() => {
+    for _ in 0..20 {
+      estate = model.random_estate_with_a_move_onto_a_site(edit rng)
+      put_estate(estate)
+      expect admin().get("/suggestions").body == model_replies.suggestions(estate, 20)
+      delete_estate(estate)
+    }
   })
 }
 

@@ -299,6 +299,16 @@ pub fn random_estate_with_a_spare(edit rng: random.Rng) -> Estate {
   }
 }
 
+// A workload would save by moving to a host that's in the recovery sites of two or more others.
+pub fn random_estate_with_a_move_onto_a_site(edit rng: random.Rng) -> Estate {
+  loop {
+    estate = random_named_estate(edit rng)
+    if best_moves(estate, cents).any(((_, to, _)) => site_owners(estate, to).size >= 2) {
+      return estate
+    }
+  }
+}
+
 // ## Random edits
 
 // A record that's put in place of the one at a position.

@@ -4,7 +4,7 @@ import ./estate { Estate, Link, Place, Workload }
 import ./reach
 import ./rules {
   can_recover, carries, has_link_cut, has_recovery_site, is_in, is_on, keeps_recovery_sites,
-  leads_to_site,
+  leads_to_site, names_site_owner,
 }
 
 // Whether `inner` is `outer`, or one of its hosts.
@@ -123,6 +123,19 @@ pub fn first_unprotected(estate: Estate) -> Size? {
 
   ends = failovers(estate)
   estate.workloads.find_where(workload => not is_protected_by(estate, workload, ends))
+}
+
+// The first name of a workload whose site is the host, or the host's cluster.
+pub fn site_owner(estate: Estate, host: Size) -> Text? {
+  require host < estate.hosts.size
+  claim names_site_owner(estate, host, result)
+
+  estate.workloads
+    .filter(
+      workload => workload.recovery_site is some(site) and encloses(estate, site, :host(host))
+    )
+    .map(workload => workload.name)
+    .min()
 }
 
 // Those of the candidates on which the workload would have its site.

@@ -15,6 +15,7 @@ import ./names { Name }
 import ./preview
 import ./reach { Network }
 import ./reasons { Reason }
+import ./recovery
 import ./rules {
   cents_owed, cents_owed_for, cores_owed, cores_owed_for, could_run, is_installed,
   keeps_recovery_sites,
@@ -274,7 +275,7 @@ fn suggestion_line(estate: Estate, total: Money, suggestion: Suggestion) -> Sugg
       to_host: estate.hosts[to].name,
       saving,
       total_after,
-      to_site_of: none,
+      to_site_of: recovery.site_owner(estate, to),
     })
   }
 }
