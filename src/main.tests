@@ -9,7 +9,7 @@ import server/access_test { Customer }
 import server/db { Schema }
 import server/scenarios {
   Call, Reply, TestClient, anonymous, as_user, becomes_true, fill_in_path, kill, served_routes,
-  start, wait,
+  set_peer, start, wait,
 }
 import server/test_db
 import server/two_worlds
@@ -1941,6 +1941,22 @@ test "a host isn't switched off at the moment that a workload comes to it" {
 
     expect admin().get("/hosts").json_at("items.1.off") == "{is_off}"
     expect admin().get("/workloads").body.contains(`"host":"b"`) != is_off
+  })
+}
+
+// ## Health
+
+fn health() -> Int { anonymous().get("/healthz").status() }
+
+test "a copy is unhealthy while it's cut off from its database" {
+  with_server(() => {
+    expect health() == 200
+    set_peer("sql", :down)
+    wait(15s)
+    expect health() == 503
+    set_peer("sql", :ok)
+    wait(15s)
+    expect health() == 200
   })
 }
 
