@@ -8,8 +8,8 @@ import tasks
 import server/access_test { Customer }
 import server/db { Schema }
 import server/scenarios {
-  Call, Reply, TestClient, anonymous, as_user, becomes_true, fill_in_path, kill, served_routes,
-  set_peer, start, wait,
+  Call, PeerResponse, Reply, TestClient, anonymous, as_user, becomes_true, fill_in_path, kill,
+  served_routes, set_peer, silence_connections, start, wait,
 }
 import server/test_db
 import server/two_worlds
@@ -1957,6 +1957,44 @@ test "a copy is unhealthy while it's cut off from its database" {
     set_peer("sql", :ok)
     wait(15s)
     expect health() == 200
+  })
+}
+
+// Lets 15 s pass with or without a monitor asking, and then has the answer by that time and after.
+fn expect_health_settles(status: Int, is_watched: Bool) {
+  deadline = Clock.monotonic() + 15s
+  if is_watched {
+    while health() != status {
+      expect Clock.monotonic() < deadline
+      wait(1s)
+    }
+
+    expect Clock.monotonic() <= deadline
+  } else {
+    wait(15s)
+  }
+
+  for _ in 0..3 {
+    expect health() == status
+    wait(1s)
+  }
+}
+
+test "however the database is lost, health follows within 15 s, and again when it's back" {
+  loss: PeerResponse = each(:down, :drop, :stall)
+  (is_busy, is_watched, is_failover) = (each(false, true), each(false, true), each(false, true))
+  with_server(() => {
+    for _ in 0..2 {
+      // This leaves many connections open, and after a failover none of them ever answers.
+      _ = tasks.map_index(if is_busy { 30 } else { 1 }, _ => total())
+      if is_failover { silence_connections("sql") }
+
+      set_peer("sql", loss)
+      expect_health_settles(503, is_watched)
+      set_peer("sql", :ok)
+      expect_health_settles(200, is_watched)
+      expect total() == "0.00"
+    }
   })
 }
 

@@ -1,5 +1,6 @@
 #!/usr/bin/env python3
 """Holds a plan or a write halfway, which a scene can't do, and sends the other."""
+import os, time, urllib.request
 from concurrent.futures import ThreadPoolExecutor
 from service import call, count_waiting, holding, replace_rows, running_server, wait_for
 
@@ -88,7 +89,24 @@ def try_plan_during_write(statement, total_after):
         assert plan.result()["total_after"] == total_after
 
 
+def try_health_behind_plans():
+    """There are more plans than connections, and they wait for longer than a lost database may go unnoticed."""
+    reset()
+    plans = [{"put": {"clusters": [{"name": f"new-{n}"}]}, "total_after": 8} for n in range(60)]
+    with ThreadPoolExecutor(len(plans)) as threads:
+        with holding("lock table cluster in share mode"):
+            replies = [threads.submit(call, "POST", "/plans/apply", plan) for plan in plans]
+            wait_for(lambda: count_waiting() >= 14)
+            for _ in range(32):
+                assert urllib.request.urlopen(os.environ["URL"] + "/healthz").status == 200
+                time.sleep(0.5)
+            assert not any(reply.done() for reply in replies)
+        for reply in replies:
+            reply.result()
+
+
 with running_server():
+    try_health_behind_plans()
     try_writes_during_a_plan()
     try_plan_during_write("update host set cores = 24 where name = 'pod-1'", 24)
     try_plan_during_write("update contract set price_per_core = 2 where product = 'db'", 32)
