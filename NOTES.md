@@ -57,3 +57,4 @@
 - Each record that a plan lists is a change, and needs its role, even if it's put just as it's saved. An empty list is no change.
 - A plan's preview refuses `total_after`, as it would any field that it doesn't know.
 - While a plan is being applied, other plans and writes to the estate wait for it. Reads don't.
+- A copy is healthy if its database has answered it in the last 10 s, so a shorter outage may not show. It asks every 2 s, and only for a read.

@@ -10,6 +10,8 @@ Some software contracts charge for every physical machine that a program *could*
 
 It creates its tables, and listens on 127.0.0.1:8080 unless `HOST` or `PORT` says otherwise. Set `HOSTS` to the names that it's called by. Several copies can share a database.
 
+`GET /healthz` gives 503 within 15 s of a copy losing its database, and 200 within 15 s of getting it back. A copy whose writes are only waiting their turn is healthy. Each copy uses up to 16 connections for requests, and one more for this check.
+
 A build from before hosts could be off would charge for them, so it refuses to start on any database that this build has started on. **A copy of one that's already running goes on serving, and has to be stopped by hand.**
 
 ## Backing up and restoring
@@ -171,6 +173,7 @@ These are **only tested:**
 - That no PUT or POST accepts a body with a field that it doesn't know, or one that isn't a JSON object. That no write accepts a query string or one of the three conditional headers, and no DELETE a body but `{}`.
 - That a refused write changes nothing. Each write is one transaction, and the tests read the records back after refusals.
 - That checking a write reads only a few rows for each record, even if most links lead to one site.
+- That `/healthz` follows the database within 15 s, whether that refuses connections, drops them or goes silent, and gives 200 while 60 plans wait.
 - That a bill never shows half of a write or of a plan, and that a plan is saved whole or not at all, even with crashes and lost replies.
 - The records that a plan leaves, which refusal it gets, and that its lines are in order with no product twice. 10,000 drawn plans are compared with a plain version. Another 300 go through both routes, which have to agree, and the records are read back.
 - That a plan leaves the agreed bill while others write. Plans race each other and single writes, and test/waiting_plan.py stops each halfway to send the other. A write that waited for a plan is still refused if the plan has made it unsafe.

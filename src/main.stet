@@ -15,6 +15,7 @@ import ./clusters
 import ./contracts
 import ./database
 import ./errors
+import ./health { Heard, LastAnswer }
 import ./hosts
 import ./links
 import ./plan_routes
@@ -22,7 +23,9 @@ import ./reports
 import ./requests
 import ./workloads
 
-fn add_routes(edit router: http.Router<User>) {
+fn add_routes(edit router: http.Router<User>, watched: db.Database) {
+  from watched
+
   // Every write puts or deletes records by name, so repeating one adds no second record.
   router.ignore_idempotency_keys()
 
@@ -34,7 +37,7 @@ fn add_routes(edit router: http.Router<User>) {
   workloads.add_routes(edit router)
   reports.add_routes(edit router)
   plan_routes.add_routes(edit router)
-  router.health("/healthz", () => true)
+  health.add_routes(edit router, watched)
 }
 
 // HOSTS lists the names that the server answers to, and DATABASE_URL names the database.
@@ -56,20 +59,23 @@ fn main() {
   // handler has checked is still true when it commits. Applying a plan takes a lock instead.
   var opened = db.open_from_settings(db.all_serializable())
   opened.migrate<database.Migrations>()
+  watched = health.open_database()
 
   // Up to four cores serve requests. They share what's created above, and the database's
   // connections.
-  cores.each(config.core_count(port), _ => {
-    with Db = opened {
-      http.serve(
-        host,
-        port,
-        http_config,
-        request => access.sign_in(request, admin_token),
-        errors.respond,
-        add_routes,
-        order: requests.StrictWrites {},
-      )
-    }
-  })
+  with Heard = LastAnswer { at: Clock.monotonic() } {
+    cores.each(config.core_count(port), _ => {
+      with Db = opened {
+        http.serve(
+          host,
+          port,
+          http_config,
+          request => access.sign_in(request, admin_token),
+          errors.respond,
+          router => add_routes(edit router, watched),
+          order: requests.StrictWrites {},
+        )
+      }
+    })
+  }
 }

@@ -1946,17 +1946,18 @@ test "a host isn't switched off at the moment that a workload comes to it" {
 
 // ## Health
 
-fn health() -> Int { anonymous().get("/healthz").status() }
+// A monitor doesn't wait long for its answer.
+fn health_status() -> Int { anonymous().with_timeout(1s).get("/healthz").status() }
 
 test "a copy is unhealthy while it's cut off from its database" {
   with_server(() => {
-    expect health() == 200
+    expect health_status() == 200
     set_peer("sql", :down)
     wait(15s)
-    expect health() == 503
+    expect health_status() == 503
     set_peer("sql", :ok)
     wait(15s)
-    expect health() == 200
+    expect health_status() == 200
   })
 }
 
@@ -1964,7 +1965,7 @@ test "a copy is unhealthy while it's cut off from its database" {
 fn expect_health_settles(status: Int, is_watched: Bool) {
   deadline = Clock.monotonic() + 15s
   if is_watched {
-    while health() != status {
+    while health_status() != status {
       expect Clock.monotonic() < deadline
       wait(1s)
     }
@@ -1975,7 +1976,7 @@ fn expect_health_settles(status: Int, is_watched: Bool) {
   }
 
   for _ in 0..3 {
-    expect health() == status
+    expect health_status() == status
     wait(1s)
   }
 }
@@ -1995,6 +1996,14 @@ test "however the database is lost, health follows within 15 s, and again when i
       expect_health_settles(200, is_watched)
       expect total() == "0.00"
     }
+  })
+}
+
+test "after a failover that no request saw, the first probe finds the copy healthy" {
+  with_server(() => {
+    _ = tasks.map_index(30, _ => total())
+    silence_connections("sql")
+    expect_health_settles(200, is_watched: false)
   })
 }
 

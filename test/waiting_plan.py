@@ -90,13 +90,16 @@ def try_plan_during_write(statement, total_after):
 
 
 def try_health_behind_plans():
-    """There are more plans than connections, and they wait for longer than a lost database may go unnoticed."""
+    """Plans hold every connection, for longer than a lost database may go unnoticed."""
     reset()
+    token = call("PUT", "/accounts/pat", {"role": "platform"})["token"]
     plans = [{"put": {"clusters": [{"name": f"new-{n}"}]}, "total_after": 8} for n in range(60)]
     with ThreadPoolExecutor(len(plans)) as threads:
-        with holding("lock table cluster in share mode"):
-            replies = [threads.submit(call, "POST", "/plans/apply", plan) for plan in plans]
+        with holding("lock table cluster, account"):
+            # Transactions can't have the last two connections, so the rest wait to look up a token.
+            replies = [threads.submit(call, "POST", "/plans/apply", plan) for plan in plans[:50]]
             wait_for(lambda: count_waiting() >= 14)
+            replies += [threads.submit(call, "POST", "/plans/apply", plan, token=token) for plan in plans[50:]]
             for _ in range(32):
                 assert urllib.request.urlopen(os.environ["URL"] + "/healthz").status == 200
                 time.sleep(0.5)
