@@ -2,7 +2,7 @@
 
 ## Open questions about the spec
 
-- May a required recovery site be switched off, as a cold standby? For now it can't. Nothing can move to a host that's off, so rule 8 refuses to switch off a site's last host, even though it's empty.
+None.
 
 ## Rules that must always hold
 
@@ -30,6 +30,7 @@
 ## Other rules
 
 - A workload has its recovery site if the site has a host that's on, it runs outside the site, and one recovery link leads straight from its host or cluster to all of the site. A chain of links doesn't count, since a stop on the way can be down too.
+- A required recovery site can't be a cold standby. Its last host that's on can't be switched off, even if it's empty.
 - Sharing a cluster is a kind of link, called `cluster`. A contract that doesn't count it treats a workload as pinned to its host.
 - A contract is one product at one price for each core. There are no core factors, minimums, currencies or periods.
 - A suggested move takes no account of a host's capacity. It can go to any host that's on and keeps the workload's recovery site, including another workload's site.
