@@ -2,7 +2,7 @@
 
 ## Open questions about the spec
 
-None.
+- Does rule 19 cover more than the headers `If-Match`, `If-None-Match` and `If-Unmodified-Since`? For now it doesn't. A write ignores `If-Modified-Since` and `If-Range`, and any condition in a chunked body's trailer, since HTTP gives those no meaning on a write.
 
 ## Rules that must always hold
 
@@ -53,7 +53,7 @@ None.
 - Amounts are JSON numbers with two places, so a client should read them as decimals.
 - A write that's under way when its token ends is either refused, or saved before the admin gets their reply. So one account's writes take turns. A read that's under way may still finish.
 - A write with a query string, or a DELETE with any body but none or `{}`, gets 400. That comes after 401 and before 403. A `?` with nothing after it is no query string. Reads, including both previews, ignore a query that they have no use for.
-- A write with a condition gets 400 after 401 and before 403 too. The message names the header, or the first of `If-Match`, `If-None-Match` and `If-Unmodified-Since` if there are several. Only those three headers are conditions. HTTP gives `If-Modified-Since` and `If-Range` no meaning on a write, or any of them in a chunked body's trailer, so those are ignored.
+- A write with a condition gets 400 after 401 and before 403 too. The message names the header, or the first of `If-Match`, `If-None-Match` and `If-Unmodified-Since` if there are several.
 - Only the estate at the end of a plan is judged, quotas included, so the order of its changes never matters.
 - Each record that a plan lists is a change, and needs its role, even if it's put just as it's saved. An empty list is no change.
 - A plan's preview refuses `total_after`, as it would any field that it doesn't know.
