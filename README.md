@@ -73,6 +73,8 @@ Every route but `GET /healthz` needs a bearer token. Any role may read anything 
 
 A PUT creates a record or replaces all of it. Each kind also has a DELETE at the same path, and a list, such as `GET /hosts`. A list has up to 500 `items`, and a `next` to pass as `?after=`. A *place* is `{"host":NAME}` or `{"cluster":NAME}`.
 
+An amount in a reply is a JSON number with two places, so read it as a decimal. You can send one as a number or as a string, such as `"19.99"`.
+
 | PUT | Role | Body | Quota |
 |-|-|-|-:|
 | `/accounts/NAME` | admin | `role`: `platform`, `finance` or `admin`. The reply has a new `token`, and the old one ends | |
@@ -99,7 +101,7 @@ A suggested move takes no account of a host's capacity. It can go from 64 cores 
 
 Bad input gets 400, as does a write with a query string, or a DELETE with any body but none or `{}`. There are no conditional writes, so one with an `If-Match`, `If-None-Match` or `If-Unmodified-Since` header gets 400 too, whatever its value. Reads, including both previews, ignore those headers.
 
-A write gets 409 if it names something that isn't recorded, deletes something that's in use, passes a quota, or would leave a workload on a host that's off or without its recovery site. NOTES.md has the finer rules, and any open question.
+A write gets 409 if it names something that isn't recorded, deletes something that's in use, passes a quota, or would leave a workload on a host that's off or without its recovery site. NOTES.md has the finer rules.
 
 ## Plans
 
