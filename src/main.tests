@@ -1,6 +1,5 @@
 // These tests run the real server beside an empty database, on a simulated network and clock.
 import json { Json }
-import keys { FakeKeys }
 import random
 import sim { FaultKind }
 import sql
@@ -8,25 +7,16 @@ import tasks
 import server/access_test { Customer }
 import server/db { Schema }
 import server/scenarios {
-  Call, PeerResponse, Reply, TestClient, anonymous, as_user, becomes_true, fill_in_path, kill,
-  served_routes, set_peer, silence_connections, start, wait,
+  Call, Reply, TestClient, anonymous, as_user, becomes_true, fill_in_path, kill, served_routes,
+  start, wait,
 }
-import server/test_db
 import server/two_worlds
 import ./estate { Estate, Host, Link, Money, Place, Workload }
 import ./model { Clash, Edit, EditKind }
 import ./model_plans
 import ./model_replies { place_json }
 
-with scenarios
-
-const admin_token: Str = "the admin's token for tests"
-
-// The test database accepts any client, so its password is empty.
-with Keys, KeyChecks =
-  FakeKeys.with_keys([("DATABASE_URL", "".bytes), ("ADMIN_TOKEN", admin_token.bytes)])
-
-fn with_server(scene: fn()) { test_db.run(main, database.Migrations.steps, scene) }
+with main
 
 fn with_token(name: Str, token: Str) -> TestClient {
   as_user(name).with_header("authorization", "Bearer {token}")
@@ -307,7 +297,7 @@ fn put_contract(counts: Str) {
   put("/contracts/db", `{"price_per_core":100.01,"counts":[` + counts + "]}")
 }
 
-fn total() -> Text { admin().get("/bill").json_at("total") }
+pub fn total() -> Text { admin().get("/bill").json_at("total") }
 
 test "one small database is charged for hundreds of cores, even after a restart" {
   with_server(() => {
@@ -1415,7 +1405,7 @@ test "only the end of a plan is judged, so it can swap a site with its standby" 
 test "with 5,000 hosts, a plan can replace one but not add one" {
   set_time_limit(2m)
   spares: Sql = "insert into host select 'spare-' || n, 1, null from generate_series(1, 4995) n"
-  test_db.run(main, database.Migrations.steps, inserts: [spares], () => {
+  with_server(inserts: [spares], () => {
     put_two_databases()
     over = plan_refusal(`{"put":{"hosts":[{"name":"dr-2","cores":48,"cluster":"dr"}]}}`)
     expect over.body == `{"error":"There can be at most 5,000 hosts.","code":"over_quota"}`
@@ -1615,7 +1605,7 @@ BeforeOff is Schema { steps = database.Migrations.steps[..17] }
 
 test "a host that was saved before hosts could be off is on" {
   old_host: Sql = "insert into host values ('old', 4, null)"
-  test_db.run(main, BeforeOff.steps, inserts: [old_host], () => {
+  with_server(BeforeOff.steps, inserts: [old_host], () => {
     expect admin().get("/hosts").json_at("items") == `[{"name":"old","cores":4,"off":false}]`
   })
 }
@@ -1637,7 +1627,7 @@ fn start_and_wait() {
 }
 
 test "a build from before hosts could be off doesn't start once this one has" {
-  test_db.run(main, BeforeOff.steps, autostart: false, () => {
+  with_server(BeforeOff.steps, autostart: false, () => {
     expect could_start<BeforeOff>()
     start_and_wait()
     expect not could_start<BeforeOff>()
@@ -1648,21 +1638,15 @@ test "an upgrade ends no token, and shuts older builds out even if hosts could a
   // The first build with `off` ran its migrations, but didn't have them block a rollback.
   unblocked: Sql = "update st_step set blocks_rollback = false"
   old_account: Sql = "insert into account values ('bob', 'finance', sha256('token-of-bob'))"
-  test_db.run(
-    main,
-    database.Migrations.steps,
-    autostart: false,
-    inserts: [unblocked, old_account],
-    () => {
-      expect could_start<BeforeOff>()
-      for _ in 0..2 {
-        start_and_wait()
-        put_wiki_and_its_site()
-        expect with_token("bob", "token-of-bob").get("/bill").json_at("total") == "6400.00"
-        expect not could_start<BeforeOff>()
-      }
-    },
-  )
+  with_server(inserts: [unblocked, old_account], autostart: false, () => {
+    expect could_start<BeforeOff>()
+    for _ in 0..2 {
+      start_and_wait()
+      put_wiki_and_its_site()
+      expect with_token("bob", "token-of-bob").get("/bill").json_at("total") == "6400.00"
+      expect not could_start<BeforeOff>()
+    }
+  })
 }
 
 test "a host that's off has to say whether it still is, after saying its cluster" {
@@ -1941,69 +1925,6 @@ test "a host isn't switched off at the moment that a workload comes to it" {
 
     expect admin().get("/hosts").json_at("items.1.off") == "{is_off}"
     expect admin().get("/workloads").body.contains(`"host":"b"`) != is_off
-  })
-}
-
-// ## Health
-
-// A monitor doesn't wait long for its answer.
-fn health_status() -> Int { anonymous().with_timeout(1s).get("/healthz").status() }
-
-test "a copy is unhealthy while it's cut off from its database" {
-  with_server(() => {
-    expect health_status() == 200
-    set_peer("sql", :down)
-    wait(15s)
-    expect health_status() == 503
-    set_peer("sql", :ok)
-    wait(15s)
-    expect health_status() == 200
-  })
-}
-
-// Lets 15 s pass with or without a monitor asking, and then has the answer by that time and after.
-fn expect_health_settles(status: Int, is_watched: Bool) {
-  deadline = Clock.monotonic() + 15s
-  if is_watched {
-    while health_status() != status {
-      expect Clock.monotonic() < deadline
-      wait(1s)
-    }
-
-    expect Clock.monotonic() <= deadline
-  } else {
-    wait(15s)
-  }
-
-  for _ in 0..3 {
-    expect health_status() == status
-    wait(1s)
-  }
-}
-
-test "however the database is lost, health follows within 15 s, and again when it's back" {
-  loss: PeerResponse = each(:down, :drop, :stall)
-  (is_busy, is_watched, is_failover) = (each(false, true), each(false, true), each(false, true))
-  with_server(() => {
-    for _ in 0..2 {
-      // This leaves many connections open, and after a failover none of them ever answers.
-      _ = tasks.map_index(if is_busy { 30 } else { 1 }, _ => total())
-      if is_failover { silence_connections("sql") }
-
-      set_peer("sql", loss)
-      expect_health_settles(503, is_watched)
-      set_peer("sql", :ok)
-      expect_health_settles(200, is_watched)
-      expect total() == "0.00"
-    }
-  })
-}
-
-test "after a failover that no request saw, the first probe finds the copy healthy" {
-  with_server(() => {
-    _ = tasks.map_index(30, _ => total())
-    silence_connections("sql")
-    expect_health_settles(200, is_watched: false)
   })
 }
 
