@@ -7,45 +7,29 @@ import tasks
 import server/access_test { Customer }
 import server/db { Schema }
 import server/scenarios {
-  Call, Reply, TestClient, anonymous, as_user, becomes_true, fill_in_path, kill, served_routes,
-  start, wait,
+  Call, Reply, TestClient, anonymous, becomes_true, fill_in_path, kill, served_routes, start, wait,
 }
+import server/test_db
 import server/two_worlds
 import ./estate { Estate, Host, Link, Money, Place, Workload }
 import ./model { Clash, Edit, EditKind }
 import ./model_plans
 import ./model_replies { place_json }
+import ./scenes/helpers/bodies { cluster, host, hosts_plan, link, named, with_total, workload }
+import ./scenes/helpers/calls {
+  add_account, admin, apply, delete, every_record, preview, put, switch, switch_off, total,
+  with_token,
+}
+import ./scenes/helpers/refusals {
+  expect_bill_changed, expect_left_out, expect_plan_refused, is_refused_as_off,
+  is_refused_for_recovery, plan_refusal, refusal,
+}
+import ./scenes/helpers/samples {
+  on_pod, pod_plan, pod_plan_with, put_contract, put_estate_with_a_hop, put_prod_and_dr,
+  put_protected_database, put_sample_estate, put_two_databases, put_wiki_and_its_site,
+}
 
 with main
-
-fn with_token(name: Str, token: Str) -> TestClient {
-  as_user(name).with_header("authorization", "Bearer {token}")
-}
-
-fn admin() -> TestClient { with_token("admin", admin_token) }
-
-fn add_account(name: Str, role: Str) -> TestClient {
-  with_token(name, admin().put("/accounts/{name}", `{"role":"` + role + `"}`).text_at("token"))
-}
-
-fn put(path: Str, body: Str) { expect admin().put(path, body).status() == 200 }
-
-// The code of a 409.
-fn refusal(reply: Reply) -> Text {
-  expect reply.status() == 409
-  reply.text_at("code")
-}
-
-fn host(name: Str) -> Text { `{"host":"` + name + `"}` }
-fn cluster(name: Str) -> Text { `{"cluster":"` + name + `"}` }
-
-fn link(kind: Str, from: Str, to: Str, two_way: Bool = false) -> Text {
-  "\{\"kind\":\"{kind}\",\"from\":{from},\"to\":{to},\"two_way\":{two_way}}"
-}
-
-fn workload(on_host: Str, products: [Str], site: Str = "null") -> Text {
-  "\{\"host\":\"{on_host}\",\"products\":{json.encode(products)},\"recovery_site\":{site}}"
-}
 
 test "only admins hand out tokens, and a token ends when it's replaced or its account is deleted" {
   with_server(() => {
@@ -213,18 +197,6 @@ test "a workload is saved with all of its installations, or not at all" {
   })
 }
 
-// Two clusters of one host each, and no links.
-fn put_prod_and_dr() {
-  for name in ["prod", "dr"] {
-    put("/clusters/{name}", "")
-    put("/hosts/{name}-1", `{"cores":8,"cluster":"` + name + `"}`)
-  }
-}
-
-fn is_refused_for_recovery(reply: Reply) -> Bool {
-  reply.status() == 409 and reply.contains("recovery site")
-}
-
 test "a workload can only require a site that a recovery link leads to" {
   with_server(() => {
     put_prod_and_dr()
@@ -277,27 +249,6 @@ test "no write takes away a workload's recovery site" {
 }
 
 // ## Bills
-
-// A database on an 8-core host. Its cluster has 40 cores, its recovery site 16, and the lab that it
-// can migrate to 200. There's also a lone host of 2.
-fn put_sample_estate() {
-  put_prod_and_dr()
-  put("/clusters/lab", "")
-  put("/hosts/prod-2", `{"cores":32,"cluster":"prod"}`)
-  put("/hosts/dr-2", `{"cores":8,"cluster":"dr"}`)
-  put("/hosts/lab-1", `{"cores":200,"cluster":"lab"}`)
-  put("/hosts/lone", `{"cores":2}`)
-  put("/links/prod-dr", link("recovery", cluster("prod"), cluster("dr")))
-  put("/links/lab-prod", link("migration", cluster("lab"), cluster("prod"), two_way: true))
-  put_contract(`"cluster","migration","recovery"`)
-  put("/workloads/orders", workload("prod-1", ["db"], cluster("dr")))
-}
-
-fn put_contract(counts: Str) {
-  put("/contracts/db", `{"price_per_core":100.01,"counts":[` + counts + "]}")
-}
-
-pub fn total() -> Text { admin().get("/bill").json_at("total") }
 
 test "one small database is charged for hundreds of cores, even after a restart" {
   with_server(() => {
@@ -468,16 +419,6 @@ test "equal savings go to cuts before moves, and then by name, as do equally che
   })
 }
 
-// The bill is 6,400.00. The cheapest host for `orders` is `b-dr`, which `wiki` requires.
-fn put_wiki_and_its_site() {
-  for name in ["a", "b"] { put("/hosts/{name}", `{"cores":64}`) }
-  put("/hosts/b-dr", `{"cores":4}`)
-  put("/links/r", link("recovery", host("b"), host("b-dr")))
-  put("/contracts/bigdb", `{"price_per_core":100.00,"counts":["cluster","migration","recovery"]}`)
-  put("/workloads/orders", workload("a", ["bigdb"]))
-  put("/workloads/wiki", workload("b", [], host("b-dr")))
-}
-
 // `more` is what follows the move's other fields.
 fn expect_only_move_to_b_dr(saving: Str, total_after: Str, more: Str = "") {
   expect admin().get("/suggestions").json_at("suggestions")
@@ -511,25 +452,6 @@ test "a move into a cluster that's a recovery site says so, but not if only its 
 }
 
 // ## What a body leaves out
-
-// The bill is 12,000.00, and the only link is the one that `orders` needs.
-fn put_protected_database() {
-  for name in ["prod", "dr"] { put("/clusters/{name}", "") }
-  put("/hosts/prod-1", `{"cores":8,"cluster":"prod"}`)
-  put("/hosts/prod-2", `{"cores":64,"cluster":"prod"}`)
-  put("/hosts/prod-3", `{"cores":32,"cluster":"prod"}`)
-  put("/hosts/dr-1", `{"cores":16,"cluster":"dr"}`)
-  put("/links/prod-dr", link("recovery", cluster("prod"), cluster("dr")))
-  put("/contracts/bigdb", `{"price_per_core":100.00,"counts":["cluster","migration","recovery"]}`)
-  put("/workloads/orders", workload("prod-1", ["bigdb"], cluster("dr")))
-}
-
-// `saved` is the place that the field would have removed, such as "cluster dr".
-fn expect_left_out(reply: Reply, field: Str, saved: Str) {
-  expect refusal(reply) == "field_left_out" and reply.text_at("field") == field
-  expect reply.text_at("error")
-    == "{field}: was left out, but is saved as {saved}. Send it again, or null to remove it."
-}
 
 test "a workload can't be moved without saying what becomes of its recovery site" {
   with_server(() => {
@@ -986,8 +908,6 @@ fn put_estate(estate: Estate) {
   }
 }
 
-fn delete(path: Str) { expect admin().delete(path).status() == 204 }
-
 fn delete_estate(estate: Estate) {
   for saved in estate.workloads { delete("/workloads/{saved.name}") }
   for contract in estate.contracts { delete("/contracts/{contract.product}") }
@@ -1287,51 +1207,10 @@ test "a move onto a site that several workloads require is reported as the plain
 
 // ## Plans
 
-// The bill is 11,120.72, and moving either database alone saves nothing.
-fn put_two_databases() {
-  for name in ["prod", "dr", "pod", "vault"] { put("/clusters/{name}", "") }
-  for (name, cores) in [
-    ("prod-1", 8),
-    ("prod-2", 64),
-    ("dr-1", 32),
-    ("pod-1", 16),
-    ("vault-1", 16),
-  ] {
-    put("/hosts/{name}", json.object().put("cores", cores).put("cluster", name.cut('-').0).finish())
-  }
-
-  put("/links/prod-dr", link("recovery", cluster("prod"), cluster("dr")))
-  put("/contracts/bigdb", `{"price_per_core":100.00,"counts":["cluster","migration","recovery"]}`)
-  put("/contracts/mail", `{"price_per_core":10.01,"counts":["cluster"]}`)
-  put("/workloads/orders", workload("prod-1", ["bigdb"], cluster("dr")))
-  put("/workloads/hr", workload("prod-2", ["bigdb"], cluster("dr")))
-  put("/workloads/post", workload("prod-1", ["mail"]))
-}
-
-// A PUT's body as a plan lists it.
-fn named(name: Str, body: Str) -> Text { "\{\"name\":\"{name}\",{body[1..]}" }
-
-fn on_pod(name: Str) -> Text { named(name, workload("pod-1", ["bigdb"], cluster("vault"))) }
-
-fn pod_plan_with(moved: [Text], deleted: Str = `{"links":["prod-dr"]}`) -> Text {
-  new_link = named("pod-vault", link("recovery", cluster("pod"), cluster("vault")))
-  "\{\"put\":\{\"links\":[{new_link}],\"workloads\":[{moved.join(",")}]},\"delete\":{deleted}}"
-}
-
-fn pod_plan() -> Text { pod_plan_with([on_pod("orders"), on_pod("hr")]) }
-
 const pod_reply: Text =
   `{"total_before":11120.72,"total_after":3920.72,"increase":-7200.00,"products":[`
     + `{"product":"bigdb","cost_before":10400.00,"cost_after":3200.00,"cores_before":104,`
     + `"cores_after":32,"added_hosts":["pod-1","vault-1"],"removed_hosts":["dr-1","prod-1","prod-2"]}]}`
-
-fn preview(plan: Str) -> Reply { admin().post("/plans/preview", plan) }
-
-fn with_total(plan: Str, agreed: Str) -> Text { "\{\"total_after\":{agreed},{plan[1..]}" }
-
-fn apply(client: TestClient, plan: Str, agreed: Str) -> Reply {
-  client.post("/plans/apply", with_total(plan, agreed))
-}
 
 test "anyone who's signed in can preview a plan, and that saves nothing" {
   with_server(() => {
@@ -1358,11 +1237,6 @@ test "platform staff apply a plan, and get the preview's reply" {
     again = apply(pat, pod_plan(), "3920.72")
     expect refusal(again) == "not_recorded" and again.text_at("record") == "/links/prod-dr"
   })
-}
-
-fn expect_bill_changed(reply: Reply, total_after: Str) {
-  expect refusal(reply) == "bill_changed" and reply.json_at("total_after") == total_after
-  expect not reply.contains("record")
 }
 
 test "a plan is only saved at the bill that was agreed to" {
@@ -1471,25 +1345,6 @@ test "each kind of change in a plan needs the role that its own route does, afte
   })
 }
 
-// Both routes refuse the plan in the same way, whatever the total, and nothing changes.
-fn plan_refusal(plan: Str) -> Reply {
-  before = every_record()
-  previewed = preview(plan)
-  for agreed in ["3920.72", "0"] {
-    applied = apply(admin(), plan, agreed)
-    expect applied.status() == previewed.status()
-    expect applied.body == previewed.body
-  }
-
-  expect every_record() == before
-  previewed
-}
-
-fn expect_plan_refused(plan: Str, code: Str, record: Str) {
-  reply = plan_refusal(plan)
-  expect refusal(reply) == code and reply.text_at("record") == record
-}
-
 test "a plan's refusal names the first record that's at fault" {
   with_server(() => {
     put_two_databases()
@@ -1582,22 +1437,6 @@ test "each plan is refused, or previewed and saved, as the plain version says" {
 }
 
 // ## Hosts that are off
-
-// The bill is 10,800.00, and the only way to the lab is through `hop`.
-fn put_estate_with_a_hop() {
-  for name in ["prod", "lab"] { put("/clusters/{name}", "") }
-  put("/hosts/prod-1", `{"cores":8,"cluster":"prod"}`)
-  put("/hosts/prod-2", `{"cores":64,"cluster":"prod"}`)
-  put("/hosts/lab-1", `{"cores":32,"cluster":"lab"}`)
-  put("/hosts/hop", `{"cores":4}`)
-  put("/hosts/tiny", `{"cores":2}`)
-  put("/links/prod-hop", link("migration", cluster("prod"), host("hop")))
-  put("/links/hop-lab", link("migration", host("hop"), cluster("lab")))
-  put("/contracts/bigdb", `{"price_per_core":100.00,"counts":["cluster","migration","recovery"]}`)
-  put("/workloads/orders", workload("prod-1", ["bigdb"]))
-}
-
-fn hosts_plan(records: [Text]) -> Text { `{"put":{"hosts":[` + records.join(",") + "]}}" }
 
 // The migrations of the last build in which no host could be off.
 type BeforeOff {}
@@ -1706,16 +1545,6 @@ test "a host that's switched off stays off, though someone else leaves that out 
   })
 }
 
-// Puts a host back as it's listed, apart from `off`.
-fn switch(name: Str, off: Bool) -> Reply {
-  listed = json.decode<List<hosts.Host>>(admin().get("/hosts").json_at("items"))
-  saved = listed.first_where(other => other.name == name) else panic("there's no such host")
-  in_cluster = saved.cluster.map(cluster => json.quote(cluster)) else "null"
-  admin().put("/hosts/{name}", "\{\"cores\":{saved.cores},\"cluster\":{in_cluster},\"off\":{off}}")
-}
-
-fn switch_off(name: Str) { expect switch(name, off: true).status() == 200 }
-
 test "a host that's off stays in its cluster, and is charged for again once it's on" {
   with_server(() => {
     put_estate_with_a_hop()
@@ -1793,10 +1622,6 @@ test "a plan can empty a host and switch it off" {
         + `"cores_after":100,"added_hosts":[],"removed_hosts":["prod-1"]}]`
     expect apply(admin(), plan, "10000.00").body == previewed.body and total() == "10000.00"
   })
-}
-
-fn is_refused_as_off(reply: Reply) -> Bool {
-  reply.status() == 409 and reply.text_at("error") == "No workload can be on a host that's off."
 }
 
 const prod_1_off: Str = `{"cores":8,"cluster":"prod","off":true}`
@@ -2110,11 +1935,6 @@ fn sample_write(pattern: Str) -> (Text, Text) {
 fn prepare_sample(method: Str, path: Str, sample: Str) {
   if method == "DELETE" { return put(path, sample) }
   _ = admin().delete(if path == "/plans/apply" { "/clusters/spare" } else { path })
-}
-
-fn every_record() -> List<Text> {
-  kinds = ["accounts", "clusters", "hosts", "links", "workloads", "contracts"]
-  kinds.map(kind => admin().get("/{kind}").body)
 }
 
 // This finds each route by itself, including any that's added later.

@@ -1,8 +1,8 @@
 // What /healthz says as the database is lost and comes back.
 import tasks
 import server/scenarios { PeerResponse, anonymous, set_peer, silence_connections, wait }
-import /src/main { total }
 import /src/main { with_server }
+import ./helpers/calls { total }
 
 with main
 
