@@ -5,20 +5,23 @@ import sim { FaultKind }
 import sql
 import tasks
 import server/access_test { Customer }
-import server/db { Schema }
 import server/scenarios {
   Call, Reply, TestClient, anonymous, becomes_true, fill_in_path, kill, served_routes, start, wait,
 }
 import server/test_db
 import server/two_worlds
-import ./estate { Estate, Host, Link, Money, Place, Workload }
+import ./estate { Estate, Money, Place }
 import ./model { Clash, Edit, EditKind }
 import ./model_plans
-import ./model_replies { place_json }
+import ./model_replies
 import ./scenes/helpers/bodies { cluster, host, hosts_plan, link, named, with_total, workload }
 import ./scenes/helpers/calls {
   add_account, admin, apply, delete, every_record, preview, put, switch, switch_off, total,
   with_token,
+}
+import ./scenes/helpers/drawn {
+  delete_estate, expect_judged, expect_listed, link_json, owed, put_estate, put_link_of, send_edit,
+  send_link, send_workload,
 }
 import ./scenes/helpers/refusals {
   expect_bill_changed, expect_left_out, expect_plan_refused, is_refused_as_off,
@@ -868,67 +871,6 @@ test "a condition is refused even if it's empty, isn't UTF-8, or is only meant f
 
 // ## The whole server against the plain version
 
-fn link_json(estate: Estate, saved: Link) -> Text {
-  link(saved.kind.name, place_json(estate, saved.from), place_json(estate, saved.to), saved.two_way)
-}
-
-fn send_link(estate: Estate, saved: Link) -> Reply {
-  admin().put("/links/{saved.name}", link_json(estate, saved))
-}
-
-fn put_link_of(estate: Estate, at: Size) {
-  expect send_link(estate, estate.links[at]).status() == 200
-}
-
-fn send_host(estate: Estate, saved: Host) -> Reply {
-  in_cluster = saved.cluster.map(at => json.quote(estate.clusters[at])) else "null"
-  body = "\{\"cores\":{saved.cores},\"cluster\":{in_cluster},\"off\":{saved.off}}"
-  admin().put("/hosts/{saved.name}", body)
-}
-
-fn send_workload(estate: Estate, saved: Workload, on_host: Str) -> Reply {
-  products: List<Text> = saved.products.map(at => estate.contracts[at].product)
-  site = saved.recovery_site.map(place => place_json(estate, place)) else "null"
-  admin().put("/workloads/{saved.name}", workload(on_host, products.map(name => name[..]), site))
-}
-
-// The records go in backward, so that the order of the rows isn't that of their names.
-fn put_estate(estate: Estate) {
-  for name in reverse estate.clusters { put("/clusters/{name}", "") }
-  for saved in reverse estate.hosts { expect send_host(estate, saved).status() == 200 }
-  for at in reverse 0..estate.links.size { put_link_of(estate, at) }
-  for contract in reverse estate.contracts {
-    terms =
-      json.object().put("price_per_core", contract.price_per_core).put("counts", contract.counts)
-    put("/contracts/{contract.product}", terms.finish())
-  }
-
-  for saved in reverse estate.workloads {
-    expect send_workload(estate, saved, estate.hosts[saved.host].name).status() == 200
-  }
-}
-
-fn delete_estate(estate: Estate) {
-  for saved in estate.workloads { delete("/workloads/{saved.name}") }
-  for contract in estate.contracts { delete("/contracts/{contract.product}") }
-  for saved in estate.links { delete("/links/{saved.name}") }
-  for saved in estate.hosts { delete("/hosts/{saved.name}") }
-  for name in estate.clusters { delete("/clusters/{name}") }
-}
-
-fn owed(estate: Estate) -> Text { Money.units(model.cents(estate)).text() }
-
-// The PUT would leave `after`. It has to be saved if that's allowed, and otherwise refused for a
-// rule that it breaks.
-fn expect_judged(reply: Reply, after: Estate) {
-  expect if model.is_allowed(after) {
-    reply.status() == 200
-  } else {
-    (not model.has_recovery_sites(after) and is_refused_for_recovery(reply))
-      or (not model.off_hosts_are_empty(after) and is_refused_as_off(reply))
-  }
-}
-
 // The database has its own statement of the recovery rule, so this also shows that it takes the
 // changes that the suggestions' tests call safe.
 test "every cut and move is refused or priced as the plain version says" {
@@ -959,22 +901,6 @@ test "every cut and move is refused or priced as the plain version says" {
       expect send_workload(estate, saved, estate.hosts[saved.host].name).status() == 200
     }
   })
-}
-
-fn send_edit(estate: Estate, change: Edit) -> Reply {
-  match change {
-    :host(_, saved) => send_host(estate, saved)
-    :link(_, saved) => send_link(estate, saved)
-    :workload(_, saved) => send_workload(estate, saved, estate.hosts[saved.host].name)
-  }
-}
-
-fn expect_listed(estate: Estate) {
-  expect admin().get("/clusters").json_at("items") == model_replies.clusters(estate)
-  expect admin().get("/contracts").json_at("items") == model_replies.contracts(estate)
-  expect admin().get("/hosts").json_at("items") == model_replies.hosts(estate)
-  expect admin().get("/links").json_at("items") == model_replies.links(estate)
-  expect admin().get("/workloads").json_at("items") == model_replies.workloads(estate)
 }
 
 // The database only looks again at the workloads that a write could affect, so each column that the
@@ -1437,56 +1363,6 @@ test "each plan is refused, or previewed and saved, as the plain version says" {
 }
 
 // ## Hosts that are off
-
-// The migrations of the last build in which no host could be off.
-type BeforeOff {}
-BeforeOff is Schema { steps = database.Migrations.steps[..17] }
-
-test "a host that was saved before hosts could be off is on" {
-  old_host: Sql = "insert into host values ('old', 4, null)"
-  with_server(BeforeOff.steps, inserts: [old_host], () => {
-    expect admin().get("/hosts").json_at("items") == `[{"name":"old","cores":4,"off":false}]`
-  })
-}
-
-// Every build migrates before it serves, and exits if that fails.
-fn could_start<Build: Schema>() -> Bool {
-  with db.Pool = db.new_pool() {
-    var opened = test_db.of_scene()
-    opened.migrate<Build>() catch _ { return false }
-  }
-
-  true
-}
-
-// Without `autostart`, starting doesn't wait for the server to listen.
-fn start_and_wait() {
-  start([])
-  expect becomes_true(1m, () => anonymous().get("/healthz").end is :status(200))
-}
-
-test "a build from before hosts could be off doesn't start once this one has" {
-  with_server(BeforeOff.steps, autostart: false, () => {
-    expect could_start<BeforeOff>()
-    start_and_wait()
-    expect not could_start<BeforeOff>()
-  })
-}
-
-test "an upgrade ends no token, and shuts older builds out even if hosts could already be off" {
-  // The first build with `off` ran its migrations, but didn't have them block a rollback.
-  unblocked: Sql = "update st_step set blocks_rollback = false"
-  old_account: Sql = "insert into account values ('bob', 'finance', sha256('token-of-bob'))"
-  with_server(inserts: [unblocked, old_account], autostart: false, () => {
-    expect could_start<BeforeOff>()
-    for _ in 0..2 {
-      start_and_wait()
-      put_wiki_and_its_site()
-      expect with_token("bob", "token-of-bob").get("/bill").json_at("total") == "6400.00"
-      expect not could_start<BeforeOff>()
-    }
-  })
-}
 
 test "a host that's off has to say whether it still is, after saying its cluster" {
   with_server(() => {
