@@ -5,9 +5,7 @@ import sim { FaultKind }
 import sql
 import tasks
 import server/access_test { Customer }
-import server/scenarios {
-  Call, Reply, TestClient, anonymous, becomes_true, fill_in_path, kill, served_routes, start, wait,
-}
+import server/scenarios { Call, Reply, TestClient, anonymous, becomes_true, kill, start, wait }
 import server/test_db
 import server/two_worlds
 import ./estate { Estate, Money, Place }
@@ -27,6 +25,7 @@ import ./scenes/helpers/refusals {
   expect_bill_changed, expect_left_out, expect_plan_refused, is_refused_as_off,
   is_refused_for_recovery, plan_refusal, refusal,
 }
+import ./scenes/helpers/routes { Route, every_put, every_route, every_write }
 import ./scenes/helpers/samples {
   on_pod, pod_plan, pod_plan_with, put_contract, put_estate_with_a_hop, put_prod_and_dr,
   put_protected_database, put_sample_estate, put_two_databases, put_wiki_and_its_site,
@@ -549,23 +548,22 @@ fn every_subset(members: List<(Text, Text)>) -> List<Text> {
   subsets.map(kept => "\{{kept.join(",")}}")
 }
 
-// This finds each route and each field by itself, including any that's added later.
+// This finds each field by itself, including any that's added later.
 test "a record that's listed can be put back whole, but not with any of its fields left out" {
   with_server(() => {
     put_protected_database()
     put("/hosts/spare", `{"cores":4,"cluster":"prod","off":true}`)
     _ = add_account("pat", "platform")
     before = every_record()
-    for (method, pattern) in served_routes() {
-      if method != "PUT" { continue }
-      (list, key) = pattern.cut_text("/:")
-      listed = json.parse(admin().get(list).body)
+    for route in every_put() {
+      (list, key) = route.list_and_key()
+      listed = json.parse(admin().get("/{list}").body)
       expect listed.at("items").items().count() > 0
       for record in listed.at("items").items() {
         var path = "", members = List<(Text, Text)>()
         for member in record.entries() {
           if key == member.name {
-            path = "{list}/{member.value.text()}"
+            path = "/{list}/{member.value.text()}"
           } else {
             members.push((member.name, member.value.json()))
           }
@@ -667,14 +665,12 @@ fn spoiled_bodies(good: Str) -> List<Text> {
   bodies
 }
 
-// This finds each route by itself, including any that's added later.
 test "no PUT or POST ignores any of its body" {
   with_server(() => {
     put_prod_and_dr()
-    for (method, pattern) in served_routes() {
+    for route in every_route() {
+      Route { method, path, body: good, .. } = route
       if method is "GET" | "DELETE" { continue }
-      (_, good) = sample_write(if pattern == "/preview" { "/links/:name" } else { pattern })
-      path = fill_in_path(pattern, ["spare"])[0]
 
       // The record is new the first time, and saved the second.
       for _ in 0..2 {
@@ -707,17 +703,14 @@ test "a product can't seem to be uninstalled by a DELETE's body, or a host to jo
   })
 }
 
-// This finds each route by itself, including any that's added later.
 test "no write ignores a query string, and no DELETE a body" {
   with_server(() => {
     put_prod_and_dr()
-    for (method, pattern) in served_routes() {
-      if method == "GET" or pattern.ends_with("/preview") { continue }
-      (_, sample) = sample_write(pattern)
-      path = fill_in_path(pattern, ["spare"])[0]
-      good_bodies: List<Text> = if method == "DELETE" { ["", `{}`, `{ }`] } else { [sample] }
+    for route in every_write() {
+      Route { method, path, .. } = route
+      good_bodies: List<Text> = if method == "DELETE" { ["", `{}`, `{ }`] } else { [route.body] }
       for good in good_bodies {
-        prepare_sample(method, path, sample)
+        route.prepare()
         before = every_record()
         for query in ["dry_run=true", "a", "=", "&", "?"] {
           expect admin().call(method, "{path}?{query}", good).status() == 400
@@ -730,26 +723,18 @@ test "no write ignores a query string, and no DELETE a body" {
         }
 
         expect every_record() == before
-        expect admin().call(method, path, good).status()
-          == if method == "DELETE" { 204 } else { 200 }
+        expect admin().call(method, path, good).status() == route.success()
       }
     }
   })
 }
 
-// This finds each route by itself, including any that's added later.
 test "a query string or a DELETE's body is refused after 401 and before 403, on every write" {
   with_server(() => {
     callers = ["platform", "finance"].map(role => add_account(role, role))
-    for (method, pattern) in served_routes() {
-      if method == "GET" or pattern.ends_with("/preview") { continue }
-      path = fill_in_path(pattern, ["spare"])[0]
-      (target, body) = if method == "DELETE" {
-        (path, "[]")
-      } else {
-        ("{path}?a", sample_write(pattern).1)
-      }
-
+    for route in every_write() {
+      Route { method, path, .. } = route
+      (target, body) = if method == "DELETE" { (path, "[]") } else { ("{path}?a", route.body) }
       expect anonymous().call(method, target, body).status() == 401
       for caller in callers { expect caller.call(method, target, body).status() == 400 }
     }
@@ -816,37 +801,28 @@ fn send_with_header(take call: Call, header: Str, values: [Text]) -> Reply {
   call.send()
 }
 
-// This finds each route by itself, including any that's added later.
 test "every write refuses each condition, whatever its value, and every read ignores it" {
   header = each("If-Match", "If-None-Match", "If-Unmodified-Since")
   with_server(() => {
     put_prod_and_dr()
     put("/contracts/db", `{"price_per_core":1,"counts":[]}`)
-    for (method, pattern) in served_routes() {
-      is_read = method == "GET" or pattern.ends_with("/preview")
-      sample: Text = if method == "GET" {
-        ""
-      } else {
-        sample_write(if pattern == "/preview" { "/links/:name" } else { pattern }).1
-      }
-
-      path = fill_in_path(pattern, [if is_read { "db" } else { "spare" }])[0]
-      if not is_read { prepare_sample(method, path, sample) }
-      call = admin().new_request(method, path, if method == "DELETE" { "" } else { sample })
+    for route in every_route() {
+      if route.writes { route.prepare() }
+      call = admin().new_request(route.method, route.path, route.body)
       before = every_record()
       for spelling in [header, header.lower_ascii(), header.upper_ascii()] {
         for values in condition_values {
           reply = send_with_header(call, spelling, values)
-          if is_read {
-            expect reply.status() == 200 and reply.body == call.send().body
-          } else {
+          if route.writes {
             expect_condition_refused(reply, header)
+          } else {
+            expect reply.status() == 200 and reply.body == call.send().body
           }
         }
       }
 
       expect every_record() == before
-      expect call.send().status() == if method == "DELETE" { 204 } else { 200 }
+      expect call.send().status() == route.success()
     }
   })
 }
@@ -1244,15 +1220,14 @@ test "each kind of change in a plan needs the role that its own route does, afte
   with_server(() => {
     put_prod_and_dr()
     (fay, pat) = (add_account("fay", "finance"), add_account("pat", "platform"))
-    for (method, pattern) in served_routes() {
-      if method != "PUT" or pattern == "/accounts/:name" { continue }
-      (role, body) = sample_write(pattern)
-      (list, key) = pattern[1..].cut_text("/:")
-      rest = if body == `{}` { "}" } else { ",{body[1..]}" }
-      record = "\{\"{key else panic("a PUT has a name")}\":\"spare\"{rest}"
+    for route in every_put() {
+      (list, key) = route.list_and_key()
+      if list == "accounts" { continue }
+      rest = if route.body == `{}` { "}" } else { ",{route.body[1..]}" }
+      record = "\{\"{key}\":\"spare\"{rest}"
       putting = "\{\"put\":\{\"{list}\":[{record}]}}"
       deleting = "\{\"delete\":\{\"{list}\":[\"spare\"]}}"
-      (right, wrong) = if role == "finance" { (fay, pat) } else { (pat, fay) }
+      (right, wrong) = if route.least_role() == "finance" { (fay, pat) } else { (pat, fay) }
 
       before = every_record()
       expect apply(wrong, deleting.replace(`"spare"`, `"spare","spare"`), "0").status() == 400
@@ -1792,39 +1767,17 @@ fn end_token(name: Str, role: Str, ending: Ending) {
   }
 }
 
-// The least role that may use a route, and a body that changes the record named "spare".
-fn sample_write(pattern: Str) -> (Text, Text) {
-  match pattern {
-    "/accounts/:name" => ("admin", `{"role":"admin"}`)
-    "/clusters/:name" => ("platform", "\{}")
-    "/hosts/:name" => ("platform", `{"cores":2}`)
-    "/links/:name" => ("platform", link("recovery", host("prod-1"), host("dr-1")))
-    "/workloads/:name" => ("platform", workload("dr-1", []))
-    "/contracts/:product" => ("finance", `{"price_per_core":2,"counts":[]}`)
-    "/plans/preview" => ("finance", `{"put":{"clusters":[{"name":"spare"}]}}`)
-    "/plans/apply" => ("platform", `{"put":{"clusters":[{"name":"spare"}]},"total_after":0}`)
-    else => panic("every route that writes has a sample")
-  }
-}
-
-// Readies the record that a sample changes, so that the request would make a difference.
-fn prepare_sample(method: Str, path: Str, sample: Str) {
-  if method == "DELETE" { return put(path, sample) }
-  _ = admin().delete(if path == "/plans/apply" { "/clusters/spare" } else { path })
-}
-
-// This finds each route by itself, including any that's added later.
 test "once a token has ended, no request that began with it changes anything" {
   ending = each(Ending.all)
   with_server(() => {
     put_prod_and_dr()
-    for (method, pattern) in served_routes() {
-      if method == "GET" or pattern.ends_with("/preview") { continue }
-      (least_role, sample) = sample_write(pattern)
-      body: Text = if method == "DELETE" { `{}` } else { sample }
-      path = fill_in_path(pattern, ["spare"])[0]
-      for role in [least_role, "admin"] {
-        prepare_sample(method, path, sample)
+    for route in every_write() {
+      Route { method, path, .. } = route
+
+      // A request needs a body to be sent slowly.
+      body: Text = if method == "DELETE" { `{}` } else { route.body }
+      for role in [route.least_role(), "admin"] {
+        route.prepare()
         var before = List<Text>()
         status = send_slowly(add_account("eve", role), method, path, body, () => {
           end_token("eve", role, ending)
