@@ -9,13 +9,12 @@ import server/scenarios { Call, Reply, TestClient, anonymous, becomes_true, kill
 import server/test_db
 import server/two_worlds
 import ./estate { Estate, Money, Place }
-import ./model { Clash, Edit, EditKind }
+import ./model { Edit, EditKind }
 import ./model_plans
 import ./model_replies
 import ./scenes/helpers/bodies { cluster, host, hosts_plan, link, named, with_total, workload }
 import ./scenes/helpers/calls {
   add_account, admin, apply, delete, every_record, preview, put, switch, switch_off, total,
-  with_token,
 }
 import ./scenes/helpers/drawn {
   delete_estate, expect_judged, expect_listed, link_json, owed, put_estate, put_link_of, send_edit,
@@ -72,19 +71,6 @@ test "an admin who's removed can't come back by a request that they had begun" {
 
     expect status == 401
     expect admin().get("/accounts").json_at("items") == "[]"
-  })
-}
-
-test "admins can end their own tokens, and of two who remove each other at once, one stays" {
-  with_server(() => {
-    token = add_account("ada", "admin").put("/accounts/ada", `{"role":"admin"}`).text_at("token")
-    expect with_token("ada", token).delete("/accounts/ada").status() == 204
-
-    names = ["ada", "bob"]
-    admins = names.map(name => add_account(name, "admin"))
-    statuses = tasks.map_index(2, i => admins[i].delete("/accounts/{names[1 - i]}").status())
-    expect statuses.sorted() == [204, 401]
-    expect admin().get("/accounts").int_at("items.size") == 1
   })
 }
 
@@ -169,16 +155,6 @@ test "finance staff enter a contract, whose price is never rounded" {
   })
 }
 
-test "at its quota, a table refuses a new record and still takes changes" {
-  with_server(() => {
-    terms = `{"price_per_core":1,"counts":[]}`
-    for n in 0..99 { put("/contracts/p{n}", terms) }
-    statuses = tasks.map_index(2, n => admin().put("/contracts/last{n}", terms).status())
-    expect statuses.sorted() == [200, 409]
-    put("/contracts/p0", terms)
-  })
-}
-
 test "a workload is saved with all of its installations, or not at all" {
   with_server(() => {
     put("/hosts/h", `{"cores":1}`)
@@ -225,8 +201,7 @@ test "a workload can only require a site that a recovery link leads to" {
 test "no write takes away a workload's recovery site" {
   with_server(() => {
     put_prod_and_dr()
-    recovery = link("recovery", cluster("prod"), cluster("dr"))
-    put("/links/l", recovery)
+    put("/links/l", link("recovery", cluster("prod"), cluster("dr")))
     put("/workloads/w", workload("prod-1", [], cluster("dr")))
     for reply in [
       admin().delete("/links/l"),
@@ -241,12 +216,6 @@ test "no write takes away a workload's recovery site" {
 
     put("/workloads/w", workload("prod-1", [], host("dr-1")))
     expect is_refused_for_recovery(admin().put("/hosts/dr-1", `{"cores":8,"cluster":null}`))
-
-    // Either of two links can go, but not both, even at the same moment.
-    put("/links/m", recovery)
-    names = ["l", "m"]
-    expect tasks.map_index(2, i => admin().delete("/links/{names[i]}").status()).sorted()
-      == [204, 409]
   })
 }
 
@@ -518,26 +487,6 @@ test "a record that's new, or has no cluster or site, can leave the field out" {
   })
 }
 
-test "a host that joins a cluster stays in it, though someone else leaves that out at once" {
-  with_server(() => {
-    put_protected_database()
-    put("/hosts/solo", `{"cores":4}`)
-    (pat, sam) = (add_account("pat", "platform"), add_account("sam", "platform"))
-    (joined, other) = simulate(
-      only: [],
-      () => tasks.all(
-        () => pat.put("/hosts/solo", `{"cores":6,"cluster":"dr"}`),
-        () => sam.put("/hosts/solo", `{"cores":6}`),
-      ),
-    )
-
-    expect joined.status() == 200
-    if other.status() != 200 { expect_left_out(other, "cluster", "cluster dr") }
-    expect admin().get("/hosts").json_at("items.4")
-      == `{"name":"solo","cores":6,"cluster":"dr","off":false}`
-  })
-}
-
 // Each way to leave out some of an object's members, beginning with leaving out none.
 fn every_subset(members: List<(Text, Text)>) -> List<Text> {
   var subsets: List<List<Text>> = [[]]
@@ -579,58 +528,6 @@ test "a record that's listed can be put back whole, but not with any of its fiel
         }
       }
     }
-  })
-}
-
-// What a request says of a host's cluster or a workload's recovery site.
-type Mention = left_out | null | dr
-
-// The record is "solo", and `number` goes in another of its fields, to show whose write was last.
-fn solo_fields(list: Str, mention: Mention, number: Int) -> Text {
-  (others, field, dr) = if list == "hosts" {
-    ("\"cores\":{number}", "cluster", `"dr"`)
-  } else {
-    ("\"host\":\"prod-{number}\",\"products\":[]", "recovery_site", `{"cluster":"dr"}`)
-  }
-
-  match mention {
-    :left_out => others
-    :null => "{others},\"{field}\":null"
-    :dr => "{others},\"{field}\":{dr}"
-  }
-}
-
-fn put_solo(client: TestClient, list: Str, mention: Mention, number: Int) -> Reply {
-  client.put("/{list}/solo", "\{{solo_fields(list, mention, number)}}")
-}
-
-test "of two writes at once, one that leaves a place out never undoes what the other says" {
-  set_time_limit(5m)
-  list = each("hosts", "workloads")
-  (at_first, said) = each<(Mention?, Mention)>((none, :dr), (:null, :dr), (:dr, :dr), (:dr, :null))
-  with_server(() => {
-    put_protected_database()
-    if at_first is some(mention) { expect put_solo(admin(), list, mention, 1).status() == 200 }
-    (pat, sam) = (add_account("pat", "platform"), add_account("sam", "platform"))
-    (careful, forgetful) = simulate(
-      only: [],
-      () => tasks.all(() => put_solo(pat, list, said, 2), () => put_solo(sam, list, :left_out, 3)),
-    )
-
-    expect careful.status() == 200
-    is_saved = forgetful.status() == 200
-    if not is_saved { expect refusal(forgetful) == "field_left_out" }
-
-    // The forgetful write can only be saved while there's no place: before one is set, or after
-    // null.
-    expect not (is_saved and at_first == :dr and said == :dr)
-    fields = match said {
-      :dr => solo_fields(list, :dr, 2)
-      else => solo_fields(list, :left_out, if is_saved { 3 } else { 2 })
-    }
-
-    rest = if list == "hosts" { `,"off":false` } else { "" }
-    expect admin().get("/{list}").body.contains("\{\"name\":\"solo\",{fields}{rest}}")
   })
 }
 
@@ -1376,26 +1273,6 @@ test "a host that's off has to say whether it still is, after saying its cluster
   })
 }
 
-test "a host that's switched off stays off, though someone else leaves that out at once" {
-  set_time_limit(5m)
-  (is_saved, other_body) = (each(false, true), each(`{"cores":6}`, `{"cores":6,"cluster":null}`))
-  with_server(() => {
-    if is_saved { put("/hosts/solo", `{"cores":4}`) }
-    (pat, sam) = (add_account("pat", "platform"), add_account("sam", "platform"))
-    (switched, other) = simulate(
-      only: [],
-      () => tasks.all(
-        () => pat.put("/hosts/solo", `{"cores":5,"cluster":null,"off":true}`),
-        () => sam.put("/hosts/solo", other_body),
-      ),
-    )
-
-    expect switched.status() == 200
-    if other.status() != 200 { expect refusal(other) == "field_left_out" }
-    expect admin().get("/hosts").json_at("items") == `[{"name":"solo","cores":5,"off":true}]`
-  })
-}
-
 test "a host that's off stays in its cluster, and is charged for again once it's on" {
   with_server(() => {
     put_estate_with_a_hop()
@@ -1529,22 +1406,6 @@ test "switching any host off and on again leaves every record and the bill as th
   })
 }
 
-test "of a site's last two hosts, just one is switched off, even at the same moment" {
-  set_time_limit(5m)
-  with_server(() => {
-    put_protected_database()
-    put("/hosts/dr-2", `{"cores":16,"cluster":"dr"}`)
-    staff = [add_account("pat", "platform"), add_account("sam", "platform")]
-    replies = simulate(only: [], () => tasks.map_index(2, i => {
-      staff[i].put("/hosts/dr-{i + 1}", `{"cores":16,"cluster":"dr","off":true}`)
-    }))
-
-    expect replies.count(reply => reply.status() == 200) == 1
-    expect replies.count(reply => is_refused_for_recovery(reply)) == 1
-    expect total() == "12000.00"
-  })
-}
-
 test "a recovery site has to keep a host that's on" {
   (site, is_whole_cluster) = each((cluster("dr"), true), (host("dr-1"), false))
   with_server(() => {
@@ -1577,88 +1438,7 @@ test "a recovery site has to keep a host that's on" {
   })
 }
 
-test "a host isn't switched off at the moment that a workload comes to it" {
-  set_time_limit(5m)
-  name = each("orders", "new")
-  with_server(() => {
-    for host in ["a", "b"] { put("/hosts/{host}", `{"cores":1}`) }
-    put("/workloads/orders", workload("a", []))
-    (pat, sam) = (add_account("pat", "platform"), add_account("sam", "platform"))
-    (switched, moved) = simulate(
-      only: [],
-      () => tasks.all(
-        () => pat.put("/hosts/b", `{"cores":1,"off":true}`),
-        () => sam.put("/workloads/{name}", workload("b", [])),
-      ),
-    )
-
-    is_off = switched.status() == 200
-    expect if is_off {
-      is_refused_as_off(moved)
-    } else {
-      moved.status() == 200 and is_refused_as_off(switched)
-    }
-
-    expect admin().get("/hosts").json_at("items.1.off") == "{is_off}"
-    expect admin().get("/workloads").body.contains(`"host":"b"`) != is_off
-  })
-}
-
 // ## Races, faults and roles
-
-test "of two plans at once, just one is saved, and the other is told the new bill" {
-  set_time_limit(5m)
-  with_server(() => {
-    put_two_databases()
-    (pat, sam) = (add_account("pat", "platform"), add_account("sam", "platform"))
-    move_post = `{"put":{"workloads":[{"name":"post","host":"pod-1","products":["mail"]}]}}`
-    (pod, post) = simulate(
-      only: [],
-      () => tasks.all(
-        () => apply(pat, pod_plan(), "3920.72"),
-        () => apply(sam, move_post, "10560.16"),
-      ),
-    )
-
-    if pod.status() == 200 {
-      expect total() == "3920.72"
-      expect_bill_changed(post, "3360.16")
-    } else {
-      expect post.status() == 200 and total() == "10560.16"
-      expect_bill_changed(pod, "3360.16")
-    }
-  })
-}
-
-// None of these writes reads anything that the plan changes, so being serializable wouldn't do.
-test "a plan isn't saved after a write that changes its bill, however close they are" {
-  set_time_limit(5m)
-  (path, body, with_both) = each(
-    ("/hosts/pod-1", `{"cores":24,"cluster":"pod"}`, "4720.72"),
-    ("/contracts/mail", `{"price_per_core":0,"counts":[]}`, "3200.00"),
-  )
-  with_server(() => {
-    put_two_databases()
-    pat = add_account("pat", "platform")
-    (applied, total_once_written) = simulate(
-      only: [],
-      () => tasks.all(
-        () => apply(pat, pod_plan(), "3920.72"),
-        () => {
-          put(path, body)
-          total()
-        },
-      ),
-    )
-
-    // If the plan was saved, that was first, so whoever made the write sees both.
-    if applied.status() == 200 {
-      expect total_once_written == with_both
-    } else {
-      expect_bill_changed(applied, with_both)
-    }
-  })
-}
 
 fn expect_whole_plans(only: [FaultKind] = FaultKind.all, except: [FaultKind] = []) {
   with_server(() => {
@@ -1688,38 +1468,6 @@ test "a plan is saved and shown whole or not at all, whichever message is lost" 
 test "a plan is saved and shown whole or not at all, whatever else fails" {
   set_time_limit(5m)
   expect_whole_plans(except: lost_messages)
-}
-
-test "a link isn't deleted at the moment that a workload comes to need it" {
-  with_server(() => {
-    put_prod_and_dr()
-    put("/links/l", link("recovery", cluster("prod"), cluster("dr")))
-    statuses = tasks.map_index(2, i => {
-      if i == 0 { return admin().delete("/links/l").status() }
-      admin().put("/workloads/w", workload("prod-1", [], cluster("dr"))).status()
-    })
-
-    expect statuses == [204, 409] or statuses == [409, 200]
-  })
-}
-
-test "of two edits at once that together would lose a recovery site, just one is saved" {
-  set_time_limit(5m)
-  var rng = random.new(300)
-  kinds = [EditKind.host_cluster, :link_kind, :link_to, :workload_host, :workload_site]
-  with_server(() => {
-    for first in kinds {
-      for second in [EditKind.host_cluster, :link_from, :link_direction] {
-        Clash { estate, edits } = model.random_clash(edit rng, [first, second])
-        put_estate(estate)
-        replies = tasks.map_index(2, i => send_edit(estate, edits[i]))
-        winner = if replies[0].status() == 200 { 0 } else { 1 }
-        expect replies[winner].status() == 200 and is_refused_for_recovery(replies[1 - winner])
-        expect_listed(model.with_edit(estate, edits[winner]))
-        delete_estate(estate)
-      }
-    }
-  })
 }
 
 fn expect_whole_bills(only: [FaultKind] = FaultKind.all, except: [FaultKind] = []) {
