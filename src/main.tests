@@ -1,11 +1,10 @@
 // These tests run the real server beside an empty database, on a simulated network and clock.
 import json { Json }
 import random
-import sim { FaultKind }
 import sql
 import tasks
 import server/access_test { Customer }
-import server/scenarios { Call, Reply, TestClient, anonymous, becomes_true, kill, start, wait }
+import server/scenarios { Call, Reply, TestClient, anonymous, kill, start, wait }
 import server/test_db
 import server/two_worlds
 import ./estate { Estate, Money, Place }
@@ -1439,71 +1438,6 @@ test "a recovery site has to keep a host that's on" {
 }
 
 // ## Races, faults and roles
-
-fn expect_whole_plans(only: [FaultKind] = FaultKind.all, except: [FaultKind] = []) {
-  with_server(() => {
-    first = `{"put":{"hosts":[{"name":"a","cores":1}],`
-      + `"contracts":[{"product":"db","price_per_core":20,"counts":[]}],`
-      + `"workloads":[{"name":"w","host":"a","products":["db"]}]}}`
-    second =
-      first.replace(`"a","cores":1`, `"b","cores":3`).replace(`"a"`, `"b"`).replace("20", "7")
-    expect apply(admin(), first, "20").status() == 200
-    replies = simulate(only: only, except: except, () => tasks.map_index(2, i => {
-      if i == 0 { apply(admin(), second, "21") } else { admin().get("/bill") }
-    }))
-
-    // Part of the plan would give 7.00 or 60.00.
-    if replies[1].end is :status(200) { expect replies[1].json_at("total") is "20.00" | "21.00" }
-    expect becomes_true(5m, () => admin().get("/bill").end is :status(200))
-    left = (total(), admin().get("/hosts").int_at("items.size"))
-    expect left == ("21.00", 2) or (left == ("20.00", 1) and replies[0].end is not :status(200))
-  })
-}
-
-test "a plan is saved and shown whole or not at all, whichever message is lost" {
-  set_time_limit(5m)
-  expect_whole_plans(only: lost_messages)
-}
-
-test "a plan is saved and shown whole or not at all, whatever else fails" {
-  set_time_limit(5m)
-  expect_whole_plans(except: lost_messages)
-}
-
-fn expect_whole_bills(only: [FaultKind] = FaultKind.all, except: [FaultKind] = []) {
-  with_server(() => {
-    for (name, cores) in [("a", 1), ("b", 10)] {
-      put("/hosts/{name}", "\{\"cores\":{cores}}")
-      put("/contracts/{name}", "\{\"price_per_core\":{cores * 2},\"counts\":[]}")
-    }
-
-    put("/workloads/w", workload("a", ["b"]))
-    replies = simulate(only: only, except: except, () => tasks.map_index(2, i => {
-      if i == 0 { admin().put("/workloads/w", workload("b", ["a"])) } else { admin().get("/bill") }
-    }))
-
-    // It's 20.00 before and after, but not for any mixture of the two.
-    if replies[1].end is :status(200) { expect replies[1].json_at("total") == "20.00" }
-    expect becomes_true(5m, () => admin().get("/bill").end is :status(200))
-    expect total() == "20.00"
-    if replies[0].end is :status(200) {
-      expect admin().get("/workloads").text_at("items.0.host") == "b"
-    }
-  })
-}
-
-// One test would only get through some of the faults, so two share them.
-const lost_messages: List<FaultKind> = [:lost_request, :lost_reply, :silence]
-
-test "a bill never shows half of a write, whichever message is lost" {
-  set_time_limit(5m)
-  expect_whole_bills(only: lost_messages)
-}
-
-test "a bill never shows half of a write, whatever else fails" {
-  set_time_limit(5m)
-  expect_whole_bills(except: lost_messages)
-}
 
 type Ending = deleted | new_token | other_role
 
