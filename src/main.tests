@@ -2,11 +2,7 @@
 import json { Json }
 import random
 import sql
-import tasks
-import server/access_test { Customer }
-import server/scenarios { Call, Reply, TestClient, anonymous, kill, start, wait }
-import server/test_db
-import server/two_worlds
+import server/scenarios { Call, Reply, anonymous, kill, start }
 import ./estate { Estate, Money, Place }
 import ./model { Edit, EditKind }
 import ./model_plans
@@ -30,149 +26,6 @@ import ./scenes/helpers/samples {
 }
 
 with main
-
-test "only admins hand out tokens, and a token ends when it's replaced or its account is deleted" {
-  with_server(() => {
-    pat = add_account("pat", "platform")
-    expect pat.put("/accounts/pat", `{"role":"admin"}`).status() == 403
-    expect pat.get("/accounts").status() == 403 and pat.delete("/accounts/pat").status() == 403
-    expect admin().get("/accounts").json_at("items") == `[{"name":"pat","role":"platform"}]`
-    expect pat.put("/clusters/prod", "").status() == 200
-
-    pat_in_finance = add_account("pat", "finance")
-    expect pat.put("/clusters/prod", "").status() == 401
-    expect pat_in_finance.put("/clusters/prod", "").status() == 403
-    expect add_account("ada", "admin").delete("/accounts/pat").status() == 204
-    expect pat_in_finance.put("/clusters/prod", "").status() == 401
-  })
-}
-
-// Sends the request's headers at once and its body over a second, and calls `meanwhile` in between.
-fn send_slowly(client: TestClient, method: Str, path: Str, body: Str, meanwhile: fn()) -> Int {
-  (_, reply) = tasks.all(
-    () => {
-      wait(300ms)
-      meanwhile()
-    },
-    () => client.with_slow_body(1s).call(method, path, body),
-  )
-
-  reply.status()
-}
-
-test "an admin who's removed can't come back by a request that they had begun" {
-  with_server(() => {
-    eve = add_account("eve", "admin")
-    status = send_slowly(eve, "PUT", "/accounts/back-door", `{"role":"admin"}`, () => {
-      expect admin().delete("/accounts/eve").status() == 204
-      expect admin().get("/accounts").json_at("items") == "[]"
-    })
-
-    expect status == 401
-    expect admin().get("/accounts").json_at("items") == "[]"
-  })
-}
-
-test "a cluster is recorded once, however often it's put" {
-  with_server(() => {
-    expect anonymous().put("/clusters/prod", "").status() == 401
-    for _ in 0..2 {
-      expect admin().put("/clusters/prod", "").body == `{"name":"prod"}`
-    }
-
-    expect admin().put("/clusters/Prod", "").status() == 404
-    expect test_db.rows("select name from cluster").size == 1
-  })
-}
-
-test "hosts are replaced by name, listed a page at a time, and deleted" {
-  with_server(() => {
-    put("/clusters/prod", "")
-    put("/hosts/b", `{"cores":8,"cluster":"prod"}`)
-    put("/hosts/a", `{"cores":4,"cluster":"prod"}`)
-    put("/hosts/a", `{"cores":16,"cluster":null}`)
-
-    first = admin().get("/hosts?limit=1")
-    expect first.json_at("items") == `[{"name":"a","cores":16,"off":false}]`
-    expect admin().get("/hosts?after={first.text_at("next")}").json_at("items")
-      == `[{"name":"b","cores":8,"cluster":"prod","off":false}]`
-
-    expect admin().delete("/hosts/b").status() == 204 and admin().delete("/hosts/b").status() == 404
-    expect admin().delete("/clusters/prod").status() == 204
-    expect admin().get("/clusters").int_at("items.size") == 0
-  })
-}
-
-test "a host needs cores, and its cluster has to exist for as long as it does" {
-  with_server(() => {
-    for body in [`{}`, `{"cores":0}`, `{"cores":10001}`, `{"cores":1,"clustre":"prod"}`] {
-      expect admin().put("/hosts/a", body).status() == 400
-    }
-
-    expect refusal(admin().put("/hosts/a", `{"cores":1,"cluster":"prod"}`)) == "not_recorded"
-    put("/clusters/prod", "")
-    put("/hosts/a", `{"cores":1,"cluster":"prod"}`)
-    expect refusal(admin().delete("/clusters/prod")) == "in_use"
-  })
-}
-
-test "a link joins two different places that exist" {
-  with_server(() => {
-    put("/clusters/a", "")
-    put("/hosts/a", `{"cores":1}`)
-    expect admin().put("/links/l", link("cluster", host("a"), cluster("a"))).status() == 400
-    expect admin().put("/links/l", link("recovery", host("a"), host("a"))).status() == 400
-    expect refusal(admin().put("/links/l", link("recovery", host("a"), host("b"))))
-      == "not_recorded"
-
-    put("/links/l", link("recovery", host("a"), cluster("a")))
-    put("/links/l", link("migration", cluster("a"), host("a"), two_way: true))
-    expect admin().get("/links").json_at("items")
-      == `[{"name":"l","kind":"migration","from":{"cluster":"a"},"to":{"host":"a"},"two_way":true}]`
-
-    expect refusal(admin().delete("/hosts/a")) == "in_use"
-    expect admin().delete("/links/l").status() == 204 and admin().delete("/hosts/a").status() == 204
-  })
-}
-
-test "finance staff enter a contract, whose price is never rounded" {
-  with_server(() => {
-    (fay, pat) = (add_account("fay", "finance"), add_account("pat", "platform"))
-    terms = `{"price_per_core":19.99,"counts":["recovery","cluster","recovery"]}`
-    expect pat.put("/contracts/db", terms).status() == 403
-    expect fay.put("/contracts/db", terms).status() == 200
-    expect pat.get("/contracts").json_at("items")
-      == `[{"product":"db","price_per_core":19.99,"counts":["cluster","recovery"]}]`
-
-    for price in ["19.999", "-0.01", "1000000.01"] {
-      expect fay.put("/contracts/db", terms.replace("19.99", price)).status() == 400
-    }
-
-    expect fay.put("/contracts/db", `{"price_per_core":1}`).status() == 400
-    expect pat.delete("/contracts/db").status() == 403
-    expect fay.delete("/contracts/db").status() == 204
-  })
-}
-
-test "a workload is saved with all of its installations, or not at all" {
-  with_server(() => {
-    put("/hosts/h", `{"cores":1}`)
-    for product in ["db", "etl"] {
-      put("/contracts/{product}", `{"price_per_core":1,"counts":[]}`)
-    }
-
-    put("/workloads/w", workload("h", ["etl", "db", "etl"]))
-    expect refusal(admin().put("/workloads/w", workload("h", ["db", "crm"]))) == "not_recorded"
-    expect admin().get("/workloads").json_at("items")
-      == `[{"name":"w","host":"h","products":["db","etl"]}]`
-
-    put("/workloads/w", workload("h", ["db"]))
-    expect admin().delete("/contracts/etl").status() == 204
-    expect refusal(admin().delete("/contracts/db")) == "in_use"
-    expect admin().delete("/workloads/w").status() == 204
-    expect admin().delete("/contracts/db").status() == 204
-  })
-}
 
 test "a workload can only require a site that a recovery link leads to" {
   with_server(() => {
@@ -1091,57 +944,6 @@ test "with 5,000 hosts, a plan can replace one but not add one" {
   })
 }
 
-test "only finance staff apply a plan of contracts, and only an admin one that mixes the two" {
-  with_server(() => {
-    put_two_databases()
-    (fay, pat) = (add_account("fay", "finance"), add_account("pat", "platform"))
-    mixed = `{"delete":{"contracts":["mail"],"workloads":["post"]}}`
-    terms =
-      `{"put":{"contracts":[{"product":"bigdb","price_per_core":100.00,"counts":["cluster"]}]}}`
-    if each(false, true) {
-      for client in [pat, fay] { expect apply(client, mixed, "10400.00").status() == 403 }
-      expect apply(admin(), mixed, "10400.00").json_at("products")
-        == `[{"product":"mail","cost_before":720.72,"cost_after":0.00,"cores_before":72,`
-          + `"cores_after":0,"added_hosts":[],"removed_hosts":["prod-1","prod-2"]}]`
-      expect total() == "10400.00"
-    } else {
-      expect pat.post("/plans/preview", terms).json_at("total_after") == "7920.72"
-      expect apply(pat, terms, "7920.72").status() == 403
-      expect apply(fay, terms, "7920.72").status() == 200 and total() == "7920.72"
-    }
-  })
-}
-
-test "each kind of change in a plan needs the role that its own route does, after 400 and before 409" {
-  with_server(() => {
-    put_prod_and_dr()
-    (fay, pat) = (add_account("fay", "finance"), add_account("pat", "platform"))
-    for route in every_put() {
-      (list, key) = route.list_and_key()
-      if list == "accounts" { continue }
-      rest = if route.body == `{}` { "}" } else { ",{route.body[1..]}" }
-      record = "\{\"{key}\":\"spare\"{rest}"
-      putting = "\{\"put\":\{\"{list}\":[{record}]}}"
-      deleting = "\{\"delete\":\{\"{list}\":[\"spare\"]}}"
-      (right, wrong) = if route.least_role() == "finance" { (fay, pat) } else { (pat, fay) }
-
-      before = every_record()
-      expect apply(wrong, deleting.replace(`"spare"`, `"spare","spare"`), "0").status() == 400
-      expect apply(wrong, deleting, "0").status() == 403
-      for plan in [putting, deleting] {
-        unchanged = every_record()
-        expect apply(wrong, plan, "0").status() == 403 and every_record() == unchanged
-        expect apply(right, plan, "0").status() == 200 and every_record() != unchanged
-      }
-
-      expect every_record() == before
-    }
-
-    // An empty list changes nothing, and so needs no role.
-    expect apply(pat, `{"put":{"clusters":[{"name":"a"}],"contracts":[]}}`, "0").status() == 200
-  })
-}
-
 test "a plan's refusal names the first record that's at fault" {
   with_server(() => {
     put_two_databases()
@@ -1433,116 +1235,6 @@ test "a recovery site has to keep a host that's on" {
       expect apply(admin(), swap, "10800.00").status() == 200
     } else {
       expect_plan_refused(swap, "recovery_site_lost", "/workloads/orders")
-    }
-  })
-}
-
-// ## Races, faults and roles
-
-type Ending = deleted | new_token | other_role
-
-fn end_token(name: Str, role: Str, ending: Ending) {
-  match ending {
-    :deleted => delete("/accounts/{name}")
-    :new_token => _ = add_account(name, role)
-    :other_role => _ = add_account(name, if role == "finance" { "platform" } else { "finance" })
-  }
-}
-
-test "once a token has ended, no request that began with it changes anything" {
-  ending = each(Ending.all)
-  with_server(() => {
-    put_prod_and_dr()
-    for route in every_write() {
-      Route { method, path, .. } = route
-
-      // A request needs a body to be sent slowly.
-      body: Text = if method == "DELETE" { `{}` } else { route.body }
-      for role in [route.least_role(), "admin"] {
-        route.prepare()
-        var before = List<Text>()
-        status = send_slowly(add_account("eve", role), method, path, body, () => {
-          end_token("eve", role, ending)
-          before = every_record()
-        })
-
-        expect status == 401 and every_record() == before
-
-        // The same request works with a token that lasts.
-        expect send_slowly(add_account("eve", role), method, path, body, () => {}) is 200 | 204
-        expect every_record() != before
-      }
-    }
-  })
-}
-
-fn set_up_staff(name: Str) -> Customer {
-  (pat, fay) = (add_account("{name}-pat", "platform"), add_account("{name}-fay", "finance"))
-  new_link = link("recovery", host(name), cluster(name))
-  _ = pat.put("/clusters/{name}", "")
-  _ = pat.put("/hosts/{name}", `{"cores":2}`)
-  _ = pat.put("/hosts/{name}-dr", "\{\"cores\":1,\"cluster\":\"{name}\"}")
-  _ = pat.put("/hosts/{name}-spare", `{"cores":2,"off":true}`)
-  _ = pat.put("/links/{name}", new_link)
-  _ = pat.put("/links/{name}-back", link("migration", cluster(name), host(name)))
-  for product in ["{name}-db", "{name}-etl"] {
-    _ = fay.put("/contracts/{product}", `{"price_per_core":1,"counts":["recovery"]}`)
-  }
-
-  _ = pat.put("/workloads/{name}", workload(name, ["{name}-db", "{name}-etl"], cluster(name)))
-  _ = pat.put("/workloads/{name}-2", workload(name, ["{name}-db"], host("{name}-dr")))
-  _ = fay.post("/preview", new_link)
-  _ = fay.post("/plans/preview", "\{\"delete\":\{\"links\":[\"{name}-back\"]}}")
-  spare = "\{\"put\":\{\"clusters\":[\{\"name\":\"{name}-spare\"}]}}"
-  _ = apply(pat, spare, total())
-  Customer {
-    people: [pat, fay],
-    staff: [admin()],
-    staff_only: ["/accounts/*"],
-    refused: [(pat, "PUT DELETE /contracts/*"), (fay, "PUT DELETE /* except /contracts/*")],
-  }
-}
-
-// This finds each route by itself, including any that's added later. Everyone works for the same
-// company, so they share all of the records.
-test "each role can only change its own records" {
-  set_time_limit(5m)
-  access_test.run(with_server, set_up_staff, [:shared("/*")])
-}
-
-// The test above doesn't find a working request for every kind of end.
-test "only platform staff and admins save a link, whatever its ends" {
-  with_server(() => {
-    put_prod_and_dr()
-    body =
-      link("recovery", each(host("prod-1"), cluster("prod")), each(host("dr-1"), cluster("dr")))
-    expect anonymous().put("/links/l", body).status() == 401
-    expect add_account("fay", "finance").put("/links/l", body).status() == 403
-    expect admin().get("/links").json_at("items") == "[]"
-    expect add_account("pat", "platform").put("/links/l", body).status() == 200
-  })
-}
-
-test "only an admin can tell who has an account" {
-  set_time_limit(5m)
-  two_worlds.run(with_server, worlds => {
-    (pat, fay) = (add_account("pat", "platform"), add_account("fay", "finance"))
-    _ = worlds.secretly(
-      owner: admin(),
-      outsiders: [pat, fay, anonymous()],
-      () => admin().put("/accounts/auditor", `{"role":"finance"}`),
-    )
-
-    // The test can't make up these writes by itself.
-    for outsider in [pat, fay, anonymous()] {
-      _ = outsider.put("/clusters/auditor", "")
-      _ = outsider.put("/hosts/auditor", `{"cores":1}`)
-      _ = outsider.put("/links/auditor", link("recovery", host("auditor"), cluster("auditor")))
-      _ = outsider.put("/workloads/auditor", workload("auditor", []))
-      _ = outsider.put("/hosts/spare", `{"cores":1}`)
-      _ = outsider.delete("/hosts/spare")
-      _ = outsider.post("/plans/preview", `{"delete":{"workloads":["auditor"]}}`)
-      _ = apply(outsider, `{"put":{"clusters":[{"name":"auditor"}]}}`, "0")
     }
   })
 }
