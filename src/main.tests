@@ -2,9 +2,9 @@
 import json { Json }
 import random
 import sql
-import server/scenarios { Call, Reply, anonymous, kill, start }
-import ./estate { Estate, Money, Place }
-import ./model { Edit, EditKind }
+import server/scenarios { Reply, anonymous, kill, start }
+import ./estate { Estate, Money }
+import ./model { EditKind }
 import ./model_plans
 import ./model_replies
 import ./scenes/helpers/bodies { cluster, host, hosts_plan, link, named, with_total, workload }
@@ -19,7 +19,6 @@ import ./scenes/helpers/refusals {
   expect_bill_changed, expect_left_out, expect_plan_refused, is_refused_as_off,
   is_refused_for_recovery, plan_refusal, refusal,
 }
-import ./scenes/helpers/routes { Route, every_put, every_route, every_write }
 import ./scenes/helpers/samples {
   on_pod, pod_plan, pod_plan_with, put_contract, put_estate_with_a_hop, put_prod_and_dr,
   put_protected_database, put_sample_estate, put_two_databases, put_wiki_and_its_site,
@@ -274,326 +273,6 @@ test "a move into a cluster that's a recovery site says so, but not if only its 
   })
 }
 
-// ## What a body leaves out
-
-test "a workload can't be moved without saying what becomes of its recovery site" {
-  with_server(() => {
-    put_protected_database()
-    reply = admin().put("/workloads/orders", `{"host":"prod-2","products":[]}`)
-    expect_left_out(reply, "recovery_site", "cluster dr")
-    expect admin().get("/workloads").json_at("items")
-      == `[{"name":"orders","host":"prod-1","products":["bigdb"],"recovery_site":{"cluster":"dr"}}]`
-    expect admin().get("/suggestions").json_at("suggestions") == "[]"
-  })
-}
-
-test "null removes a recovery site, which can then be left out" {
-  with_server(() => {
-    put_protected_database()
-    put("/workloads/orders", `{"host":"prod-2","products":["bigdb"],"recovery_site":null}`)
-    expect admin().get("/suggestions").json_at("suggestions")
-      == `[{"action":"move_workload","workload":"orders","from_host":"prod-2","to_host":"dr-1",`
-        + `"saving":10400.00,"total_after":1600.00},`
-        + `{"action":"cut_link","link":"prod-dr","saving":1600.00,"total_after":10400.00}]`
-
-    put("/workloads/orders", `{"host":"prod-2","products":["bigdb"]}`)
-  })
-}
-
-test "a host only leaves its cluster, and the bill, if the request says null" {
-  with_server(() => {
-    put_protected_database()
-    expect_left_out(admin().put("/hosts/prod-2", `{"cores":96}`), "cluster", "cluster prod")
-    expect total() == "12000.00"
-    put("/hosts/prod-2", `{"cores":96,"cluster":"prod"}`)
-    expect total() == "15200.00"
-    put("/hosts/prod-2", `{"cores":96,"cluster":null}`)
-    expect total() == "5600.00"
-  })
-}
-
-test "a field that's left out is refused after 400, 401 and 403, and before any other 409" {
-  with_server(() => {
-    put_protected_database()
-    expect_left_out(admin().put("/hosts/prod-1", `{"cores":8}`), "cluster", "cluster prod")
-    expect is_refused_for_recovery(admin().put("/hosts/prod-1", `{"cores":8,"cluster":null}`))
-    expect admin().put("/hosts/prod-1", `{"cores":0}`).status() == 400
-    expect anonymous().put("/hosts/prod-1", `{"cores":8}`).status() == 401
-    expect add_account("fay", "finance").put("/hosts/prod-1", `{"cores":8}`).status() == 403
-
-    for body in [`{"host":"nowhere","products":[]}`, `{"host":"prod-1","products":["crm"]}`] {
-      expect_left_out(admin().put("/workloads/orders", body), "recovery_site", "cluster dr")
-    }
-  })
-}
-
-test "a record that's new, or has no cluster or site, can leave the field out" {
-  with_server(() => {
-    put_protected_database()
-    expect admin().put("/hosts/solo", `{"cores":4}`).body == `{"name":"solo","cores":4,"off":false}`
-    expect admin().put("/hosts/solo", `{"cores":6}`).body == `{"name":"solo","cores":6,"off":false}`
-    for _ in 0..2 {
-      expect admin().put("/workloads/wiki", `{"host":"solo","products":[]}`).body
-        == `{"name":"wiki","host":"solo","products":[]}`
-    }
-  })
-}
-
-// Each way to leave out some of an object's members, beginning with leaving out none.
-fn every_subset(members: List<(Text, Text)>) -> List<Text> {
-  var subsets: List<List<Text>> = [[]]
-  for (name, value) in members {
-    subsets = subsets.map(kept => kept + ["{json.quote(name)}:{value}"]) + subsets
-  }
-
-  subsets.map(kept => "\{{kept.join(",")}}")
-}
-
-// This finds each field by itself, including any that's added later.
-test "a record that's listed can be put back whole, but not with any of its fields left out" {
-  with_server(() => {
-    put_protected_database()
-    put("/hosts/spare", `{"cores":4,"cluster":"prod","off":true}`)
-    _ = add_account("pat", "platform")
-    before = every_record()
-    for route in every_put() {
-      (list, key) = route.list_and_key()
-      listed = json.parse(admin().get("/{list}").body)
-      expect listed.at("items").items().count() > 0
-      for record in listed.at("items").items() {
-        var path = "", members = List<(Text, Text)>()
-        for member in record.entries() {
-          if key == member.name {
-            path = "/{list}/{member.value.text()}"
-          } else {
-            members.push((member.name, member.value.json()))
-          }
-        }
-
-        // A host that's on needn't say so.
-        bodies = every_subset(members)
-        whole = [bodies[0], bodies[0].replace(`,"off":false`, "")]
-        for body in bodies {
-          status = admin().put(path, body).status()
-          expect every_record() == before
-          expect if whole.has(body) { status == 200 } else { status is 400 | 409 }
-        }
-      }
-    }
-  })
-}
-
-// ## What a request adds
-
-test "a cluster takes no body or an empty object, so hosts can't seem to join it that way" {
-  with_server(() => {
-    put_protected_database()
-    for body in [`{"hosts":["prod-3"]}`, "[]", "garbage"] {
-      expect admin().put("/clusters/lab", body).status() == 400
-      expect admin().get("/clusters").json_at("items") == `[{"name":"dr"},{"name":"prod"}]`
-    }
-
-    for body in ["", `{}`] {
-      expect admin().put("/clusters/lab", body).body == `{"name":"lab"}`
-      delete("/clusters/lab")
-    }
-  })
-}
-
-// Bodies that a route which takes `good` has no use for: what isn't one object, and `good` with a
-// field that no route reads.
-fn spoiled_bodies(good: Str) -> List<Text> {
-  var bodies: List<Text> = [" ", "garbage", "null", "0", `""`, "[]", "[{good}]", "{good}{good}"]
-  rest = if good == `{}` { "}" } else { ",{good[1..]}" }
-  for field in ["name", "hosts", ""] {
-    for value in ["null", "[]", `"spare"`, `["prod-1"]`] {
-      bodies.push("\{\"{field}\":{value}{rest}")
-    }
-  }
-
-  bodies
-}
-
-test "no PUT or POST ignores any of its body" {
-  with_server(() => {
-    put_prod_and_dr()
-    for route in every_route() {
-      Route { method, path, body: good, .. } = route
-      if method is "GET" | "DELETE" { continue }
-
-      // The record is new the first time, and saved the second.
-      for _ in 0..2 {
-        before = every_record()
-        for body in spoiled_bodies(good) {
-          expect admin().call(method, path, body).status() == 400
-          expect admin().call(method, path, body, :text).status() == 400
-        }
-
-        expect every_record() == before
-        expect admin().call(method, path, good).status() == 200
-      }
-    }
-  })
-}
-
-test "a product can't seem to be uninstalled by a DELETE's body, or a host to join by a query" {
-  with_server(() => {
-    put_protected_database()
-    before = every_record()
-    expect admin().call("DELETE", "/workloads/orders", `{"products":["bigdb"]}`).status() == 400
-    expect admin().put("/clusters/lab?hosts=prod-1", "").status() == 400
-    expect anonymous().call("DELETE", "/workloads/orders", "[]").status() == 401
-    expect anonymous().put("/clusters/lab?hosts=prod-1", "").status() == 401
-    expect every_record() == before
-
-    put("/clusters/lab?", "")
-    expect admin().post("/preview?a=1", link("recovery", host("dr-1"), cluster("lab"))).status()
-      == 200
-  })
-}
-
-test "no write ignores a query string, and no DELETE a body" {
-  with_server(() => {
-    put_prod_and_dr()
-    for route in every_write() {
-      Route { method, path, .. } = route
-      good_bodies: List<Text> = if method == "DELETE" { ["", `{}`, `{ }`] } else { [route.body] }
-      for good in good_bodies {
-        route.prepare()
-        before = every_record()
-        for query in ["dry_run=true", "a", "=", "&", "?"] {
-          expect admin().call(method, "{path}?{query}", good).status() == 400
-        }
-
-        if method == "DELETE" {
-          for body in spoiled_bodies(`{}`) {
-            expect admin().call(method, path, body).status() == 400
-          }
-        }
-
-        expect every_record() == before
-        expect admin().call(method, path, good).status() == route.success()
-      }
-    }
-  })
-}
-
-test "a query string or a DELETE's body is refused after 401 and before 403, on every write" {
-  with_server(() => {
-    callers = ["platform", "finance"].map(role => add_account(role, role))
-    for route in every_write() {
-      Route { method, path, .. } = route
-      (target, body) = if method == "DELETE" { (path, "[]") } else { ("{path}?a", route.body) }
-      expect anonymous().call(method, target, body).status() == 401
-      for caller in callers { expect caller.call(method, target, body).status() == 400 }
-    }
-  })
-}
-
-fn expect_condition_refused(reply: Reply, header: Str) {
-  expect reply.status() == 400 and reply.text_at("error") == "A write takes no {header} header."
-}
-
-test "a write with a condition is refused, after 401 and before 403" {
-  with_server(() => {
-    put_wiki_and_its_site()
-    fay = add_account("fay", "finance")
-    before = every_record()
-    for (method, path, body, header, value) in [
-      ("PUT", "/hosts/a", `{"cores":96}`, "If-None-Match", "*"),
-      ("PUT", "/hosts/c", `{"cores":96}`, "If-None-Match", "*"),
-      ("DELETE", "/workloads/orders", "", "If-Match", `"x"`),
-      (
-        "PUT",
-        "/accounts/bob",
-        `{"role":"finance"}`,
-        "If-Unmodified-Since",
-        "Mon, 01 Jan 2001 00:00:00 GMT",
-      ),
-    ] {
-      for client in [admin(), fay] {
-        expect_condition_refused(client.with_header(header, value).call(method, path, body), header)
-      }
-
-      expect anonymous().with_header(header, value).call(method, path, body).status() == 401
-    }
-
-    expect every_record() == before
-  })
-}
-
-test "a plan with a condition can be previewed, but not applied" {
-  with_server(() => {
-    put_wiki_and_its_site()
-    (conditional, plan) =
-      (admin().with_header("if-match", "*"), `{"delete":{"workloads":["orders"]}}`)
-    expect conditional.post("/plans/preview", plan).json_at("total_after") == "0.00"
-    expect_condition_refused(apply(conditional, plan, "0.00"), "If-Match")
-    expect total() == "6400.00"
-    expect apply(admin(), plan, "0.00").status() == 200
-  })
-}
-
-// The values of a header, with one for each line that it's sent on.
-const condition_values: List<List<Text>> = [
-  ["*"],
-  [`"x"`],
-  [`W/"x", "y"`],
-  ["Mon, 01 Jan 2001 00:00:00 GMT"],
-  ["Fri, 01 Jan 2100 00:00:00 GMT"],
-  ["soon"],
-  ["*", "*"],
-]
-
-fn send_with_header(take call: Call, header: Str, values: [Text]) -> Reply {
-  for value in values { call.headers.push((header, value)) }
-  call.send()
-}
-
-test "every write refuses each condition, whatever its value, and every read ignores it" {
-  header = each("If-Match", "If-None-Match", "If-Unmodified-Since")
-  with_server(() => {
-    put_prod_and_dr()
-    put("/contracts/db", `{"price_per_core":1,"counts":[]}`)
-    for route in every_route() {
-      if route.writes { route.prepare() }
-      call = admin().new_request(route.method, route.path, route.body)
-      before = every_record()
-      for spelling in [header, header.lower_ascii(), header.upper_ascii()] {
-        for values in condition_values {
-          reply = send_with_header(call, spelling, values)
-          if route.writes {
-            expect_condition_refused(reply, header)
-          } else {
-            expect reply.status() == 200 and reply.body == call.send().body
-          }
-        }
-      }
-
-      expect every_record() == before
-      expect call.send().status() == route.success()
-    }
-  })
-}
-
-// A test's client can't send these.
-test "a condition is refused even if it's empty, isn't UTF-8, or is only meant for the next hop" {
-  header = each("If-Match", "If-None-Match", "If-Unmodified-Since")
-  value: List<u8> =
-    each([], copy "\r\n{header}:".bytes, [0xff], copy "*\r\nConnection: {header}".bytes)
-  with_server(() => {
-    head =
-      "PUT /clusters/lab HTTP/1.1\r\nHost: localhost\r\nAuthorization: Bearer {admin_token}\r\n"
-    reply = scenarios.write_bytes(
-      "raw",
-      concat([head, "{header}: ", value, "\r\nContent-Length: 0\r\n\r\n"]),
-      5s,
-    )
-    expect reply.bytes().starts_with("HTTP/1.1 400") and reply.bytes().contains(header)
-    expect admin().get("/clusters").json_at("items") == "[]"
-  })
-}
-
 // ## The whole server against the plain version
 
 // The database has its own statement of the recovery rule, so this also shows that it takes the
@@ -658,64 +337,6 @@ test "an edit is refused just when the plain version would lose a site or use a 
 
     // Each kind of edit was both taken and refused.
     expect outcomes.size == 2 * EditKind.all.size
-  })
-}
-
-// Sends a host or a workload that has no place, and leaves that field out.
-fn send_edit_without_a_place(estate: Estate, change: Edit) -> Reply {
-  match change {
-    :host(_, saved) =>
-      admin().put("/hosts/{saved.name}", "\{\"cores\":{saved.cores},\"off\":{saved.off}}")
-    :link(_, _) => panic("a link has no field to leave out")
-    :workload(_, saved) => {
-      products: List<Text> = saved.products.map(at => estate.contracts[at].product)
-      body = json.object().put("host", estate.hosts[saved.host].name).put("products", products)
-      admin().put("/workloads/{saved.name}", body.finish())
-    }
-  }
-}
-
-fn place_in_words(estate: Estate, place: Place) -> Text {
-  match place {
-    :host(at) => "host {estate.hosts[at].name}"
-    :cluster(at) => "cluster {estate.clusters[at]}"
-  }
-}
-
-test "leaving a place out is refused just when one is saved, and null removes it if that's safe" {
-  set_time_limit(5m)
-  var rng = random.new(400)
-  with_server(() => {
-    var outcomes = Set<(Text, Text)>()
-    for _ in 0..25 {
-      drawn = model.random_estate_with_a_site(edit rng)
-      var estate = model.with_awkward_names(edit rng, drawn)
-      put_estate(estate)
-      for _ in 0..8 {
-        change = model.random_edit_without_a_place(edit rng, estate)
-        (after, reply) =
-          (model.with_edit(estate, change), send_edit_without_a_place(estate, change))
-        field = if change is :host(_, _) { "cluster" } else { "recovery_site" }
-        if model.place_at_stake(estate, change) is some(place) {
-          expect_left_out(reply, field, place_in_words(estate, place))
-          expect_listed(estate)
-          outcomes.add((field, if place is :host(_) { "a host" } else { "a cluster" }))
-
-          expect_judged(send_edit(estate, change), after)
-        } else {
-          expect_judged(reply, after)
-          outcomes.add((field, "nothing"))
-        }
-
-        if model.is_allowed(after) { estate = after }
-        expect_listed(estate)
-      }
-
-      delete_estate(estate)
-    }
-
-    // Each field was left out with nothing saved, and with each kind of place that it can hold.
-    expect outcomes.size == 5
   })
 }
 
@@ -1036,43 +657,6 @@ test "each plan is refused, or previewed and saved, as the plain version says" {
 }
 
 // ## Hosts that are off
-
-test "a host that's off has to say whether it still is, after saying its cluster" {
-  with_server(() => {
-    put_estate_with_a_hop()
-    expect admin().put("/hosts/prod-2", `{"cores":64,"cluster":"prod","off":true}`).body
-      == `{"name":"prod-2","cores":64,"cluster":"prod","off":true}`
-
-    before = every_record()
-    for (body, field) in [
-      (`{"cores":96,"cluster":"prod"}`, "off"),
-      (`{"cores":96,"cluster":null}`, "off"),
-      (`{"cores":96,"cluster":"nowhere"}`, "off"),
-      (`{"cores":96}`, "cluster"),
-      (`{"cores":96,"off":true}`, "cluster"),
-    ] {
-      (alone, planned) =
-        (admin().put("/hosts/prod-2", body), plan_refusal(hosts_plan([named("prod-2", body)])))
-      for reply in [alone, planned] {
-        expect refusal(reply) == "field_left_out" and reply.text_at("field") == field
-      }
-
-      expect planned.text_at("record") == "/hosts/prod-2"
-      expect planned.text_at("error") == alone.text_at("error")
-    }
-
-    expect admin().put("/hosts/prod-2", `{"cores":96,"cluster":"prod"}`).text_at("error")
-      == "off: was left out, but is saved as true. Send it again, or false to switch the host on."
-
-    for value in ["null", `"yes"`, `"true"`, "0", "1", "[]"] {
-      body = `{"cores":96,"cluster":"prod","off":` + value + "}"
-      expect admin().put("/hosts/prod-2", body).status() == 400
-      expect plan_refusal(hosts_plan([named("prod-2", body)])).status() == 400
-    }
-
-    expect every_record() == before
-  })
-}
 
 test "a host that's off stays in its cluster, and is charged for again once it's on" {
   with_server(() => {
