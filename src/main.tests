@@ -1,27 +1,29 @@
 // These tests run the real server beside an empty database, on a simulated network and clock.
-import json { Json }
+import json
 import random
 import sql
-import server/scenarios { Reply, anonymous, kill, start }
-import ./estate { Estate, Money }
+import server/scenarios { anonymous }
+import ./estate { Money }
 import ./model { EditKind }
 import ./model_plans
 import ./model_replies
-import ./scenes/helpers/bodies { cluster, host, hosts_plan, link, named, with_total, workload }
+import ./scenes/helpers/bodies {
+  ChargedHost, cluster, host, hosts_plan, link, named, with_total, workload,
+}
 import ./scenes/helpers/calls {
-  add_account, admin, apply, delete, every_record, preview, put, switch, switch_off, total,
+  add_account, admin, apply, every_record, preview, put, switch, switch_off, total,
 }
 import ./scenes/helpers/drawn {
-  delete_estate, expect_judged, expect_listed, link_json, owed, put_estate, put_link_of, send_edit,
-  send_link, send_workload,
+  delete_estate, expect_judged, expect_listed, owed, put_estate, put_link_of, send_edit,
+  send_workload,
 }
 import ./scenes/helpers/refusals {
   expect_bill_changed, expect_left_out, expect_plan_refused, is_refused_as_off,
   is_refused_for_recovery, plan_refusal, refusal,
 }
 import ./scenes/helpers/samples {
-  on_pod, pod_plan, pod_plan_with, put_contract, put_estate_with_a_hop, put_prod_and_dr,
-  put_protected_database, put_sample_estate, put_two_databases, put_wiki_and_its_site,
+  on_pod, pod_plan, pod_plan_with, put_estate_with_a_hop, put_prod_and_dr, put_protected_database,
+  put_two_databases,
 }
 
 with main
@@ -67,209 +69,6 @@ test "no write takes away a workload's recovery site" {
 
     put("/workloads/w", workload("prod-1", [], host("dr-1")))
     expect is_refused_for_recovery(admin().put("/hosts/dr-1", `{"cores":8,"cluster":null}`))
-  })
-}
-
-// ## Bills
-
-test "one small database is charged for hundreds of cores, even after a restart" {
-  with_server(() => {
-    expect admin().get("/bill").body == `{"total":0.00,"products":[]}`
-    put_sample_estate()
-    kill()
-    start([])
-    expect admin().get("/bill").body
-      == `{"total":25602.56,"products":[{"product":"db","price_per_core":100.01,`
-        + `"installed_cores":8,"charged_cores":256,"cost":25602.56}]}`
-  })
-}
-
-test "only the kinds of link that a contract counts are followed" {
-  with_server(() => {
-    put_sample_estate()
-    for (counts, cores) in [
-      ("", 8),
-      (`"cluster"`, 40),
-      (`"recovery"`, 24),
-      (`"cluster","recovery"`, 56),
-      (`"migration"`, 240),  // It can come back from the lab to any host of its cluster.
-    ] {
-      put_contract(counts)
-      expect admin().get("/bill").int_at("products.0.charged_cores") == cores
-    }
-  })
-}
-
-test "a host is charged once for each product, however many installations reach it" {
-  with_server(() => {
-    put_sample_estate()
-    put("/workloads/stock", workload("prod-1", ["db"]))
-    put("/workloads/trial", workload("lab-1", ["db"]))
-    expect total() == "25602.56"
-    expect admin().get("/bill").int_at("products.0.installed_cores") == 208
-
-    put("/contracts/etl", `{"price_per_core":1,"counts":["cluster"]}`)
-    expect total() == "25602.56"
-    put("/workloads/stock", workload("prod-1", ["db", "etl"]))
-    expect total() == "25642.56"
-  })
-}
-
-test "a product's bill says how each host is reached" {
-  with_server(() => {
-    put_sample_estate()
-    reply = admin().get("/bill/db")
-    expect reply.json_at("cost") == "25602.56" and reply.int_at("hosts.size") == 5
-    expect reply.json_at("hosts.2")
-      == `{"host":"lab-1","cores":200,"cost":20002.00,"workload":"orders",`
-        + `"reached_by":{"link":"lab-prod"},"from_host":"prod-1"}`
-    expect reply.json_at("hosts.3")
-      == `{"host":"prod-1","cores":8,"cost":800.08,"workload":"orders","reached_by":"installation"}`
-    expect reply.json_at("hosts.4.reached_by") == `{"cluster":"prod"}`
-    expect admin().get("/bill/crm").status() == 404
-  })
-}
-
-test "a preview saves nothing, and shows the bill that the link then gives" {
-  with_server(() => {
-    put_sample_estate()
-    put("/contracts/etl", `{"price_per_core":1,"counts":["recovery"]}`)
-    put("/workloads/loader", workload("dr-1", ["etl"]))
-    new_link = link("migration", cluster("dr"), host("lone"))
-    expect add_account("fay", "finance").post("/preview", new_link).body
-      == `{"total_before":25610.56,"total_after":25810.58,"increase":200.02,"products":`
-        + `[{"product":"db","increase":200.02,"added_cores":2,"added_hosts":["lone"]}]}`
-
-    expect total() == "25610.56"
-    put("/links/new", new_link)
-    expect total() == "25810.58"
-    expect admin().post("/preview", new_link).json_at("increase") == "0.00"
-  })
-}
-
-test "a preview follows a link's direction, and refuses a link that couldn't be saved" {
-  with_server(() => {
-    put_sample_estate()
-    for (two_way, increase) in [(false, "0.00"), (true, "200.02")] {
-      new_link = link("recovery", host("lone"), cluster("dr"), two_way)
-      expect admin().post("/preview", new_link).json_at("increase") == increase
-    }
-
-    expect admin().post("/preview", link("cluster", host("lone"), cluster("dr"))).status() == 400
-    expect refusal(admin().post("/preview", link("recovery", host("dr"), cluster("dr"))))
-      == "not_recorded"
-  })
-}
-
-// ## Suggestions
-
-test "a suggested cut saves what it says, and a link that recovery needs isn't suggested" {
-  with_server(() => {
-    put_sample_estate()
-    expect admin().get("/suggestions").body
-      == `{"total":25602.56,"suggestions":[`
-        + `{"action":"cut_link","link":"lab-prod","saving":20002.00,"total_after":5600.56}]}`
-
-    expect admin().delete("/links/lab-prod").status() == 204
-    expect total() == "5600.56"
-    expect admin().get("/suggestions").int_at("suggestions.size") == 0
-
-    // One host is enough of a site, and has a link of its own.
-    put("/workloads/orders", workload("prod-1", ["db"], host("dr-1")))
-    put("/links/narrow", link("recovery", host("prod-1"), host("dr-1")))
-    put_contract(`"recovery"`)
-    expect admin().get("/suggestions").json_at("suggestions")
-      == `[{"action":"cut_link","link":"prod-dr","saving":800.08,"total_after":1600.16}]`
-
-    // A workload with no licensed product needs its site as much as any other.
-    put("/workloads/wiki", workload("prod-2", [], cluster("dr")))
-    expect admin().get("/suggestions").int_at("suggestions.size") == 0
-  })
-}
-
-test "a workload is moved to a cheaper host only if that keeps its recovery site" {
-  with_server(() => {
-    put_sample_estate()
-
-    // The site itself would be cheapest, and then the lone host, which has no way to the site.
-    expect admin().get("/suggestions").int_at("suggestions.size") == 1
-
-    put("/links/lone-dr", link("recovery", host("lone"), cluster("dr")))
-    expect admin().get("/suggestions").int_at("suggestions.size") == 2
-    expect admin().get("/suggestions?limit=1").json_at("suggestions")
-      == `[{"action":"move_workload","workload":"orders","from_host":"prod-1","to_host":"lone",`
-        + `"saving":23802.38,"total_after":1800.18}]`
-
-    put("/workloads/orders", workload("lone", ["db"], cluster("dr")))
-    expect total() == "1800.18"
-    expect admin().get("/suggestions").int_at("suggestions.size") == 0
-  })
-}
-
-test "a move's saving counts every product, and the hosts that other installations still reach" {
-  with_server(() => {
-    put_sample_estate()
-    put("/contracts/etl", `{"price_per_core":1,"counts":[]}`)
-    put("/workloads/stock", workload("lab-1", ["db", "etl"]))
-
-    // The lone host would save 6.00 more on etl, but add 200.02 for db.
-    expect admin().get("/suggestions").json_at("suggestions")
-      == `[{"action":"move_workload","workload":"stock","from_host":"lab-1","to_host":"dr-1",`
-        + `"saving":192.00,"total_after":25610.56,"to_site_of":"orders"}]`
-  })
-}
-
-test "equal savings go to cuts before moves, and then by name, as do equally cheap hosts" {
-  with_server(() => {
-    for name in ["spare-2", "spare-1"] { put("/hosts/{name}", `{"cores":1}`) }
-    for name in ["b", "a"] {
-      put("/hosts/{name}", `{"cores":1}`)
-      put("/hosts/{name}-big", `{"cores":8}`)
-      put("/links/to-{name}", link("migration", host(name), host("{name}-big")))
-      put("/contracts/{name}", `{"price_per_core":1,"counts":["migration"]}`)
-      put("/workloads/{name}", workload(name, [name]))
-    }
-
-    reply = admin().get("/suggestions")
-    expect reply.int_at("suggestions.size") == 4
-    for n in 0..4 { expect reply.json_at("suggestions.{n}.saving") == "8.00" }
-    for n, name in ["a", "b"] {
-      expect reply.text_at("suggestions.{n}.link") == "to-{name}"
-      expect reply.text_at("suggestions.{n + 2}.workload") == name
-      expect reply.text_at("suggestions.{n + 2}.to_host") == "spare-1"
-    }
-  })
-}
-
-// `more` is what follows the move's other fields.
-fn expect_only_move_to_b_dr(saving: Str, total_after: Str, more: Str = "") {
-  expect admin().get("/suggestions").json_at("suggestions")
-    == `[{"action":"move_workload","workload":"orders","from_host":"a","to_host":"b-dr",`
-      + "\"saving\":{saving},\"total_after\":{total_after}{more}}]"
-}
-
-test "a move onto a required recovery site names the first workload that requires it" {
-  with_server(() => {
-    put_wiki_and_its_site()
-    expect_only_move_to_b_dr("6000.00", "400.00", `,"to_site_of":"wiki"`)
-    put("/workloads/blog", workload("b", [], host("b-dr")))
-    expect_only_move_to_b_dr("6000.00", "400.00", `,"to_site_of":"blog"`)
-    for name in ["wiki", "blog"] { put("/workloads/{name}", workload("b", [])) }
-    expect_only_move_to_b_dr("6000.00", "400.00")
-  })
-}
-
-test "a move into a cluster that's a recovery site says so, but not if only its other host is one" {
-  with_server(() => {
-    put_wiki_and_its_site()
-    put("/clusters/dr", "")
-    put("/hosts/b-dr", `{"cores":4,"cluster":"dr"}`)
-    put("/hosts/dr-2", `{"cores":8,"cluster":"dr"}`)
-    put("/links/r", link("recovery", host("b"), cluster("dr")))
-    put("/workloads/wiki", workload("b", [], cluster("dr")))
-    expect_only_move_to_b_dr("5200.00", "1200.00", `,"to_site_of":"wiki"`)
-    put("/workloads/wiki", workload("b", [], host("dr-2")))
-    expect_only_move_to_b_dr("5200.00", "1200.00")
   })
 }
 
@@ -337,143 +136,6 @@ test "an edit is refused just when the plain version would lose a site or use a 
 
     // Each kind of edit was both taken and refused.
     expect outcomes.size == 2 * EditKind.all.size
-  })
-}
-
-type ReachedBy = installation | cluster(Text) | link(Text)
-
-data ChargedHost is Json {
-  host: Text,
-  cores: Int,
-  cost: Money,
-  workload: Text,
-  reached_by: ReachedBy,
-  from_host: Text?,
-}
-
-fn host_named(estate: Estate, name: Str) -> Size {
-  estate.hosts.find_where(saved => saved.name == name) else panic("there's no such host")
-}
-
-fn is_counted_move(estate: Estate, product: Size, by: ReachedBy, from: Size, to: Size) -> Bool {
-  counts = estate.contracts[product].counts
-  match by {
-    :installation => false
-    :cluster(name) => {
-      members = model.hosts_in(estate, :cluster(estate.clusters.find(name) else return false))
-      counts.has(:cluster) and members.has(from) and members.has(to)
-    }
-    :link(name) => {
-      only_that_link = Estate { ..estate, links: estate.links.filter(saved => saved.name == name) }
-      model.moves(only_that_link, counts.filter(kind => kind != :cluster)).has((from, to))
-    }
-  }
-}
-
-// A host may have several true reasons, so this follows the one that's given back to its workload.
-fn expect_product_bill(estate: Estate, product: Size) {
-  reply = admin().get("/bill/{estate.contracts[product].product}")
-  expect reply.body.starts_with("\{{model_replies.product_fields(estate, product)},\"hosts\":[")
-
-  lines = json.decode_strict<List<ChargedHost>>(reply.json_at("hosts"))
-  expect lines.map(line => host_named(estate, line.host))
-    == model.reached(estate, product).keys().sorted()
-  for line in lines {
-    expect line.cores == estate.hosts[host_named(estate, line.host)].cores
-    expect line.cost == model_replies.cost_of(estate, product, line.cores)
-
-    var here = line
-    for _ in lines {
-      from = here.from_host else break
-      expect is_counted_move(
-        estate,
-        product,
-        here.reached_by,
-        host_named(estate, from),
-        host_named(estate, here.host),
-      )
-      here = lines.first_where(other => other.host == from) else panic("it isn't charged")
-    }
-
-    expect here.reached_by is :installation and here.from_host is none
-    expect estate.workloads.any(saved => {
-      saved.name == line.workload
-        and saved.host == host_named(estate, here.host)
-        and saved.products.has(product)
-    })
-  }
-}
-
-// Makes each change by the names in the reply, as a user would, and then undoes it.
-fn follow_suggestions(estate: Estate, reply: Reply) {
-  for n in 0..reply.int_at("suggestions.size") {
-    (line, promised) = ("suggestions.{n}", reply.json_at("suggestions.{n}.total_after"))
-    if reply.text_at("{line}.action") == "cut_link" {
-      name = reply.text_at("{line}.link")
-      delete("/links/{name}")
-      expect total() == promised
-      put_link_of(
-        estate,
-        estate.links.find_where(saved => saved.name == name) else panic("no link"),
-      )
-    } else {
-      name = reply.text_at("{line}.workload")
-      moved = estate.workloads.first_where(saved => saved.name == name) else panic("no workload")
-      expect send_workload(estate, moved, reply.text_at("{line}.to_host")).status() == 200
-      expect total() == promised
-      expect send_workload(estate, moved, reply.text_at("{line}.from_host")).status() == 200
-    }
-  }
-}
-
-test "each report is the plain version's, and each preview and suggestion comes true" {
-  set_time_limit(5m)
-  var rng = random.new(u64(each(100..104)))
-  with_server(() => {
-    var increase_count = 0, suggestion_count = 0
-    for _ in 0..50 {
-      drawn = model.random_estate(edit rng)
-      estate = model.with_awkward_names(edit rng, drawn)
-      put_estate(estate)
-      for product in 0..estate.contracts.size { expect_product_bill(estate, product) }
-
-      for _ in 0..4 {
-        new = model.random_link(edit rng, "new", estate.hosts.size, estate.clusters.size)
-        previewed = admin().post("/preview", link_json(estate, new))
-        expect previewed.body == model_replies.preview(estate, new)
-        if previewed.int_at("products.size") == 0 { continue }
-
-        increase_count += 1
-        expect admin().get("/bill").body == model_replies.bill(estate)
-        expect send_link(estate, new).status() == 200
-          and total() == previewed.json_at("total_after")
-        delete("/links/new")
-      }
-
-      expect admin().get("/suggestions?limit=2").body == model_replies.suggestions(estate, 2)
-      suggested = admin().get("/suggestions")
-      expect suggested.body == model_replies.suggestions(estate, 20)
-      follow_suggestions(estate, suggested)
-      suggestion_count += suggested.int_at("suggestions.size")
-
-      expect admin().get("/bill").body == model_replies.bill(estate)
-      delete_estate(estate)
-    }
-
-    expect increase_count >= 10 and suggestion_count >= 20
-  })
-}
-
-// Few of the estates above have such a move.
-test "a move onto a site that several workloads require is reported as the plain version says" {
-  var rng = random.new(700)
-  with_server(() => {
-    for _ in 0..20 {
-      estate = model.random_estate_with_a_move_onto_a_site(edit rng)
-      put_estate(estate)
-      expect admin().get("/suggestions").body == model_replies.suggestions(estate, 20)
-      delete_estate(estate)
-    }
   })
 }
 
