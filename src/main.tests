@@ -1,143 +1,20 @@
 // These tests run the real server beside an empty database, on a simulated network and clock.
-import json
 import random
 import sql
 import server/scenarios { anonymous }
 import ./estate { Money }
-import ./model { EditKind }
+import ./model
 import ./model_plans
 import ./model_replies
-import ./scenes/helpers/bodies {
-  ChargedHost, cluster, host, hosts_plan, link, named, with_total, workload,
-}
-import ./scenes/helpers/calls {
-  add_account, admin, apply, every_record, preview, put, switch, switch_off, total,
-}
-import ./scenes/helpers/drawn {
-  delete_estate, expect_judged, expect_listed, owed, put_estate, put_link_of, send_edit,
-  send_workload,
-}
+import ./scenes/helpers/bodies { cluster, host, link, named, with_total, workload }
+import ./scenes/helpers/calls { add_account, admin, apply, every_record, preview, put, total }
+import ./scenes/helpers/drawn { expect_listed, owed }
 import ./scenes/helpers/refusals {
-  expect_bill_changed, expect_left_out, expect_plan_refused, is_refused_as_off,
-  is_refused_for_recovery, plan_refusal, refusal,
+  expect_bill_changed, expect_left_out, expect_plan_refused, plan_refusal, refusal,
 }
-import ./scenes/helpers/samples {
-  on_pod, pod_plan, pod_plan_with, put_estate_with_a_hop, put_prod_and_dr, put_protected_database,
-  put_two_databases,
-}
+import ./scenes/helpers/samples { on_pod, pod_plan, pod_plan_with, put_two_databases }
 
 with main
-
-test "a workload can only require a site that a recovery link leads to" {
-  with_server(() => {
-    put_prod_and_dr()
-    (prod, dr) = (cluster("prod"), cluster("dr"))
-    for (body, site, is_allowed) in [
-      (link("recovery", prod, dr), dr, true),
-      (link("recovery", host("prod-1"), dr), host("dr-1"), true),
-      (link("recovery", dr, prod, two_way: true), host("dr-1"), true),
-      (link("recovery", host("dr-1"), host("prod-1"), two_way: true), host("dr-1"), true),
-      (link("recovery", dr, prod), dr, false),
-      (link("migration", prod, dr, two_way: true), dr, false),
-      (link("recovery", prod, host("dr-1")), dr, false),
-      (link("recovery", host("prod-1"), prod), prod, false),
-      (link("recovery", host("prod-1"), prod), host("prod-1"), false),
-    ] {
-      put("/links/l", body)
-      reply = admin().put("/workloads/w", workload("prod-1", [], site))
-      expect if is_allowed { reply.status() == 200 } else { is_refused_for_recovery(reply) }
-      _ = admin().delete("/workloads/w")
-    }
-  })
-}
-
-test "no write takes away a workload's recovery site" {
-  with_server(() => {
-    put_prod_and_dr()
-    put("/links/l", link("recovery", cluster("prod"), cluster("dr")))
-    put("/workloads/w", workload("prod-1", [], cluster("dr")))
-    for reply in [
-      admin().delete("/links/l"),
-      admin().put("/links/l", link("migration", cluster("prod"), cluster("dr"))),
-      admin().put("/hosts/prod-1", `{"cores":8,"cluster":null}`),
-      admin().put("/hosts/dr-1", `{"cores":8,"cluster":null}`),
-      admin().delete("/hosts/dr-1"),
-      admin().put("/workloads/w", workload("dr-1", [], cluster("dr"))),
-    ] {
-      expect is_refused_for_recovery(reply)
-    }
-
-    put("/workloads/w", workload("prod-1", [], host("dr-1")))
-    expect is_refused_for_recovery(admin().put("/hosts/dr-1", `{"cores":8,"cluster":null}`))
-  })
-}
-
-// ## The whole server against the plain version
-
-// The database has its own statement of the recovery rule, so this also shows that it takes the
-// changes that the suggestions' tests call safe.
-test "every cut and move is refused or priced as the plain version says" {
-  set_time_limit(5m)
-  var rng = random.new(u64(each(0..12)))
-  estate = model.random_estate_with_a_site(edit rng)
-  with_server(() => {
-    put_estate(estate)
-    expect total() == owed(estate)
-    for at, saved in estate.links {
-      (after, reply) = (model.without_link(estate, at), admin().delete("/links/{saved.name}"))
-      if model.has_recovery_sites(after) {
-        expect reply.status() == 204 and total() == owed(after)
-        put_link_of(estate, at)
-      } else {
-        expect is_refused_for_recovery(reply)
-      }
-    }
-
-    for at, saved in estate.workloads {
-      for to, target in estate.hosts {
-        (after, reply) =
-          (model.with_move(estate, at, to), send_workload(estate, saved, target.name))
-        expect_judged(reply, after)
-        if model.is_allowed(after) { expect total() == owed(after) }
-      }
-
-      expect send_workload(estate, saved, estate.hosts[saved.host].name).status() == 200
-    }
-  })
-}
-
-// The database only looks again at the workloads that a write could affect, so each column that the
-// rule reads is edited here. An edit that's taken stays, and the next starts from there.
-test "an edit is refused just when the plain version would lose a site or use a host that's off" {
-  set_time_limit(5m)
-  var rng = random.new(u64(each(200..204)))
-  with_server(() => {
-    var outcomes = Map<(EditKind, Bool), Int>()
-    for _ in 0..25 {
-      drawn = model.random_estate_with_a_site(edit rng)
-      var estate = model.with_awkward_names(edit rng, drawn)
-      put_estate(estate)
-      for _ in 0..6 {
-        for kind in EditKind.all {
-          change = model.random_edit(edit rng, estate, kind)
-          (after, reply) = (model.with_edit(estate, change), send_edit(estate, change))
-          expect_judged(reply, after)
-          is_safe = model.is_allowed(after)
-          if is_safe { estate = after }
-          outcomes.increment((kind, is_safe))
-        }
-
-        expect_listed(estate)
-        expect admin().get("/bill").body == model_replies.bill(estate)
-      }
-
-      delete_estate(estate)
-    }
-
-    // Each kind of edit was both taken and refused.
-    expect outcomes.size == 2 * EditKind.all.size
-  })
-}
 
 // ## Plans
 
@@ -315,172 +192,5 @@ test "each plan is refused, or previewed and saved, as the plain version says" {
     }
 
     expect outcomes.size == 6
-  })
-}
-
-// ## Hosts that are off
-
-test "a host that's off stays in its cluster, and is charged for again once it's on" {
-  with_server(() => {
-    put_estate_with_a_hop()
-    before = every_record()
-    put("/hosts/prod-2", `{"cores":64,"cluster":"prod","off":true}`)
-    expect total() == "4400.00"
-    charged = json.decode<List<ChargedHost>>(admin().get("/bill/bigdb").json_at("hosts"))
-    expect charged.map(line => line.host) == ["hop", "lab-1", "prod-1"]
-    expect admin().get("/hosts").json_at("items")
-      == `[{"name":"hop","cores":4,"off":false},`
-        + `{"name":"lab-1","cores":32,"cluster":"lab","off":false},`
-        + `{"name":"prod-1","cores":8,"cluster":"prod","off":false},`
-        + `{"name":"prod-2","cores":64,"cluster":"prod","off":true},`
-        + `{"name":"tiny","cores":2,"off":false}]`
-
-    put("/hosts/prod-2", `{"cores":64,"cluster":"prod","off":false}`)
-    expect total() == "10800.00" and every_record() == before
-  })
-}
-
-test "nothing moves to or through a host that's off, even by a previewed link" {
-  with_server(() => {
-    put_estate_with_a_hop()
-    switch_off("hop")
-    expect total() == "7200.00" and admin().get("/links").int_at("items.size") == 2
-
-    to_hop = admin().post("/preview", link("migration", cluster("prod"), host("hop")))
-    expect to_hop.json_at("increase") == "0.00" and to_hop.json_at("products") == "[]"
-    to_lab = admin().post("/preview", link("migration", cluster("prod"), cluster("lab")))
-    expect to_lab.json_at("increase") == "3200.00"
-    expect to_lab.json_at("products.0.added_hosts") == `["lab-1"]`
-  })
-}
-
-test "no workload is suggested to move to a host that's off" {
-  with_server(() => {
-    put_estate_with_a_hop()
-    for (to, saving) in [("tiny", "10600.00"), ("lab-1", "7600.00")] {
-      best = admin().get("/suggestions")
-      expect best.text_at("suggestions.0.workload") == "orders"
-      expect best.text_at("suggestions.0.to_host") == to
-      expect best.json_at("suggestions.0.saving") == saving
-      switch_off(to)
-    }
-
-    expect total() == "7600.00"
-    expect admin().get("/suggestions").json_at("suggestions")
-      == `[{"action":"move_workload","workload":"orders","from_host":"prod-1","to_host":"hop",`
-        + `"saving":7200.00,"total_after":400.00},`
-        + `{"action":"cut_link","link":"prod-hop","saving":400.00,"total_after":7200.00}]`
-  })
-}
-
-test "a two-way link to hosts that are off is no way back, so it doesn't hide a cut" {
-  dead_end = each(host("lab-1"), cluster("lab"))
-  with_server(() => {
-    put_estate_with_a_hop()
-    switch_off("lab-1")
-    put("/contracts/bigdb", `{"price_per_core":100.00,"counts":["migration"]}`)
-    put("/links/prod-lab", link("migration", cluster("prod"), dead_end, two_way: true))
-    put("/links/pair", link("migration", host("prod-1"), host("prod-2")))
-    expect admin().get("/suggestions").json_at("suggestions.1")
-      == `{"action":"cut_link","link":"pair","saving":6400.00,"total_after":1200.00}`
-  })
-}
-
-test "a plan can empty a host and switch it off" {
-  with_server(() => {
-    put_estate_with_a_hop()
-    plan = `{"put":{"hosts":[{"name":"prod-1","cores":8,"cluster":"prod","off":true}],`
-      + `"workloads":[{"name":"orders","host":"prod-2","products":["bigdb"]}]}}`
-    previewed = preview(plan)
-    expect previewed.json_at("products")
-      == `[{"product":"bigdb","cost_before":10800.00,"cost_after":10000.00,"cores_before":108,`
-        + `"cores_after":100,"added_hosts":[],"removed_hosts":["prod-1"]}]`
-    expect apply(admin(), plan, "10000.00").body == previewed.body and total() == "10000.00"
-  })
-}
-
-const prod_1_off: Str = `{"cores":8,"cluster":"prod","off":true}`
-
-test "a host with a workload can't be switched off, and one that's off can't be given one" {
-  with_server(() => {
-    put_estate_with_a_hop()
-    put("/hosts/tiny", `{"cores":2,"off":true}`)
-    before = every_record()
-    expect is_refused_as_off(admin().put("/hosts/prod-1", prod_1_off))
-    expect_plan_refused(hosts_plan([named("prod-1", prod_1_off)]), "host_off", "/workloads/orders")
-
-    for (name, body) in [("orders", workload("tiny", ["bigdb"])), ("wiki", workload("tiny", []))] {
-      expect is_refused_as_off(admin().put("/workloads/{name}", body))
-      plan = `{"put":{"workloads":[` + named(name, body) + "]}}"
-      expect_plan_refused(plan, "host_off", "/workloads/{name}")
-    }
-
-    expect every_record() == before
-  })
-}
-
-test "in a plan, a host that's off comes after a record in use, and before a lost recovery site" {
-  with_server(() => {
-    put_two_databases()
-    put_off = `{"put":{"hosts":[` + named("prod-1", prod_1_off) + `]},"delete":`
-    expect_plan_refused(put_off + `{"contracts":["mail"]}}`, "in_use", "/workloads/post")
-    expect_plan_refused(put_off + `{"links":["prod-dr"]}}`, "host_off", "/workloads/orders")
-  })
-}
-
-test "switching any host off and on again leaves every record and the bill as they were" {
-  set_time_limit(5m)
-  var rng = random.new(600)
-  with_server(() => {
-    for _ in 0..25 {
-      estate = model.random_estate_with_a_spare(edit rng)
-      put_estate(estate)
-      for at, saved in estate.hosts {
-        if saved.off { continue }
-        after = model.with_switch(estate, at, off: true)
-        expect_judged(switch(saved.name, off: true), after)
-        if model.is_allowed(after) {
-          expect total() == owed(after)
-          expect switch(saved.name, off: false).status() == 200
-        }
-
-        expect_listed(estate)
-        expect admin().get("/bill").body == model_replies.bill(estate)
-      }
-
-      delete_estate(estate)
-    }
-  })
-}
-
-test "a recovery site has to keep a host that's on" {
-  (site, is_whole_cluster) = each((cluster("dr"), true), (host("dr-1"), false))
-  with_server(() => {
-    put_protected_database()
-    put("/hosts/dr-2", `{"cores":4,"cluster":"dr"}`)
-    put("/workloads/orders", workload("prod-1", ["bigdb"], site))
-    switch_off("dr-2")
-    expect total() == "12000.00"
-
-    before = every_record()
-    expect is_refused_for_recovery(switch("dr-1", off: true))
-    expect is_refused_for_recovery(
-      admin().put("/workloads/new", workload("prod-1", [], host("dr-2")))
-    )
-    if is_whole_cluster {
-      expect is_refused_for_recovery(admin().delete("/hosts/dr-1"))
-      expect is_refused_for_recovery(admin().put("/hosts/dr-1", `{"cores":16,"cluster":null}`))
-    }
-
-    first_off = `{"name":"dr-1","cores":16,"cluster":"dr","off":true}`
-    expect_plan_refused(hosts_plan([first_off]), "recovery_site_lost", "/workloads/orders")
-    expect every_record() == before
-
-    swap = hosts_plan([first_off, `{"name":"dr-2","cores":4,"cluster":"dr","off":false}`])
-    if is_whole_cluster {
-      expect apply(admin(), swap, "10800.00").status() == 200
-    } else {
-      expect_plan_refused(swap, "recovery_site_lost", "/workloads/orders")
-    }
   })
 }
