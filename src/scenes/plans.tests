@@ -1,22 +1,21 @@
-// These tests run the real server beside an empty database, on a simulated network and clock.
+// Previewing a plan, applying it, and why one is refused.
 import random
 import sql
 import server/scenarios { anonymous }
-import ./estate { Money }
-import ./model
-import ./model_plans
-import ./model_replies
-import ./scenes/helpers/bodies { cluster, host, link, named, with_total, workload }
-import ./scenes/helpers/calls { add_account, admin, apply, every_record, preview, put, total }
-import ./scenes/helpers/drawn { expect_listed, owed }
-import ./scenes/helpers/refusals {
+import /src/estate { Money }
+import /src/main { with_server }
+import /src/model
+import /src/model_plans
+import /src/model_replies
+import ./helpers/bodies { cluster, host, link, named, with_total, workload }
+import ./helpers/calls { add_account, admin, apply, every_record, preview, put, total }
+import ./helpers/drawn { expect_listed, owed }
+import ./helpers/refusals {
   expect_bill_changed, expect_left_out, expect_plan_refused, plan_refusal, refusal,
 }
-import ./scenes/helpers/samples { on_pod, pod_plan, pod_plan_with, put_two_databases }
+import ./helpers/samples { on_pod, pod_plan, pod_plan_with, put_two_databases }
 
 with main
-
-// ## Plans
 
 const pod_reply: Text =
   `{"total_before":11120.72,"total_after":3920.72,"increase":-7200.00,"products":[`
