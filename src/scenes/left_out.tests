@@ -11,7 +11,7 @@ import ./helpers/calls { add_account, admin, every_record, put, total }
 import ./helpers/drawn { delete_estate, expect_judged, expect_listed, put_estate, send_edit }
 import ./helpers/refusals { expect_left_out, is_refused_for_recovery, plan_refusal, refusal }
 import ./helpers/routes { every_put }
-import ./helpers/samples { put_estate_with_a_hop, put_protected_database }
+import ./helpers/samples { put_estate_with_a_hop, put_protected_database, put_small_estate }
 
 with main
 
@@ -85,6 +85,26 @@ test "a host that's off has to say whether it still is, after saying its cluster
     }
 
     expect every_record() == before
+  })
+}
+
+test "a plan gets the same refusal as a PUT, with the first record that leaves a field out" {
+  with_server(() => {
+    put_small_estate()
+    body = `{"host":"a","products":["db"]}`
+    fields =
+      `{"error":"recovery_site: was left out, but is saved as host b. Send it again, or null to `
+        + `remove it.","code":"field_left_out","field":"recovery_site"`
+    alone = admin().put("/workloads/orders", body)
+    expect alone.status() == 409 and alone.body == fields + "}"
+
+    orders = `{"put":{"workloads":[` + named("orders", body) + "]"
+    planned = plan_refusal(orders + "}}")
+    expect planned.status() == 409 and planned.body == fields + `,"record":"/workloads/orders"}`
+
+    both = plan_refusal(orders + `,"hosts":[{"name":"spare","cores":2}]}}`)
+    expect refusal(both) == "field_left_out"
+    expect both.text_at("field") == "off" and both.text_at("record") == "/hosts/spare"
   })
 }
 

@@ -13,7 +13,7 @@ import ./helpers/drawn { expect_listed, owed }
 import ./helpers/refusals {
   expect_bill_changed, expect_left_out, expect_plan_refused, plan_refusal, refusal,
 }
-import ./helpers/samples { on_pod, pod_plan, pod_plan_with, put_two_databases }
+import ./helpers/samples { on_pod, pod_plan, pod_plan_with, put_small_estate, put_two_databases }
 
 with main
 
@@ -66,6 +66,20 @@ test "a plan is only saved at the bill that was agreed to" {
     expect preview(agreed_plan).status() == 400
     expect every_record() == before
     expect apply(admin(), pod_plan(), "4720.72").status() == 200 and total() == "4720.72"
+  })
+}
+
+test "a plan takes amounts as strings, and saves each list in order with no repeats" {
+  with_server(() => {
+    put_small_estate()
+    plan = `{"put":{"contracts":[`
+      + `{"product":"etl","price_per_core":"1.5","counts":["recovery","cluster","recovery"]}],`
+      + `"workloads":[{"name":"loader","host":"a","products":["etl","db","etl"]}]}}`
+    expect apply(admin(), plan, `"1218.00"`).status() == 200
+    expect admin().get("/contracts").json_at("items.1")
+      == `{"product":"etl","price_per_core":1.50,"counts":["cluster","recovery"]}`
+    expect admin().get("/workloads").json_at("items.0")
+      == `{"name":"loader","host":"a","products":["db","etl"]}`
   })
 }
 
@@ -156,6 +170,18 @@ test "a plan that's bad input gets 400" {
     loop_link = named("l", link("recovery", host("dr-1"), host("dr-1")))
     looped = plan_refusal(`{"put":{"links":[` + loop_link + "]}}")
     expect looped.status() == 400 and looped.text_at("field") == "put.links[0].to"
+  })
+}
+
+test "a plan's body can be 65,536 bytes, and no more" {
+  with_server(() => {
+    put_small_estate()
+    plan = `{"delete":{"hosts":["spare"]}}`
+    largest = preview(plan.pad_end(65_536))
+    expect largest.status() == 200
+    expect largest.body
+      == `{"total_before":1200.00,"total_after":1200.00,"increase":0.00,"products":[]}`
+    expect preview(plan.pad_end(65_537)).status() == 413
   })
 }
 

@@ -2,9 +2,10 @@
 import server/scenarios { anonymous }
 import server/test_db
 import /src/main { with_server }
-import ./helpers/bodies { cluster, host, link, workload }
+import ./helpers/bodies { cluster, host, link, named, workload }
 import ./helpers/calls { add_account, admin, put }
-import ./helpers/refusals { refusal }
+import ./helpers/refusals { plan_refusal, refusal }
+import ./helpers/samples { put_small_estate }
 
 with main
 
@@ -38,6 +39,21 @@ test "hosts are replaced by name, listed a page at a time, and deleted" {
   })
 }
 
+test "a page has 500 items by default, and its limit can be 1 to 500" {
+  with_server(() => {
+    put_small_estate()
+    for n in 0..=500 { put("/clusters/c{n.zero_pad(3)}", "") }
+    first = admin().get("/clusters")
+    expect first.int_at("items.size") == 500 and first.text_at("items.499.name") == "c499"
+    expect admin().get("/clusters?after={first.text_at("next")}").json_at("items")
+      == `[{"name":"c500"},{"name":"prod"}]`
+    expect admin().get("/clusters?limit=500").body == first.body
+    for limit in [0, 501] {
+      expect admin().get("/clusters?limit={limit}").status() == 400
+    }
+  })
+}
+
 test "a host needs cores, and its cluster has to exist for as long as it does" {
   with_server(() => {
     for body in [`{}`, `{"cores":0}`, `{"cores":10001}`, `{"cores":1,"clustre":"prod"}`] {
@@ -67,6 +83,25 @@ test "a link joins two different places that exist" {
 
     expect refusal(admin().delete("/hosts/a")) == "in_use"
     expect admin().delete("/links/l").status() == 204 and admin().delete("/hosts/a").status() == 204
+  })
+}
+
+test "a link's kind is checked before its ends, in a PUT, a preview and a plan" {
+  with_server(() => {
+    put_small_estate()
+    (good, bad) = (
+      link("migration", host("b"), cluster("prod"), two_way: true),
+      link("cluster", host("a"), host("a")),
+    )
+    for reply in [admin().put("/links/l", bad), admin().post("/preview", bad)] {
+      expect reply.status() == 400
+      expect reply.body == `{"error":"kind: must be migration or recovery","field":"kind"}`
+    }
+
+    planned = plan_refusal(`{"put":{"links":[` + "{named("k", good)},{named("l", bad)}]}}")
+    expect planned.status() == 400 and planned.text_at("field") == "put.links[1].kind"
+    expect admin().put("/links/l", good).body
+      == `{"name":"l","kind":"migration","from":{"host":"b"},"to":{"cluster":"prod"},"two_way":true}`
   })
 }
 

@@ -4,7 +4,9 @@ import /src/main { admin_token, with_server }
 import ./helpers/bodies { cluster, host, link }
 import ./helpers/calls { add_account, admin, apply, delete, every_record, put, total }
 import ./helpers/routes { Route, every_route, every_write }
-import ./helpers/samples { put_prod_and_dr, put_protected_database, put_wiki_and_its_site }
+import ./helpers/samples {
+  put_prod_and_dr, put_protected_database, put_small_estate, put_wiki_and_its_site,
+}
 
 with main
 
@@ -121,6 +123,8 @@ fn expect_condition_refused(reply: Reply, header: Str) {
   expect reply.status() == 400 and reply.text_at("error") == "A write takes no {header} header."
 }
 
+const long_ago: Str = "Mon, 01 Jan 2001 00:00:00 GMT"
+
 test "a write with a condition is refused, after 401 and before 403" {
   with_server(() => {
     put_wiki_and_its_site()
@@ -130,13 +134,7 @@ test "a write with a condition is refused, after 401 and before 403" {
       ("PUT", "/hosts/a", `{"cores":96}`, "If-None-Match", "*"),
       ("PUT", "/hosts/c", `{"cores":96}`, "If-None-Match", "*"),
       ("DELETE", "/workloads/orders", "", "If-Match", `"x"`),
-      (
-        "PUT",
-        "/accounts/bob",
-        `{"role":"finance"}`,
-        "If-Unmodified-Since",
-        "Mon, 01 Jan 2001 00:00:00 GMT",
-      ),
+      ("PUT", "/accounts/bob", `{"role":"finance"}`, "If-Unmodified-Since", long_ago),
     ] {
       for client in [admin(), fay] {
         expect_condition_refused(client.with_header(header, value).call(method, path, body), header)
@@ -146,6 +144,22 @@ test "a write with a condition is refused, after 401 and before 403" {
     }
 
     expect every_record() == before
+  })
+}
+
+test "which condition is named doesn't hang on the order they're sent in, or on a query string" {
+  with_server(() => {
+    put_small_estate()
+    client = admin().with_header("If-Unmodified-Since", long_ago).with_header("If-None-Match", "*")
+    expect_condition_refused(client.put("/clusters/lab?a=1", ""), "If-None-Match")
+  })
+}
+
+test "If-Modified-Since and If-Range aren't conditions" {
+  with_server(() => {
+    put_small_estate()
+    client = admin().with_header("If-Modified-Since", long_ago).with_header("If-Range", `"x"`)
+    expect client.put("/clusters/lab", "").status() == 200
   })
 }
 

@@ -7,7 +7,9 @@ import /src/model_replies
 import ./helpers/bodies { cluster, host, link, workload }
 import ./helpers/calls { admin, put, total }
 import ./helpers/drawn { delete_estate, put_estate }
-import ./helpers/samples { put_contract, put_sample_estate, put_wiki_and_its_site }
+import ./helpers/samples {
+  put_contract, put_sample_estate, put_small_estate, put_wiki_and_its_site,
+}
 
 with main
 
@@ -85,6 +87,30 @@ test "equal savings go to cuts before moves, and then by name, as do equally che
       expect reply.text_at("suggestions.{n}.link") == "to-{name}"
       expect reply.text_at("suggestions.{n + 2}.workload") == name
       expect reply.text_at("suggestions.{n + 2}.to_host") == "spare-1"
+    }
+  })
+}
+
+test "there are 20 suggestions by default, and the limit can be 1 to 100" {
+  with_server(() => {
+    put_small_estate()
+    for n in 1..=21 {
+      put("/hosts/x{n}", "\{\"cores\":{10 + n}}")
+      put("/links/x{n}", link("migration", host("a"), host("x{n}")))
+    }
+
+    expect total() == "45300.00"
+    for (query, count) in [("", 20), ("?limit=100", 21)] {
+      reply = admin().get("/suggestions{query}")
+      expect reply.int_at("suggestions.size") == count
+      for at in 0..count {
+        expect reply.text_at("suggestions.{at}.link") == "x{21 - at}"
+        expect reply.json_at("suggestions.{at}.saving") == "{3_100 - 100 * at}.00"
+      }
+    }
+
+    for limit in [0, 101] {
+      expect admin().get("/suggestions?limit={limit}").status() == 400
     }
   })
 }

@@ -1,6 +1,6 @@
 // Admins hand out tokens, and nothing is saved with one that has ended.
 import tasks
-import server/scenarios { TestClient, wait }
+import server/scenarios { TestClient, run_command, wait }
 import /src/main { with_server }
 import ./helpers/calls { add_account, admin, delete, every_record }
 import ./helpers/routes { Route, every_write }
@@ -21,6 +21,15 @@ test "only admins hand out tokens, and a token ends when it's replaced or its ac
     expect pat_in_finance.put("/clusters/prod", "").status() == 403
     expect add_account("ada", "admin").delete("/accounts/pat").status() == 204
     expect pat_in_finance.put("/clusters/prod", "").status() == 401
+  })
+}
+
+test "the server doesn't start without an ADMIN_TOKEN of at least 16 bytes" {
+  _ = Keys.known.swap_remove("ADMIN_TOKEN")
+  if each(false, true) { Keys.put("ADMIN_TOKEN", "x".repeat(15)) }
+  with_server(autostart: false, () => {
+    ended = run_command("")
+    expect ended.exit_code == 2 and ended.stderr.contains("ADMIN_TOKEN")
   })
 }
 

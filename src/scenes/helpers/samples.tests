@@ -11,6 +11,17 @@ pub fn put_prod_and_dr() {
   }
 }
 
+// The bill is 1,200.00, for `orders` on `a` and its recovery site `b`. The host `spare` is off.
+pub fn put_small_estate() {
+  put("/clusters/prod", "")
+  put("/hosts/a", `{"cores":8,"cluster":"prod"}`)
+  put("/hosts/b", `{"cores":4}`)
+  put("/hosts/spare", `{"cores":2,"off":true}`)
+  put("/links/r", link("recovery", cluster("prod"), host("b")))
+  put("/contracts/db", `{"price_per_core":100.00,"counts":["cluster","migration","recovery"]}`)
+  put("/workloads/orders", workload("a", ["db"], host("b")))
+}
+
 // A database on an 8-core host. Its cluster has 40 cores, its recovery site 16, and the lab that it
 // can migrate to 200. There's also a lone host of 2.
 pub fn put_sample_estate() {
