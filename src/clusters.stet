@@ -16,10 +16,11 @@ pub fn add_routes(edit router: http.Router<User>) {
 
 // A cluster has no settings. Each host says which cluster it's in.
 data ClusterSettings is Json {}
-pub data Cluster is Json, Row { name: Name }
 
-fn list_clusters(caller: SignedIn<User>, paging: Paging) -> Page<Cluster> {
-  db.page<Cluster>(access.clusters(caller), "name", paging.page())
+pub data ClusterRow is Json, Row { name: Name }
+
+fn list_clusters(caller: SignedIn<User>, paging: Paging) -> Page<ClusterRow> {
+  db.page<ClusterRow>(access.clusters(caller), "name", paging.page())
 }
 
 fn put_cluster(
@@ -28,16 +29,17 @@ fn put_cluster(
   name: Name,
   body: http.Body,
   new: http.Later<ClusterSettings>,
-) -> Cluster {
+) -> ClusterRow {
   // The body is optional. Reading it refuses anything but an empty object.
   if not body.bytes.is_empty() { _ = new.read() }
-  save_cluster(caller, edit tx, name)
-  Cluster { name }
+  row = ClusterRow { name }
+  save_cluster(caller, edit tx, row)
+  row
 }
 
-pub fn save_cluster(caller: Platform, edit tx: Tx, name: Name) {
+pub fn save_cluster(caller: Platform, edit tx: Tx, row: ClusterRow) {
   tx.execute("""
-    insert into {access.clusters_to_edit(caller)} (name) values ({name})
+    insert into {access.clusters_to_edit(caller)} (name) values ({row.name})
     on conflict (name) do nothing
     """)
 }

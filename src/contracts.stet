@@ -14,26 +14,33 @@ pub fn add_routes(edit router: http.Router<User>) {
   router.change("DELETE /contracts/:product", delete_contract)
 }
 
-pub data Terms is Json { price_per_core: Price, counts: List<Kind> }
+pub data ContractSettings is Json { price_per_core: Price, counts: List<Kind> }
 
-pub fn Terms.row(self, product: Name) -> Contract {
+// A contract names no other record, so the estate keeps its row as it is.
+pub type ContractRow = Contract
+
+pub fn ContractSettings.row(self, product: Name) -> ContractRow {
   counts = Kind.all.filter(kind => @counts.has(kind))
-  Contract { product, price_per_core: @price_per_core, counts }
+  ContractRow { product, price_per_core: @price_per_core, counts }
 }
 
-fn list_contracts(caller: SignedIn<User>, paging: Paging) -> Page<Contract> {
-  db.page<Contract>(access.contracts(caller), "product", paging.page())
+fn list_contracts(caller: SignedIn<User>, paging: Paging) -> Page<ContractRow> {
+  db.page<ContractRow>(access.contracts(caller), "product", paging.page())
 }
 
-pub fn put_contract(caller: Finance, edit tx: Tx, product: Name, terms: Terms) -> Contract {
-  contract = terms.row(product)
+fn put_contract(caller: Finance, edit tx: Tx, product: Name, new: ContractSettings) -> ContractRow {
+  row = new.row(product)
+  save_contract(caller, edit tx, row)
+  row
+}
+
+pub fn save_contract(caller: Finance, edit tx: Tx, row: ContractRow) {
   tx.execute("""
     insert into {access.contracts_to_edit(caller)} (product, price_per_core, counts)
-    values ({product}, {contract.price_per_core}, {contract.counts}::text[])
+    values ({row.product}, {row.price_per_core}, {row.counts}::text[])
     on conflict (product) do update
     set price_per_core = excluded.price_per_core, counts = excluded.counts
     """)
-  contract
 }
 
 pub fn delete_contract(caller: Finance, edit tx: Tx, product: Name) {

@@ -20,21 +20,21 @@ pub fn add_routes(edit router: http.Router<User>) {
 pub data HostSettings { cores: Cores, cluster: Name??, off: Bool? }
 pub HostSettings is Json { null_is_none = false }
 
-pub data Host is Json, Row { name: Name, cores: Cores, cluster: Name?, off: Bool }
+pub data HostRow is Json, Row { name: Name, cores: Cores, cluster: Name?, off: Bool }
 
-pub fn HostSettings.row(self, name: Name) -> Host {
-  Host { name, cores: @cores, cluster: @cluster else none, off: @off else false }
+pub fn HostSettings.row(self, name: Name) -> HostRow {
+  HostRow { name, cores: @cores, cluster: @cluster else none, off: @off else false }
 }
 
-fn list_hosts(caller: SignedIn<User>, paging: Paging) -> Page<Host> {
-  db.page<Host>(access.hosts(caller), "name", paging.page())
+fn list_hosts(caller: SignedIn<User>, paging: Paging) -> Page<HostRow> {
+  db.page<HostRow>(access.hosts(caller), "name", paging.page())
 }
 
-fn saved_host(caller: Platform, edit tx: Tx, name: Name) -> Host? {
-  tx.one<Host>("select * from {access.hosts_to_edit(caller)} where name = {name}")
+fn saved_host(caller: Platform, edit tx: Tx, name: Name) -> HostRow? {
+  tx.one<HostRow>("select * from {access.hosts_to_edit(caller)} where name = {name}")
 }
 
-fn put_host(caller: Platform, edit tx: Tx, name: Name, new: HostSettings) -> Host {
+fn put_host(caller: Platform, edit tx: Tx, name: Name, new: HostSettings) -> HostRow {
   if (new.cluster is none or new.off is none) and saved_host(caller, edit tx, name) is some(saved) {
     if new.cluster is none and saved.cluster is some(cluster) {
       fail errors.field_left_out(:cluster(cluster))
@@ -43,15 +43,15 @@ fn put_host(caller: Platform, edit tx: Tx, name: Name, new: HostSettings) -> Hos
     if new.off is none and saved.off { fail errors.field_left_out(:off) }
   }
 
-  host = new.row(name)
-  save_host(caller, edit tx, host)
-  host
+  row = new.row(name)
+  save_host(caller, edit tx, row)
+  row
 }
 
-pub fn save_host(caller: Platform, edit tx: Tx, host: Host) {
+pub fn save_host(caller: Platform, edit tx: Tx, row: HostRow) {
   tx.execute("""
     insert into {access.hosts_to_edit(caller)} (name, cores, cluster, off)
-    values ({host.name}, {host.cores}, {host.cluster}, {host.off})
+    values ({row.name}, {row.cores}, {row.cluster}, {row.off})
     on conflict (name) do update
     set cores = excluded.cores, cluster = excluded.cluster, off = excluded.off
     """)

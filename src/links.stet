@@ -65,20 +65,25 @@ fn list_links(caller: SignedIn<User>, paging: Paging) -> Page<Link> {
   Page { items: page.items.map(row => row.link()), next: page.next }
 }
 
-pub fn put_link(caller: Platform, edit tx: Tx, name: Name, new: LinkSettings) -> Link {
+fn put_link(caller: Platform, edit tx: Tx, name: Name, new: LinkSettings) -> Link {
   new.validate()
+  row = new.row(name)
+  save_link(caller, edit tx, row)
+  row.link()
+}
+
+pub fn save_link(caller: Platform, edit tx: Tx, row: LinkRow) {
   tx.execute("""
     insert into {access.links_to_edit(caller)}
       (name, kind, from_host, from_cluster, to_host, to_cluster, two_way)
     values (
-      {name}, {new.kind}, {new.from.host_column()}, {new.from.cluster_column()},
-      {new.to.host_column()}, {new.to.cluster_column()}, {new.two_way})
+      {row.name}, {row.kind}, {row.from_host}, {row.from_cluster},
+      {row.to_host}, {row.to_cluster}, {row.two_way})
     on conflict (name) do update set
       kind = excluded.kind, two_way = excluded.two_way,
       from_host = excluded.from_host, from_cluster = excluded.from_cluster,
       to_host = excluded.to_host, to_cluster = excluded.to_cluster
     """)
-  Link { name, kind: new.kind, from: new.from, to: new.to, two_way: new.two_way }
 }
 
 pub fn delete_link(caller: Platform, edit tx: Tx, name: Name) {

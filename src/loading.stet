@@ -2,9 +2,10 @@
 import server/db { Db, Tx }
 import server/http { SignedIn }
 import ./access { User }
-import ./clusters { Cluster }
-import ./estate { Contract, Estate, Host, Link, Place, Workload }
-import ./hosts
+import ./clusters { ClusterRow }
+import ./contracts { ContractRow }
+import ./estate { Estate, Host, Link, Place, Workload }
+import ./hosts { HostRow }
 import ./links { LinkRow }
 import ./names { Name }
 import ./places { PlaceName }
@@ -15,10 +16,10 @@ part proofs/loading
 // Each list is in order of name, which is what breaks ties later. No name is in a list twice, so a
 // name in a reply means one record.
 pub data Records {
-  clusters: List<Cluster>,
-  hosts: List<hosts.Host>,
+  clusters: List<ClusterRow>,
+  hosts: List<HostRow>,
   links: List<LinkRow>,
-  contracts: List<Contract>,
+  contracts: List<ContractRow>,
   workloads: List<WorkloadRow>,
 }
   where every at in 1..clusters.size { clusters[at - 1].name < clusters[at].name },
@@ -46,10 +47,10 @@ pub fn lock_records(caller: SignedIn<User>, edit tx: Tx) -> Records {
 
 fn read_tables(caller: SignedIn<User>, edit tx: Tx) -> Records {
   Records {
-    clusters: tx.all<Cluster>("select * from {access.clusters(caller)} order by name"),
-    hosts: tx.all<hosts.Host>("select * from {access.hosts(caller)} order by name"),
+    clusters: tx.all<ClusterRow>("select * from {access.clusters(caller)} order by name"),
+    hosts: tx.all<HostRow>("select * from {access.hosts(caller)} order by name"),
     links: tx.all<LinkRow>("select * from {access.links(caller)} order by name"),
-    contracts: tx.all<Contract>("select * from {access.contracts(caller)} order by product"),
+    contracts: tx.all<ContractRow>("select * from {access.contracts(caller)} order by product"),
     workloads: tx.all<WorkloadRow>("select * from {workloads.with_products(caller)} order by name"),
   }
 }

@@ -42,10 +42,10 @@ fn merged<Row: Copy + Owned>(
 // They may name records that aren't among them.
 fn records_after(saved: Records, plan: Plan) -> Records {
   Plan { put, delete } = plan
-  hosts = put.hosts.map(host => host.settings.value.row(host.name))
-  links = put.links.map(link => link.settings.value.row(link.name))
-  contracts = put.contracts.map(contract => contract.terms.value.row(contract.product))
-  workloads = put.workloads.map(workload => workload.settings.value.row(workload.name))
+  hosts = put.hosts.map(new => new.row())
+  links = put.links.map(new => new.row())
+  contracts = put.contracts.map(new => new.row())
+  workloads = put.workloads.map(new => new.row())
   Records {
     clusters: merged(saved.clusters, put.clusters, delete.clusters, row => row.name),
     hosts: merged(saved.hosts, hosts, delete.hosts, row => row.name),

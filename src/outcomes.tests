@@ -1,6 +1,6 @@
 import json
 import random
-import ./clusters { Cluster }
+import ./clusters { ClusterRow }
 import ./model
 import ./model_plans { Change, Verdict }
 import ./plans { Names, Puts }
@@ -51,10 +51,10 @@ test "a plan leaves the estate, or gets the refusal, that the plain version says
 test "a quota counts what's left at the end, and is the last thing to be refused for" {
   full = Records {
     ..no_records(),
-    clusters: List.filled_by(2_000, n => Cluster { name: "c{n.zero_pad(4)}" }),
+    clusters: List.filled_by(2_000, n => ClusterRow { name: "c{n.zero_pad(4)}" }),
   }
 
-  put = Puts { clusters: [Cluster { name: "new" }] }
+  put = Puts { clusters: [ClusterRow { name: "new" }] }
   expect estate_after(full, Plan { put }) fails :over_quota(:clusters)
   expect estate_after(full, Plan { put, delete: Names { hosts: ["h"] } }) fails :not_recorded(_)
   expect estate_after(full, Plan { put, delete: Names { clusters: ["c0000"] } }).clusters.size

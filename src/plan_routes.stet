@@ -96,29 +96,19 @@ fn preview_plan(caller: SignedIn<User>, request: Request, plan: Plan) -> http.Re
   })
 }
 
-// Each change is made as its own route would make it. The database checks its rules and quotas
-// at the commit, but names at once. So a record is put after what it names, and deleted before.
+// The plan has passed its checks. The database checks its rules and quotas at the commit, but names
+// at once. So a record is put after what it names, and deleted before.
 fn save(platform: Platform?, finance: Finance?, edit tx: Tx, plan: Plan) {
   Plan { put, delete } = plan
   if finance is some(caller) {
-    for new in put.contracts {
-      _ = contracts.put_contract(caller, edit tx, new.product, new.terms.value)
-    }
+    for new in put.contracts { contracts.save_contract(caller, edit tx, new.row()) }
   }
 
   if platform is some(caller) {
-    for new in put.clusters { clusters.save_cluster(caller, edit tx, new.name) }
-    for new in put.hosts {
-      hosts.save_host(caller, edit tx, new.settings.value.row(new.name))
-    }
-
-    for new in put.links {
-      _ = links.put_link(caller, edit tx, new.name, new.settings.value)
-    }
-
-    for new in put.workloads {
-      _ = workloads.put_workload(caller, edit tx, new.name, new.settings.value)
-    }
+    for row in put.clusters { clusters.save_cluster(caller, edit tx, row) }
+    for new in put.hosts { hosts.save_host(caller, edit tx, new.row()) }
+    for new in put.links { links.save_link(caller, edit tx, new.row()) }
+    for new in put.workloads { workloads.save_workload(caller, edit tx, new.row()) }
 
     for name in delete.workloads { workloads.delete_workload(caller, edit tx, name) }
     for name in delete.links { links.delete_link(caller, edit tx, name) }

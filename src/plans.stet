@@ -2,23 +2,29 @@
 import error
 import format { Flat }
 import json { Json }
-import ./clusters { Cluster }
-import ./contracts { Terms }
-import ./hosts { HostSettings }
-import ./links { LinkSettings }
+import ./clusters { ClusterRow }
+import ./contracts { ContractRow, ContractSettings }
+import ./hosts { HostRow, HostSettings }
+import ./links { LinkRow, LinkSettings }
 import ./names { Name }
-import ./workloads { WorkloadSettings }
+import ./workloads { WorkloadRow, WorkloadSettings }
 
 const max_changes = 500
 
-// Each is a PUT's body, with the name that would be in its path.
+// Each is a PUT's body, with the name that would be in its path. A cluster has only that name,
+// so it's put as its row.
 pub data HostPut { name: Name, settings: Flat<HostSettings> }
 pub data LinkPut { name: Name, settings: Flat<LinkSettings> }
 pub data WorkloadPut { name: Name, settings: Flat<WorkloadSettings> }
-pub data ContractPut { product: Name, terms: Flat<Terms> }
+pub data ContractPut { product: Name, settings: Flat<ContractSettings> }
+
+pub fn HostPut.row(self) -> HostRow { @settings.value.row(@name) }
+pub fn LinkPut.row(self) -> LinkRow { @settings.value.row(@name) }
+pub fn WorkloadPut.row(self) -> WorkloadRow { @settings.value.row(@name) }
+pub fn ContractPut.row(self) -> ContractRow { @settings.value.row(@product) }
 
 pub data Puts {
-  clusters: List<Cluster> = [],
+  clusters: List<ClusterRow> = [],
   hosts: List<HostPut> = [],
   links: List<LinkPut> = [],
   workloads: List<WorkloadPut> = [],

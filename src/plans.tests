@@ -6,7 +6,7 @@ fn is_accepted(body: Str) -> Bool {
 
 fn with_clusters(put_count: Size, delete_count: Size) -> Text {
   json.encode(Plan {
-    put: Puts { clusters: List.filled_by(put_count, n => Cluster { name: "new-{n}" }) },
+    put: Puts { clusters: List.filled_by(put_count, n => ClusterRow { name: "new-{n}" }) },
     delete: Names { clusters: List.filled_by(delete_count, n => "old-{n}") },
   })
 }

@@ -45,6 +45,10 @@ pub fn WorkloadRow.recovery_site(self) -> PlaceName? {
   places.from_columns(@site_host, @site_cluster)
 }
 
+fn WorkloadRow.workload(self) -> Workload {
+  Workload { name: @name, host: @host, products: @products, recovery_site: @recovery_site() }
+}
+
 pub fn with_products(caller: SignedIn<User>) -> sql.Rows<WorkloadRow> {
   """
     select name, host, site_host, site_cluster, array(
@@ -56,14 +60,7 @@ pub fn with_products(caller: SignedIn<User>) -> sql.Rows<WorkloadRow> {
 
 fn list_workloads(caller: SignedIn<User>, paging: Paging) -> Page<Workload> {
   page = db.page<WorkloadRow>(with_products(caller), "name", paging.page())
-  items = page.items.map(row => Workload {
-    name: row.name,
-    host: row.host,
-    products: row.products,
-    recovery_site: row.recovery_site(),
-  })
-
-  Page { items, next: page.next }
+  Page { items: page.items.map(row => row.workload()), next: page.next }
 }
 
 data Installation is Row { workload: Name, product: Name }
@@ -76,27 +73,30 @@ fn saved_site(caller: Platform, edit tx: Tx, name: Name) -> PlaceName? {
   places.from_columns(saved.site_host, saved.site_cluster)
 }
 
-pub fn put_workload(caller: Platform, edit tx: Tx, name: Name, new: WorkloadSettings) -> Workload {
+fn put_workload(caller: Platform, edit tx: Tx, name: Name, new: WorkloadSettings) -> Workload {
   if new.recovery_site is none and saved_site(caller, edit tx, name) is some(saved) {
     fail errors.field_left_out(:recovery_site(saved))
   }
 
   row = new.row(name)
+  save_workload(caller, edit tx, row)
+  row.workload()
+}
+
+pub fn save_workload(caller: Platform, edit tx: Tx, row: WorkloadRow) {
   tx.execute("""
     insert into {access.workloads_to_edit(caller)} (name, host, site_host, site_cluster)
-    values ({name}, {row.host}, {row.site_host}, {row.site_cluster})
+    values ({row.name}, {row.host}, {row.site_host}, {row.site_cluster})
     on conflict (name) do update
     set host = excluded.host, site_host = excluded.site_host, site_cluster = excluded.site_cluster
     """)
 
   installations = access.installations_to_edit(caller)
-  tx.execute("delete from {installations} where workload = {name}")
+  tx.execute("delete from {installations} where workload = {row.name}")
   _ = tx.insert_all(installations, row.products.map(product => Installation {
-    workload: name,
+    workload: row.name,
     product,
   }))
-
-  Workload { name, host: row.host, products: row.products, recovery_site: row.recovery_site() }
 }
 
 pub fn delete_workload(caller: Platform, edit tx: Tx, name: Name) {

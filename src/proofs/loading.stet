@@ -1,7 +1,7 @@
 // When a record says the same as its row. Each position has to lead to the name that the row has.
 part of loading
 
-spec fn is_host_of(estate: Estate, host: Host, row: hosts.Host) -> Bool {
+spec fn is_host_of(estate: Estate, host: Host, row: HostRow) -> Bool {
   host.name == row.name and host.cores == row.cores and host.off == row.off and match host.cluster {
     none => row.cluster is none
     some(at) => row.cluster is some(name) and estate.is_named(:cluster(at), :cluster(name))

@@ -1,7 +1,7 @@
 // Callers, and the calls that many scenes make. A call is the admin's unless it takes a client.
 import json
 import server/scenarios { Reply, TestClient, as_user }
-import /src/hosts
+import /src/hosts { HostRow }
 import /src/main { admin_token }
 import ./bodies { with_total }
 
@@ -21,7 +21,7 @@ pub fn delete(path: Str) { expect admin().delete(path).status() == 204 }
 
 // Puts a host back as it's listed, apart from `off`.
 pub fn switch(name: Str, off: Bool) -> Reply {
-  listed = json.decode<List<hosts.Host>>(admin().get("/hosts").json_at("items"))
+  listed = json.decode<List<HostRow>>(admin().get("/hosts").json_at("items"))
   saved = listed.first_where(other => other.name == name) else panic("there's no such host")
   in_cluster = saved.cluster.map(cluster => json.quote(cluster)) else "null"
   admin().put("/hosts/{name}", "\{\"cores\":{saved.cores},\"cluster\":{in_cluster},\"off\":{off}}")
