@@ -4,6 +4,7 @@ import ./errors { LeftOut }
 import ./estate { Estate, Money }
 import ./loading { Records }
 import ./names { Name }
+import ./paths
 import ./plans { Plan }
 import ./recovery
 import ./rules { has_recovery_site, is_on }
@@ -80,11 +81,11 @@ fn first_left_out(saved: Records, plan: Plan) -> Refusal? {
   without_off = plan.put.hosts.filter(host => host.settings.value.off is none)
   for host in saved.hosts {
     if host.cluster is some(cluster) and without_cluster.any(put => put.name == host.name) {
-      return :field_left_out("/hosts/{host.name}", :cluster(cluster))
+      return :field_left_out(paths.of_host(host.name), :cluster(cluster))
     }
 
     if host.off and without_off.any(put => put.name == host.name) {
-      return :field_left_out("/hosts/{host.name}", :off)
+      return :field_left_out(paths.of_host(host.name), :off)
     }
   }
 
@@ -92,7 +93,7 @@ fn first_left_out(saved: Records, plan: Plan) -> Refusal? {
   for workload in saved.workloads {
     site = workload.recovery_site() else continue
     if silent_workloads.any(put => put.name == workload.name) {
-      return :field_left_out("/workloads/{workload.name}", :recovery_site(site))
+      return :field_left_out(paths.of_workload(workload.name), :recovery_site(site))
     }
   }
 
@@ -100,41 +101,41 @@ fn first_left_out(saved: Records, plan: Plan) -> Refusal? {
 }
 
 fn paths_of(records: Records) -> Set<Text> {
-  var paths = Set<Text>()
-  for row in records.clusters { paths.add("/clusters/{row.name}") }
-  for row in records.hosts { paths.add("/hosts/{row.name}") }
-  for row in records.links { paths.add("/links/{row.name}") }
-  for row in records.workloads { paths.add("/workloads/{row.name}") }
-  for row in records.contracts { paths.add("/contracts/{row.product}") }
-  paths
+  var known = Set<Text>()
+  for row in records.clusters { known.add(paths.of_cluster(row.name)) }
+  for row in records.hosts { known.add(paths.of_host(row.name)) }
+  for row in records.links { known.add(paths.of_link(row.name)) }
+  for row in records.workloads { known.add(paths.of_workload(row.name)) }
+  for row in records.contracts { known.add(paths.of_contract(row.product)) }
+  known
 }
 
 // The paths of the records that name one which isn't there.
 fn dangling(records: Records) -> List<Text> {
   known = paths_of(records)
-  var paths = List<Text>()
+  var broken = List<Text>()
   for host in records.hosts {
-    if host.cluster is some(cluster) and not known.has("/clusters/{cluster}") {
-      paths.push("/hosts/{host.name}")
+    if host.cluster is some(cluster) and not known.has(paths.of_cluster(cluster)) {
+      broken.push(paths.of_host(host.name))
     }
   }
 
   for row in records.links {
     link = row.link()
     if not known.has(link.from.path()) or not known.has(link.to.path()) {
-      paths.push("/links/{link.name}")
+      broken.push(paths.of_link(link.name))
     }
   }
 
   for workload in records.workloads {
-    if not known.has("/hosts/{workload.host}")
-        or workload.products.any(product => not known.has("/contracts/{product}"))
+    if not known.has(paths.of_host(workload.host))
+        or workload.products.any(product => not known.has(paths.of_contract(product)))
         or (workload.recovery_site() is some(site) and not known.has(site.path())) {
-      paths.push("/workloads/{workload.name}")
+      broken.push(paths.of_workload(workload.name))
     }
   }
 
-  paths
+  broken
 }
 
 fn check_names(saved: Records, plan: Plan, after: Records) {
@@ -179,11 +180,11 @@ pub fn estate_after(saved: Records, plan: Plan) -> Estate {
 
   after = records.estate()
   if after.workloads.first_where(workload => after.hosts[workload.host].off) is some(stranded) {
-    fail Refusal.host_off("/workloads/{stranded.name}")
+    fail Refusal.host_off(paths.of_workload(stranded.name))
   }
 
   if recovery.first_unprotected(after) is some(at) {
-    fail Refusal.recovery_site_lost("/workloads/{after.workloads[at].name}")
+    fail Refusal.recovery_site_lost(paths.of_workload(after.workloads[at].name))
   }
 
   for quota in Quota.all {

@@ -1,6 +1,7 @@
 // A link's ends and a recovery site are each a host or a whole cluster.
 import json { Json }
 import ./names { Name }
+import ./paths
 
 // In JSON, it's {"host":"esx-1"} or {"cluster":"prod"}.
 pub type PlaceName = host(Name) | cluster(Name)
@@ -8,8 +9,8 @@ pub PlaceName is Json
 
 pub fn PlaceName.path(self) -> Text {
   match self {
-    :host(name) => "/hosts/{name}"
-    :cluster(name) => "/clusters/{name}"
+    :host(name) => paths.of_host(name)
+    :cluster(name) => paths.of_cluster(name)
   }
 }
 

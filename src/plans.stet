@@ -7,6 +7,7 @@ import ./contracts { ContractRow, ContractSettings }
 import ./hosts { HostRow, HostSettings }
 import ./links { LinkRow, LinkSettings }
 import ./names { Name }
+import ./paths
 import ./workloads { WorkloadRow, WorkloadSettings }
 
 const max_changes = 500
@@ -52,13 +53,12 @@ pub fn Puts.names(self) -> Names {
   }
 }
 
-// Records of different kinds can share a name, but not a path.
 pub fn Names.paths(self) -> List<Text> {
-  @clusters.map(name => "/clusters/{name}")
-    + @hosts.map(name => "/hosts/{name}")
-    + @links.map(name => "/links/{name}")
-    + @workloads.map(name => "/workloads/{name}")
-    + @contracts.map(name => "/contracts/{name}")
+  @clusters.map(name => paths.of_cluster(name))
+    + @hosts.map(name => paths.of_host(name))
+    + @links.map(name => paths.of_link(name))
+    + @workloads.map(name => paths.of_workload(name))
+    + @contracts.map(name => paths.of_contract(name))
 }
 
 fn Names.has_infrastructure(self) -> Bool {
@@ -73,9 +73,9 @@ pub fn Plan.changes_contracts(self) -> Bool { @put.contracts.size + @delete.cont
 
 // Fails with 400 for what's wrong with the plan itself, whatever is saved.
 pub fn Plan.validate(self) {
-  paths = @put.names().paths() + @delete.paths()
-  error.check(1 <= paths.size <= max_changes, "A plan has to have 1 to {max_changes} changes.")
-  error.check(Set.of(paths).size == paths.size, "A plan can't change a record twice.")
+  changed = @put.names().paths() + @delete.paths()
+  error.check(1 <= changed.size <= max_changes, "A plan has to have 1 to {max_changes} changes.")
+  error.check(Set.of(changed).size == changed.size, "A plan can't change a record twice.")
   for at, link in @put.links {
     link.settings.value.validate() catch e {
       fail error.with_field(e, "put.links[{at}].{error.field_of(e)}")
