@@ -1,13 +1,31 @@
 // Turns a failure into a reply.
 import error
-import json
+import json { Json }
 import server/http
-import ./names { Name }
-import ./places { PlaceName }
+import ./estate { Money }
+
+// The body of a 409 that this program words in full. It begins as the library's replies do.
+pub data RefusalReply is Json {
+  error: Text,
+  code: Text,
+  field: Text? = none,
+  record: Text? = none,
+  total_after: Money? = none,
+}
+
+const reply_attachment = "RefusalReply"
+
+// A failure's own message is logged, so it can't have a record's name in it. This gives the failure
+// a reply that can, which `respond` sends in its place.
+pub fn with_reply(take failure: error.Error, reply: RefusalReply) -> error.Error {
+  error.with_attachment(failure, reply_attachment, json.encode(reply).into_bytes())
+}
 
 pub fn respond(request: http.Request, failure: error.Error) -> http.Response {
-  if failure.client_code() == "field_left_out" and failure.sentence() is some((sentence, values)) {
-    return reply_with_sentence(failure, sentence, values)
+  for (kind, body) in failure.attachments() {
+    if kind == reply_attachment {
+      return http.json(failure.status, body.utf8() else panic("JSON is text"))
+    }
   }
 
   // The library words a broken foreign key as a "link to another record", and a link means
@@ -21,52 +39,6 @@ pub fn respond(request: http.Request, failure: error.Error) -> http.Response {
   }
 
   http.json_errors(request, reworded)
-}
-
-// A failure's own message is logged, so it can't have a name in it. One that needs to has a
-// sentence as well, which is sent in the shape of the library's replies.
-fn reply_with_sentence(
-  failure: error.Error,
-  sentence: Str,
-  values: [(Text, Text)],
-) -> http.Response {
-  field = error.field_of(failure)
-  var message = "{field}: {sentence}"
-  for (name, value) in values { message = message.replace("\{{name}}", value) }
-  body = json.object().put("error", message).put("code", failure.client_code()).put("field", field)
-  http.json(failure.status, body.finish())
-}
-
-// A field that a body doesn't have, with what's saved in it. Saving the body would lose that.
-pub type LeftOut = cluster(Name) | recovery_site(PlaceName) | off
-
-pub fn LeftOut.field(self) -> Literal {
-  match self {
-    :cluster(_) => "cluster"
-    :recovery_site(_) => "recovery_site"
-    :off => "off"
-  }
-}
-
-const left_out_sentence: Literal = `was left out, but is saved as {advice}.`
-
-fn LeftOut.advice(self) -> Text {
-  match self {
-    :cluster(name) | :recovery_site(:cluster(name)) =>
-      "cluster {name}. Send it again, or null to remove it"
-    :recovery_site(:host(name)) => "host {name}. Send it again, or null to remove it"
-    :off => "true. Send it again, or false to switch the host on"
-  }
-}
-
-pub fn field_left_out(left_out: LeftOut) -> error.Error {
-  failure = error.with_field(error.conflict(code: "field_left_out"), left_out.field())
-  error.with_sentence(failure, left_out_sentence, [("advice", left_out.advice())])
-}
-
-// The message that `field_left_out` is sent with.
-pub fn LeftOut.message(self) -> Text {
-  "{@field()}: {left_out_sentence.replace(`{advice}`, @advice())}"
 }
 
 pub fn not_recorded() -> error.Error {

@@ -5,8 +5,8 @@ import server/db { Page, Tx }
 import server/http { SignedIn }
 import server/verbs { Verbs }
 import ./access { Platform, User }
-import ./errors
 import ./estate { Cores }
+import ./left_out
 import ./lists { Paging }
 import ./names { Name }
 
@@ -17,6 +17,7 @@ pub fn add_routes(edit router: http.Router<User>) {
 }
 
 // A field is none if it was left out. `cluster` is some(none) if it was null, which `off` can't be.
+// left_out.stet says when a field may be left out.
 pub data HostSettings { cores: Cores, cluster: Name??, off: Bool? }
 pub HostSettings is Json { null_is_none = false }
 
@@ -35,12 +36,10 @@ fn saved_host(caller: Platform, edit tx: Tx, name: Name) -> HostRow? {
 }
 
 fn put_host(caller: Platform, edit tx: Tx, name: Name, new: HostSettings) -> HostRow {
-  if (new.cluster is none or new.off is none) and saved_host(caller, edit tx, name) is some(saved) {
-    if new.cluster is none and saved.cluster is some(cluster) {
-      fail errors.field_left_out(:cluster(cluster))
-    }
-
-    if new.off is none and saved.off { fail errors.field_left_out(:off) }
+  if not left_out.is_whole_host(new)
+      and saved_host(caller, edit tx, name) is some(saved)
+      and left_out.of_host(new, saved) is some(field) {
+    fail field.failure()
   }
 
   row = new.row(name)

@@ -1,7 +1,7 @@
 // Works out what a plan would leave, or why it's refused. Previewing and applying both ask here.
 // Only the estate at the end is judged, so the order of the changes never matters.
-import ./errors { LeftOut }
 import ./estate { Estate, Money }
+import ./left_out { LeftOut }
 import ./loading { Records }
 import ./names { Name }
 import ./paths
@@ -74,26 +74,31 @@ spec fn says_what_it_removes(saved: Records, plan: Plan) -> Bool {
 }
 
 // The paths of hosts come before those of workloads, and each list is in order of name.
+// The sets of names spare most saved records a search through the plan.
 fn first_left_out(saved: Records, plan: Plan) -> Refusal? {
   claim (result is none) == says_what_it_removes(saved, plan)
 
-  without_cluster = plan.put.hosts.filter(host => host.settings.value.cluster is none)
-  without_off = plan.put.hosts.filter(host => host.settings.value.off is none)
-  for host in saved.hosts {
-    if host.cluster is some(cluster) and without_cluster.any(put => put.name == host.name) {
-      return :field_left_out(paths.of_host(host.name), :cluster(cluster))
-    }
-
-    if host.off and without_off.any(put => put.name == host.name) {
-      return :field_left_out(paths.of_host(host.name), :off)
+  host_puts = plan.put.hosts.filter(put => not left_out.is_whole_host(put.settings.value))
+  host_names: Set<Text> = Set.of(host_puts.map(put => put.name))
+  for row in saved.hosts {
+    if not host_names.has(row.name) { continue }
+    for put in host_puts {
+      if put.name == row.name and left_out.of_host(put.settings.value, row) is some(field) {
+        return :field_left_out(paths.of_host(row.name), field)
+      }
     }
   }
 
-  silent_workloads = plan.put.workloads.filter(put => put.settings.value.recovery_site is none)
-  for workload in saved.workloads {
-    site = workload.recovery_site() else continue
-    if silent_workloads.any(put => put.name == workload.name) {
-      return :field_left_out(paths.of_workload(workload.name), :recovery_site(site))
+  workload_puts =
+    plan.put.workloads.filter(put => not left_out.is_whole_workload(put.settings.value))
+  workload_names: Set<Text> = Set.of(workload_puts.map(put => put.name))
+  for row in saved.workloads {
+    if not workload_names.has(row.name) { continue }
+    for put in workload_puts {
+      if put.name == row.name
+          and left_out.of_workload(put.settings.value, row.recovery_site()) is some(field) {
+        return :field_left_out(paths.of_workload(row.name), field)
+      }
     }
   }
 

@@ -8,6 +8,7 @@ import ./access { Finance, Platform, Role, User }
 import ./clusters
 import ./comparison { Comparison, is_comparison_of }
 import ./contracts
+import ./errors { RefusalReply }
 import ./estate { Money }
 import ./hosts
 import ./links
@@ -26,22 +27,9 @@ pub fn add_routes(edit router: http.Router<User>) {
   router.with(http.Options { cpu: 5s }, group => group.write("POST /plans/apply", apply_plan))
 }
 
-data RefusalReply is Json {
-  error: Text,
-  code: Text,
-  field: Text? = none,
-  record: Text? = none,
-  total_after: Money? = none,
-}
-
 fn refusal_reply(refusal: Refusal) -> http.Response {
   reply = match refusal {
-    :field_left_out(record, left_out) => RefusalReply {
-      error: left_out.message(),
-      code: "field_left_out",
-      field: left_out.field(),
-      record,
-    }
+    :field_left_out(record, left_out) => RefusalReply { ..left_out.reply(), record }
     :not_recorded(record) => RefusalReply {
       error: "The plan deletes this record though it isn't there, or has it name something that wouldn't be.",
       code: "not_recorded",

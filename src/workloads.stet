@@ -5,7 +5,7 @@ import server/db { Page, Tx }
 import server/http { SignedIn }
 import server/verbs { Verbs }
 import ./access { Platform, User }
-import ./errors
+import ./left_out
 import ./lists { Paging }
 import ./names { Name }
 import ./places { PlaceName }
@@ -19,6 +19,7 @@ pub fn add_routes(edit router: http.Router<User>) {
 pub type Products = List<Name> where it.size <= 10, "can list at most 10 products"
 
 // `recovery_site` is none if it was left out, and some(none) if it was null.
+// left_out.stet says when a field may be left out.
 pub data WorkloadSettings is Json { host: Name, products: Products, recovery_site: PlaceName?? }
 data Workload is Json { name: Name, host: Name, products: List<Name>, recovery_site: PlaceName? }
 
@@ -74,8 +75,9 @@ fn saved_site(caller: Platform, edit tx: Tx, name: Name) -> PlaceName? {
 }
 
 fn put_workload(caller: Platform, edit tx: Tx, name: Name, new: WorkloadSettings) -> Workload {
-  if new.recovery_site is none and saved_site(caller, edit tx, name) is some(saved) {
-    fail errors.field_left_out(:recovery_site(saved))
+  if not left_out.is_whole_workload(new)
+      and left_out.of_workload(new, saved_site(caller, edit tx, name)) is some(field) {
+    fail field.failure()
   }
 
   row = new.row(name)
