@@ -1,5 +1,9 @@
-// Decides whether a change would take away a workload's required recovery site. The database keeps
-// the same rule for the changes that are really made.
+// Answers questions about required recovery sites, for plans and suggestions: whether a workload
+// has its site, which hosts it could move to, whether a link can be cut, and whose site a host is
+// in. The database keeps the same rule for the changes that are really made.
+//
+// Call `is_protected` to decide whether a workload has its site. It's proved against rules.stet.
+// `safe_hosts` answers that for many hosts at once, and is only for the search for moves.
 import ./estate { Estate, Link, Place, Workload }
 import ./reach
 import ./rules {
@@ -26,16 +30,58 @@ fn has_standby(estate: Estate, site: Place) -> Bool {
   }
 }
 
-fn fails_over(estate: Estate, link: Link, host: Size, site: Place) -> Bool {
-  here = Place.host(host)
+// Whether a workload on this host would have the site, given a link to it.
+fn is_usable_site(estate: Estate, site: Place, host: Size) -> Bool {
+  has_standby(estate, site) and not encloses(estate, site, :host(host))
+}
+
+// The cluster of a host that's in one, and otherwise the place itself.
+fn widened(estate: Estate, place: Place) -> Place {
+  if place is :host(host) and estate.hosts[host].cluster is some(cluster) {
+    :cluster(cluster)
+  } else {
+    place
+  }
+}
+
+// ## Whether a workload has its site
+
+spec fn is_failover(link: Link, way: (Place, Place)) -> Bool {
   link.kind is :recovery
-    and ((encloses(estate, link.from, here) and encloses(estate, link.to, site))
-      or (link.two_way and encloses(estate, link.to, here) and encloses(estate, link.from, site)))
+    and (way == (link.from, link.to) or (link.two_way and way == (link.to, link.from)))
+}
+
+// The start and the end of each way that a recovery link can be taken. Make it once for an estate's
+// links, so that no workload has to search through them.
+pub type Failovers { ways: Set<(Place, Place)> }
+
+pub spec fn Failovers.are_of(self, links: [Link]) -> Bool {
+  every way: (Place, Place) {
+    @ways.has(way) == any link in links { is_failover(link, way) }
+  }
+}
+
+pub fn Failovers.new(links: [Link]) -> Failovers {
+  claim result.are_of(links)
+
+  var ways = Set<(Place, Place)>()
+  for at, link in links {
+    invariant every way: (Place, Place) {
+      ways.has(way) == any done in links[..at] { is_failover(done, way) }
+    }
+
+    if link.kind is not :recovery { continue }
+    ways.add((link.from, link.to))
+    if link.two_way { ways.add((link.to, link.from)) }
+  }
+
+  Failovers { ways }
 }
 
 // Whether the workload would have its site, on the host that it names.
-pub fn is_protected(estate: Estate, workload: Workload) -> Bool {
+pub fn is_protected(estate: Estate, workload: Workload, failovers: Failovers) -> Bool {
   require workload.host < estate.hosts.size
+  proved require failovers.are_of(estate.links)
   claim result == has_recovery_site(estate, workload)
 
   // If its host goes down, it has another that's on, and a link to every host of the site.
@@ -53,62 +99,13 @@ pub fn is_protected(estate: Estate, workload: Workload) -> Bool {
   }
 
   site = workload.recovery_site else return true
-  has_standby(estate, site)
-    and not encloses(estate, site, :host(workload.host))
-    and estate.links.any(link => fails_over(estate, link, workload.host, site))
-}
-
-spec fn is_failover(link: Link, way: (Place, Place)) -> Bool {
-  link.kind is :recovery
-    and (way == (link.from, link.to) or (link.two_way and way == (link.to, link.from)))
-}
-
-// The start and the end of each way that a recovery link can be taken.
-fn failovers(estate: Estate) -> Set<(Place, Place)> {
-  claim every way: (Place, Place) {
-    result.has(way) == any link in estate.links { is_failover(link, way) }
-  }
-
-  var ends = Set<(Place, Place)>()
-  for at, link in estate.links {
-    invariant every way: (Place, Place) {
-      ends.has(way) == any done in estate.links[..at] { is_failover(done, way) }
-    }
-
-    if link.kind is not :recovery { continue }
-    ends.add((link.from, link.to))
-    if link.two_way { ends.add((link.to, link.from)) }
-  }
-
-  ends
-}
-
-// The cluster of a host that's in one, and otherwise the place itself.
-fn widened(estate: Estate, place: Place) -> Place {
-  if place is :host(host) and estate.hosts[host].cluster is some(cluster) {
-    :cluster(cluster)
-  } else {
-    place
-  }
-}
-
-// Like `is_protected`, but it looks the link up by its ends, and doesn't search for it.
-fn is_protected_by(estate: Estate, workload: Workload, ends: Set<(Place, Place)>) -> Bool {
-  require workload.host < estate.hosts.size
-  proved require every way: (Place, Place) {
-    ends.has(way) == any link in estate.links { is_failover(link, way) }
-  }
-
-  claim result == has_recovery_site(estate, workload)
-
-  site = workload.recovery_site else return true
+  if not is_usable_site(estate, site, workload.host) { return false }
   here = Place.host(workload.host)
-  if not has_standby(estate, site) or encloses(estate, site, here) { return false }
   (around_here, around_site) = (widened(estate, here), widened(estate, site))
-  ends.has((here, site))
-    or ends.has((here, around_site))
-    or ends.has((around_here, site))
-    or ends.has((around_here, around_site))
+  failovers.ways.has((here, site))
+    or failovers.ways.has((here, around_site))
+    or failovers.ways.has((around_here, site))
+    or failovers.ways.has((around_here, around_site))
 }
 
 // The position of the first workload that doesn't have its site.
@@ -121,24 +118,17 @@ pub fn first_unprotected(estate: Estate) -> Size? {
     has_recovery_site(estate, workload)
   }
 
-  ends = failovers(estate)
-  estate.workloads.find_where(workload => not is_protected_by(estate, workload, ends))
+  failovers = Failovers(estate.links)
+  estate.workloads.find_where(workload => not is_protected(estate, workload, failovers))
 }
 
-// The first name of a workload whose site is the host, or the host's cluster.
-pub fn site_owner(estate: Estate, host: Size) -> Text? {
-  require host < estate.hosts.size
-  claim names_site_owner(estate, host, result)
+// ## Moves
 
-  estate.workloads
-    .filter(
-      workload => workload.recovery_site is some(site) and encloses(estate, site, :host(host))
-    )
-    .map(workload => workload.name)
-    .min()
-}
-
-// Those of the candidates on which the workload would have its site.
+// Those of the candidates on which the workload would have its site. The search for moves asks this
+// of up to 10,000 workloads and 5,000 hosts, and calling `is_protected` for each pair is too slow.
+//
+// It has no claim, and is only tested. A move to a host that it wrongly allows would be dropped,
+// since `is_protected` checks each suggestion. So a slip here could only miss a saving.
 pub fn safe_hosts(estate: Estate, workload: Workload, candidates: [Size]) -> List<Size> {
   site = workload.recovery_site else return copy candidates
   if not has_standby(estate, site) { return [] }
@@ -163,6 +153,28 @@ pub fn safe_hosts(estate: Estate, workload: Workload, candidates: [Size]) -> Lis
   hosts
 }
 
+// The first name of a workload whose site is the host, or the host's cluster.
+pub fn site_owner(estate: Estate, host: Size) -> Text? {
+  require host < estate.hosts.size
+  claim names_site_owner(estate, host, result)
+
+  estate.workloads
+    .filter(
+      workload => workload.recovery_site is some(site) and encloses(estate, site, :host(host))
+    )
+    .map(workload => workload.name)
+    .min()
+}
+
+// ## Cuts
+
+fn fails_over(estate: Estate, link: Link, host: Size, site: Place) -> Bool {
+  here = Place.host(host)
+  link.kind is :recovery
+    and ((encloses(estate, link.from, here) and encloses(estate, link.to, site))
+      or (link.two_way and encloses(estate, link.to, here) and encloses(estate, link.from, site)))
+}
+
 // Whether every workload that the link protects has another link that would do.
 pub fn can_cut(estate: Estate, cut: Size) -> Bool {
   require cut < estate.links.size
@@ -179,7 +191,8 @@ pub fn can_cut(estate: Estate, cut: Size) -> Bool {
   true
 }
 
-// Whether the workload has its site by this link, and by no other.
+// Whether the workload has its site by this link, and by no other. `Failovers` can't tell, since
+// two links may go the same way.
 fn needs(estate: Estate, workload: Workload, cut: Size) -> Bool {
   require workload.host < estate.hosts.size, cut < estate.links.size
   claim result == loses_site(estate, workload, cut)
@@ -190,7 +203,7 @@ fn needs(estate: Estate, workload: Workload, cut: Size) -> Bool {
     if at != cut and fails_over(estate, link, workload.host, site) { return false }
   }
 
-  is_protected(estate, workload)
+  is_usable_site(estate, site, workload.host)
 }
 
 spec fn loses_site(estate: Estate, workload: Workload, cut: Int) -> Bool {

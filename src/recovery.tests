@@ -26,12 +26,13 @@ test "a host is safe for a site just when the plain version can recover from it"
   for seed in 0..2_000 {
     var rng = random.new(u64(seed))
     estate = model.random_estate(edit rng)
+    failovers = Failovers(estate.links)
     hosts: List<Size> = List.filled_by(estate.hosts.size, host => host)
     sites = hosts.map(host => Place.host(host))
       + List.filled_by(estate.clusters.size, cluster => Place.cluster(cluster))
     for site in sites {
       safe = hosts.filter(host => model.can_recover(estate, host, site))
-      expect hosts.filter(host => is_protected(estate, workload_on(host, site))) == safe
+      expect hosts.filter(host => is_protected(estate, workload_on(host, site), failovers)) == safe
       expect safe_hosts(estate, workload_on(0, site), hosts) == safe
       safe_count += safe.size
     }
@@ -73,6 +74,7 @@ test "neither an empty cluster nor a link to each of a cluster's hosts gives a w
     workloads: [],
   }
 
-  expect is_protected(estate, workload_on(0, :host(1)))
-  expect not is_protected(estate, workload_on(0, :cluster(each(0, 1))))
+  failovers = Failovers(estate.links)
+  expect is_protected(estate, workload_on(0, :host(1)), failovers)
+  expect not is_protected(estate, workload_on(0, :cluster(each(0, 1))), failovers)
 }

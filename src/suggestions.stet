@@ -4,7 +4,7 @@ import ./bill
 import ./cuts
 import ./estate { Estate, Money }
 import ./moves
-import ./recovery
+import ./recovery { Failovers }
 import ./rules { cents_owed, has_link_cut, has_workload_moved, keeps_recovery_sites }
 
 pub type Change = cut(link: Size) | move(workload: Size, to: Size)
@@ -34,10 +34,11 @@ pub fn advise(estate: Estate, limit: Size) -> Advice {
   claim every suggestion in result.suggestions { is_sound(estate, suggestion) }
 
   total = bill.bill_for(estate).total
+  failovers = Failovers(estate.links)
   var suggestions = List<Suggestion>()
   for candidate in ranked_candidates(estate) {
     if suggestions.size == limit { break }
-    after = safely_changed(estate, candidate.change) else continue
+    after = safely_changed(estate, candidate.change, failovers) else continue
     saving = total - bill.bill_for(after).total
     if saving > 0 {
       suggestions.push(Suggestion { change: candidate.change, saving })
@@ -61,7 +62,8 @@ fn ranked_candidates(estate: Estate) -> List<Suggestion> {
 }
 
 // Returns none if the change would take away a recovery site, or is a move to a host that's off.
-fn safely_changed(estate: Estate, change: Change) -> Estate? {
+fn safely_changed(estate: Estate, change: Change, failovers: Failovers) -> Estate? {
+  proved require failovers.are_of(estate.links)
   claim if result is some(after) {
     is_changed(estate, change, after) and keeps_recovery_sites(estate, after)
   }
@@ -85,7 +87,7 @@ fn safely_changed(estate: Estate, change: Change) -> Estate? {
       var workloads = copy estate.workloads
       workloads[workload].host = to
       after = Estate { ..estate, workloads }
-      if recovery.is_protected(after, after.workloads[workload]) { after } else { none }
+      if recovery.is_protected(after, after.workloads[workload], failovers) { after } else { none }
     }
   }
 }
