@@ -3,7 +3,7 @@
 import json { Json }
 import ./bill { Bill, is_bill_of }
 import ./estate { Estate, Money }
-import ./rules { cents_owed, cents_owed_for, cores_owed, could_run }
+import ./rules { cents_owed, cents_owed_for, cores_owed, could_run, host_name }
 
 part proofs/comparison
 

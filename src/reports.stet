@@ -1,23 +1,19 @@
 // The routes that price the estate. Each reads it once, and then computes without holding a
 // connection or keeping other requests waiting.
-import error
-import format
 import json { Json }
 import server/http { Request, SignedIn }
 import server/verbs { Verbs }
 import ./access { User }
-import ./bill { Charge, is_right }
+import ./bill_report
 import ./errors
 import ./estate { Estate, Link, Money }
 import ./links { LinkSettings }
 import ./loading
-import ./names { Name }
 import ./preview
-import ./reach { Network }
-import ./reasons { Reason }
+import ./product_report
 import ./recovery
 import ./rules {
-  cents_owed, cents_owed_for, cores_owed, cores_owed_for, could_run, is_installed,
+  cents_owed, cents_owed_for, cores_owed, cores_owed_for, could_run, host_name,
   keeps_recovery_sites,
 }
 import ./suggestions { Change, Suggestion, is_changed }
@@ -30,126 +26,11 @@ pub fn add_routes(edit router: http.Router<User>) {
 
   // On the largest estate these can pass a request's CPU limit. They then go on behind other work.
   router.with(http.Options { slow: :finish }, group => {
-    group.read("GET /bill", show_bill)
-    group.read("GET /bill/:product", explain_product)
+    group.read("GET /bill", bill_report.show_bill)
+    group.read("GET /bill/:product", product_report.show_product_bill)
     group.read("POST /preview", preview_link)
     group.read("GET /suggestions", suggest)
   })
-}
-
-// `installed_cores` are those of the hosts that the product is on today, for comparison.
-data ProductLine is Json {
-  product: Text,
-  price_per_core: Money,
-  installed_cores: Int,
-  charged_cores: Int,
-  cost: Money,
-}
-
-fn product_line(estate: Estate, product: Size, charge: Charge) -> ProductLine {
-  require product < estate.contracts.size
-  claim if is_right(charge, estate, product) { shows_charge(result, estate, product) }
-
-  contract = estate.contracts[product]
-  ProductLine {
-    product: contract.product,
-    price_per_core: contract.price_per_core,
-    installed_cores: installed_cores(estate, product),
-    charged_cores: charge.cores,
-    cost: charge.cost,
-  }
-}
-
-fn installed_cores(estate: Estate, product: Size) -> Int {
-  claim result == cores_installed_on(estate, product)
-
-  var is_on = List.filled(estate.hosts.size, false)
-  for at, workload in estate.workloads {
-    invariant every host, is_marked in is_on {
-      is_marked
-        == any done in estate.workloads[..at] { done.host == host and done.products.has(product) }
-    }
-
-    if workload.products.has(product) { is_on[workload.host] = true }
-  }
-
-  var cores = 0
-  for at, host in estate.hosts {
-    if is_on[at] { cores += host.cores }
-  }
-
-  cores
-}
-
-data BillReply is Json { total: Money, products: List<ProductLine> }
-
-fn bill_reply(estate: Estate) -> BillReply {
-  claim result.total.units == cents_owed(estate)
-  claim result.products.size == estate.contracts.size
-  claim every product, line in result.products { shows_charge(line, estate, product) }
-
-  priced = bill.bill_for(estate)
-  products = List.filled_by(priced.charges.size, at => product_line(estate, at, priced.charges[at]))
-  BillReply { total: priced.total, products }
-}
-
-fn show_bill(caller: SignedIn<User>, request: Request) -> BillReply {
-  records = loading.read_records(caller)
-  request.compute(() => bill_reply(records.estate()))
-}
-
-// In JSON, it's "installation", {"cluster":"prod"} or {"link":"prod-dr"}.
-type ReachedBy = installation | cluster(Text) | link(Text)
-
-data HostLine is Json {
-  host: Text,
-  cores: Int,
-  cost: Money,
-  workload: Text,
-  reached_by: ReachedBy,
-  from_host: Text?,
-}
-
-fn host_line(estate: Estate, price: Money, reason: Reason) -> HostLine {
-  claim shows_reason(result, estate, price, reason)
-
-  host = estate.hosts[reason.host]
-  HostLine {
-    host: host.name,
-    cores: host.cores,
-    cost: price * host.cores,
-    workload: estate.workloads[reason.workload].name,
-    reached_by: match reason.step?.via {
-      none => :installation
-      some(:cluster(cluster)) => :cluster(estate.clusters[cluster])
-      some(:link(link)) => :link(estate.links[link].name)
-      some(:membership) => panic("a move between hosts is within a cluster or over a link")
-    },
-    from_host: reason.step.map(step => estate.hosts[step.from].name),
-  }
-}
-
-data ProductReply is Json { summary: format.Flat<ProductLine>, hosts: List<HostLine> }
-
-fn product_reply(estate: Estate, product: Size) -> ProductReply {
-  claim shows_charge(result.summary.value, estate, product)
-  claim lists_hosts(result.hosts, estate, product)
-
-  // The lines account for every cent that the product costs.
-  claim result.hosts.sum(line => line.cost.units) == result.summary.value.cost.units
-
-  network = Network(estate)
-  summary = product_line(estate, product, bill.charge_for(network, product))
-  hosts = reasons.reasons_for(network, product)
-    .map(reason => host_line(estate, summary.price_per_core, reason))
-  proof host_lines_add_up(hosts, estate, product)
-  ProductReply { summary: format.Flat(summary), hosts }
-}
-
-fn explain_product(caller: SignedIn<User>, request: Request, product: Name) -> ProductReply {
-  records = loading.read_records(caller)
-  at = error.found(records.contracts.find_where(contract => contract.product == product))
-  request.compute(() => product_reply(records.estate(), at))
 }
 
 data ProductIncrease is Json {

@@ -178,3 +178,10 @@ pub spec fn has_workload_moved(before: Estate, workload: Int, to: Size, after: E
     and after.contracts == before.contracts
     and after.links == before.links
 }
+
+// ## Replies
+
+pub spec fn host_name(estate: Estate, host: Int) -> Text {
+  machine = estate.hosts.get(host) else return ""
+  machine.name
+}

@@ -19,11 +19,6 @@ spec fn cores_for(estate: Estate, product: Str) -> Int {
   cores_owed(estate, at)
 }
 
-spec fn host_name(estate: Estate, host: Int) -> Text {
-  machine = estate.hosts.get(host) else return ""
-  machine.name
-}
-
 // The names of those among the first `count` hosts that the product could run on.
 spec fn charged_names(estate: Estate, product: Int, count: Int) -> [Text] {
   range_list(0, count)
