@@ -1,7 +1,6 @@
-// What each reply has to say, in the terms of rules.stet and with names in place of positions.
-part of reports
-
-// ## Previews
+// What a link's preview has to say, in the terms of rules.stet and with names in place of
+// positions.
+part of preview_report
 
 // The hosts that the product could run on after a change, and couldn't before.
 spec fn new_hosts(before: Estate, after: Estate, product: Int) -> [Int] {
@@ -39,43 +38,6 @@ proof fn same_hosts_cost_the_same(before: Estate, link: Link, after: Estate, pro
   if new_hosts(before, after, product).size == 0 {
     prove every host in 0..before.hosts.size {
       cores_owed_for(after, product, host) == cores_owed_for(before, product, host)
-    }
-  }
-}
-
-// ## Suggestions
-
-spec fn names_change(line: SuggestionLine, estate: Estate, change: Change) -> Bool {
-  match change {
-    :cut(at) =>
-      line is :cut_link(cut) and estate.links.get(at) is some(link) and cut.link == link.name
-    :move(at, to) => line is :move_workload(move)
-      and estate.workloads.get(at) is some(workload)
-      and move.workload == workload.name
-      and move.from_host == host_name(estate, workload.host)
-      and move.to_host == host_name(estate, to)
-      and rules.names_site_owner(estate, to, move.to_site_of)
-  }
-}
-
-spec fn shows_saving(line: SuggestionLine, before: Estate, after: Estate) -> Bool {
-  (saving, total_after) = match line {
-    :cut_link(cut) => (cut.saving, cut.total_after)
-    :move_workload(move) => (move.saving, move.total_after)
-  }
-
-  saving > 0
-    and saving.units == cents_owed(before) - cents_owed(after)
-    and total_after.units == cents_owed(after)
-}
-
-// The change that the line names gives the bill that it says, and keeps every recovery site.
-spec fn can_be_followed(line: SuggestionLine, before: Estate) -> Bool {
-  any change: Change {
-    names_change(line, before, change) and any after: Estate {
-      is_changed(before, change, after)
-        and shows_saving(line, before, after)
-        and keeps_recovery_sites(before, after)
     }
   }
 }
