@@ -1,4 +1,10 @@
 // The tables, and the rules that the database itself keeps.
+//
+// The steps are a history, so a later one may drop a rule. Besides the tables' own constraints and
+// the five quotas, these rules hold today:
+// - `workload_can_recover`: a workload runs outside its recovery site, with a link to all of it.
+// - `recovery_host_is_on` and `recovery_cluster_is_on`: that site has a host that's on.
+// - `off_host_is_empty`: no workload is on a host that's off.
 import server/db
 import server/db_rules
 
@@ -111,7 +117,7 @@ pub Migrations is db.Schema {
       message: "There can be at most 10,000 workloads.",
     ),
 
-    // Changing a host, a link or a workload can break this, so it's kept here for all of them.
+    // This is dropped below. `workload_can_recover` is the same rule, and is faster to check.
     db_rules.always(
       "workload_has_recovery_site",
       "workload",
@@ -134,6 +140,8 @@ pub Migrations is db.Schema {
         """,
       message: "A workload has to run outside its recovery site, with a recovery link to all of it.",
     ),
+
+    // This is dropped below. `recovery_cluster_is_on` also asks that the host be on.
     db_rules.always(
       "recovery_site_has_a_host",
       "workload",
@@ -153,6 +161,8 @@ pub Migrations is db.Schema {
         where kind = 'recovery'
         """,
     ),
+
+    // Changing a host, a link or a workload can break this, so it's kept here for all of them.
     db_rules.always(
       "workload_can_recover",
       "workload",

@@ -18,12 +18,14 @@ pub fn LastAnswer.time(self) -> MonotonicTime { @at }
 
 pub locked port Heard = LastAnswer { record, time }
 
-// The task has a connection of its own. After a failover, getting past all of the routes' silent
-// ones could take over 15 s.
+// The task asks one question at a time, so it uses one connection. That's apart from the routes',
+// since after a failover, getting past all of their silent ones could take over 15 s.
 pub fn open_database() -> db.Database {
   var watched = db.open_from_settings(db.all_serializable())
 
-  // The routes' calls count toward this limit too, and the task mustn't wait behind them.
+  // This opens no more connections. The library counts all calls to one database server together,
+  // and only starts ours while that count is under our limit. With the usual 16, the task would
+  // wait behind busy routes and report a loss, so it takes the highest limit that's allowed.
   watched.set_max_connections(1_024)
   watched
 }

@@ -1,5 +1,5 @@
-// A slow, plain version of plans, from the ticket's words, and random plans to try. It calls none
-// of the code that it checks. Its estates are too small to reach a quota.
+// A slow, plain version of README.md's rules for plans, and random plans to try. It calls none of
+// the code that it checks. Its estates are too small to reach a quota.
 import json
 import random
 import ./estate { Contract, Cores, Estate, Host, Kind, Link, Place, Price, Workload }
