@@ -1,8 +1,9 @@
 #!/usr/bin/env python3
 """Fills every quota, in a few shapes that are hard in different ways, and calls each route."""
-from estates import CONTRACTS, CORES, HOSTS, LINKS, PRICE, PRODUCTS_EACH, WORKLOADS
-from estates import chain, host, load, mesh, name, star
+from estates import CONTRACTS, CORES, HOSTS, LINKS, LONG, PRICE, PRODUCTS_EACH, WORKLOADS
 from service import call, running_server
+
+host, load, name = LONG.host, LONG.load, LONG.name
 
 
 def follow(suggestion, workloads):
@@ -69,6 +70,6 @@ def try_longest_reply():
 
 with running_server():
     try_longest_reply()
-    try_shape(chain, 1)
-    try_shape(star, 0)
-    try_shape(mesh, 100)
+    try_shape(LONG.chain, 1)
+    try_shape(LONG.star, 0)
+    try_shape(LONG.mesh, 100)
