@@ -1,45 +1,30 @@
 # Everywhere It Could Run
 
-Some software contracts charge for every physical machine that a program *could* run on. This HTTP service follows where virtual machines can move or fail over, prices the hosts that they reach, previews the bill for a new link, suggests single links to cut or workloads to move, and prices and saves a plan of several changes as one. It keeps one company's records in Postgres 14 or later.
+Some software contracts charge for every physical machine that a program *could* run on, so one small database can need licenses for hundreds of cores. This HTTP service works out that bill for one company.
 
-## Running it
+Platform teams record their hosts, clusters and virtual machines, and the migration and recovery links between them. Finance staff enter each product's price, and which kinds of link its contract counts. The service follows those links from every installation, and prices the hosts that it reaches. It can also preview the bill for a new link, suggest links to cut or workloads to move, and price and save a plan of several changes as one.
 
-    stet release
-    export ADMIN_TOKEN=$(openssl rand -hex 16)
-    DATABASE_URL=postgres://user:password@localhost/licenses out/main
+## From start to bill
 
-It creates its tables, and listens on 127.0.0.1:8080 unless `HOST` or `PORT` says otherwise. Set `HOSTS` to the names that it's called by. Several copies can share a database.
+You need Stet, Postgres 14 or later, curl and openssl. Run all of these commands in one shell, in this folder.
 
-`GET /healthz` gives 503 within 15 s of a copy losing its database, and 200 within 15 s of getting it back. A copy whose writes are only waiting their turn is healthy. Each copy uses up to 16 connections for requests, and one more for this check.
-
-A build from before hosts could be off would charge for them, so it refuses to start on any database that this build has started on. **A copy of one that's already running goes on serving, and has to be stopped by hand.**
-
-## Backing up and restoring
-
-To back up, run this. The service can keep running.
-
-    pg_dump --format=custom --file=licenses.dump --dbname="$DATABASE_URL"
-
-To restore, stop every copy of the service. Create an empty database that the service's user owns, and set `DATABASE_URL` to it. Then run this. If the backup is plain SQL, name it licenses.sql and run only the `psql` command.
-
-    pg_restore --no-owner --no-privileges --file=licenses.sql licenses.dump &&
-      psql --no-psqlrc --set=ON_ERROR_STOP=1 --dbname="$DATABASE_URL" --single-transaction \
-        --file=licenses.sql --command='delete from public.account'
-
-If that fails, nothing has been restored. Otherwise start this build on the new database. These steps also work for a backup of an older build's database.
-
-A backup can't know which tokens ended later, so **these steps delete every account,** and all of their tokens get 401. Make the accounts again with `ADMIN_TOKEN`, which still works. All other records are as in the backup. **A restore that's done any other way can bring ended tokens back.** A restart or an upgrade ends no token.
-
-## An example
-
-One database runs on an 8-core host, whose cluster can migrate to a lab and fail over to a recovery site.
+First make a token for the admin, start the server in the background, and wait until it answers. If `DATABASE_URL` isn't set, `stet run` starts a Postgres of its own for you to try things on.
 
 ```sh
+export ADMIN_TOKEN=$(openssl rand -hex 16)
+stet run > server.log 2>&1 &
+server=$!
+curl -fs --retry 300 --retry-delay 1 --retry-connrefused -w '\n' http://127.0.0.1:8080/healthz
+
 api() {
-  curl -sS -X "$1" "${URL:-http://127.0.0.1:8080}$2" -H "Authorization: Bearer $ADMIN_TOKEN" \
+  curl -sS -X "$1" "http://127.0.0.1:8080$2" -H "Authorization: Bearer $ADMIN_TOKEN" \
     -H 'Content-Type: application/json' -d "${3:-}" -w '\n'
 }
+```
 
+Then record an estate, and ask for its bill. Here one database runs on an 8-core host, whose cluster can migrate to a lab and fail over to a recovery site.
+
+```sh
 for cluster in prod dr lab; do api PUT /clusters/$cluster; done
 api PUT /hosts/prod-1 '{"cores":8,"cluster":"prod"}'
 api PUT /hosts/prod-2 '{"cores":64,"cluster":"prod"}'
@@ -53,25 +38,50 @@ api PUT /contracts/bigdb '{"price_per_core":2375.50,"counts":["cluster","migrati
 api PUT /workloads/orders '{"host":"prod-1","products":["bigdb"],"recovery_site":{"cluster":"dr"}}'
 
 api GET /bill
+```
+
+The database is installed on 8 cores, but it could run on 344, and all of those are charged:
+
+```json
+{"total":817172.00,"products":[{"product":"bigdb","price_per_core":2375.50,"installed_cores":8,"charged_cores":344,"cost":817172.00}]}
+```
+
+You can now ask what one more link would cost, and how to pay less.
+
+```sh
 api POST /preview '{"kind":"migration","from":{"cluster":"lab"},"to":{"host":"solo"},"two_way":false}'
 api GET /suggestions
 ```
 
-The last three reply:
-
 ```json
-{"total":817172.00,"products":[{"product":"bigdb","price_per_core":2375.50,"installed_cores":8,"charged_cores":344,"cost":817172.00}]}
 {"total_before":817172.00,"total_after":826674.00,"increase":9502.00,"products":[{"product":"bigdb","increase":9502.00,"added_cores":4,"added_hosts":["solo"]}]}
 {"total":817172.00,"suggestions":[{"action":"move_workload","workload":"orders","from_host":"prod-1","to_host":"solo","saving":769662.00,"total_after":47510.00},{"action":"cut_link","link":"prod-lab","saving":608128.00,"total_after":209044.00}]}
 ```
 
 Cutting `prod-dr` would save money too, but `orders` needs it.
 
+When you're done, stop the server with `kill $server`. The section on plans goes on from this example.
+
+## Running it for real
+
+Build a release, and give it a Postgres database of your own.
+
+    stet release
+    DATABASE_URL=postgres://user:password@localhost/licenses out/main
+
+`ADMIN_TOKEN` has to be set to a secret of at least 16 bytes, or the program exits with 2. Use that token to give each person an account, which has a token of its own.
+
+The server creates its tables, and listens on 127.0.0.1:8080 unless `HOST` or `PORT` says otherwise. Set `HOSTS` to the names that it's called by. Several copies can share a database.
+
+`GET /healthz` gives 503 within 15 s of a copy losing its database, and 200 within 15 s of getting it back. A copy whose writes are only waiting their turn is healthy. Each copy uses up to 16 connections for requests, and one more for this check.
+
+A build from before hosts could be off would charge for them, so it refuses to start on any database that this build has started on. **A copy of one that's already running goes on serving, and has to be stopped by hand.** An older build that knows of `off` still starts.
+
 ## Routes
 
 Every route but `GET /healthz` needs a bearer token. Any role may read anything except the accounts, and an admin may change anything.
 
-A PUT creates a record or replaces all of it. Each kind also has a DELETE at the same path, and a list, such as `GET /hosts`. A list has up to 500 `items`, and a `next` to pass as `?after=`. A *place* is `{"host":NAME}` or `{"cluster":NAME}`.
+A PUT creates a record or replaces all of it. Each kind also has a DELETE at the same path, and a list, such as `GET /hosts`. A list has up to 500 `items`, and a `next` to pass as `?after=`. For shorter pages, pass a `limit` from 1 to 500. A *place* is `{"host":NAME}` or `{"cluster":NAME}`.
 
 An amount in a reply is a JSON number with two places, so read it as a decimal. You can send one as a number or as a string, such as `"19.99"`.
 
@@ -95,7 +105,7 @@ A host with `"off":true` is switched off. Nothing can run on it, or move to it o
 | `GET /bill` | The total, and each product's cores and cost |
 | `GET /bill/PRODUCT` | Each host that's charged, with a workload that reaches it and the last move on the way |
 | `POST /preview` | For a link's body, the bill before and after, and the hosts that it adds. Nothing is saved |
-| `GET /suggestions?limit=20` | Up to 100 changes, largest saving first. Each is priced alone, so their savings don't add up |
+| `GET /suggestions?limit=20` | Changes that lower the bill, largest saving first. `limit` can be 1 to 100, and is 20 if it's left out. Each is priced alone, so their savings don't add up |
 
 A suggested move takes no account of a host's capacity. It can go from 64 cores to a host of 1, so check that the workload fits. A move onto a required recovery site could use up room that another workload needs, so it has one more field, `to_site_of`. That names the workload whose site is the `to_host` or that host's cluster, or the first in byte order if there are several. Every other suggestion leaves the field out.
 
@@ -105,7 +115,7 @@ A write gets 409 if it names something that isn't recorded, deletes something th
 
 ## Plans
 
-A plan is several changes, priced as one and saved as one. This one goes on from the example. It replaces the recovery site's host, which `orders` can't be without, and cuts the link to the lab.
+A plan is several changes, priced as one and saved as one. This one goes on from the example above. It replaces the recovery site's host, which `orders` can't be without, and cuts the link to the lab.
 
 ```sh
 plan='"put":{"hosts":[{"name":"dr-2","cores":48,"cluster":"dr"}]},
@@ -139,46 +149,56 @@ After 401, 400 and 403, both routes give 409 with the first `code` here that fit
 | `over_quota` | A quota would be passed | |
 | `bill_changed` | On applying, the bill wouldn't be the `total_after` that was sent | The `total_after` that it would be |
 
+## Backing up and restoring
+
+To back up, run this. The service can keep running.
+
+    pg_dump --format=custom --file=licenses.dump --dbname="$DATABASE_URL"
+
+To restore, stop every copy of the service. Create an empty database that the service's user owns, and set `DATABASE_URL` to it. Then run this. If the backup is plain SQL, name it licenses.sql and run only the `psql` command.
+
+    pg_restore --no-owner --no-privileges --file=licenses.sql licenses.dump &&
+      psql --no-psqlrc --set=ON_ERROR_STOP=1 --dbname="$DATABASE_URL" --single-transaction \
+        --file=licenses.sql --command='delete from public.account'
+
+If that fails, nothing has been restored. Otherwise start this build on the new database. These steps also work for a backup of an older build's database.
+
+A backup can't know which tokens ended later, so **these steps delete every account,** and all of their tokens get 401. Make the accounts again with `ADMIN_TOKEN`, which still works. All other records are as in the backup. **A restore that's done any other way can bring ended tokens back.** A restart or an upgrade ends no token.
+
 ## What's proved, and what's tested
 
-These are **proved** for any records, against the definitions in src/rules.stet. The proofs go from the rows that were read to the fields of a reply. They don't cover the SQL, the JSON or the few lines that join each route to the proved code, and they don't rule out a 500. They're about this build alone.
+### Proved
 
-- **The bill.** A product is charged for just the hosts that it's installed on or can reach by moves that its contract counts. A host that's off is never charged or moved through. Each charged host's cores count once for that product. Each line has its own product's figures, and the total is their sum.
-- **A product's bill** lists each charged host once, and those lines add up to its cost. Each line names a workload that has the product. Either that workload is on the host, or the line shows a counted move to it from a charged host.
-- **A link's preview** gives the bills without and with the link that was sent. It has a line for just the products that would reach more hosts, with the right hosts, cores and increase, and the lines add up to the whole increase. A new link never lowers the bill.
-- **A suggestion** lowers the bill by exactly the saving that it gives, which is never zero. It moves no workload to a host that's off, and takes away no workload's recovery site. A move has `to_site_of` just when its new host is in a required recovery site, and that's the first name of a workload that requires one. The search for suggestions isn't proved, so each one that it finds is priced and checked on every call, and dropped if it fails.
-- **Recovery.** A workload has its site if the site has a host that's on, the workload runs outside it, and one recovery link leads to all of it. The safety check on a suggestion fails only if some workload would be without its site, or the move is to a host that's off.
-- **A plan's figures** are the bills of the saved records and of the records that the plan would leave. There's a line for just the products whose cost, cores or hosts differ, with the right figures and the hosts added and removed. Working out which records the plan would leave is only tested.
-- **A plan is accepted only if** the records that it would leave are within the quotas, and every workload in them has its recovery site and is on a host that's on. Nor can a record in the plan leave out its saved `cluster` or `recovery_site`, or `off` if the host is off.
-- **A plan is saved only if** the caller has the role for every change, and its bill is the total that was sent. That bill is worked out after asking the database to hold up other writers. That they do wait, and that all of the plan's changes are then saved, is only tested.
-- **Reading.** A report or a preview reads the records as they were at one moment. The four routes in the table of reports save nothing. That a plan's preview saves nothing is only tested.
-- **Roles.** The checks on a write admit only platform staff to the infrastructure, only finance staff to contracts, and admins to both. Only admins are admitted to the accounts. Someone with the right role is turned away only if looking up their token again fails. That lookup, and that each route uses the right check, are only tested.
+The compiler proves these for any records, against the definitions in src/rules.stet. The proofs go from the rows that were read to the fields of a reply. They don't cover the SQL, the JSON or the few lines that join each route to the proved code. They don't rule out a 500, and they're about this build alone.
 
-These are **checked at run time:**
+- **The bill is right.** A product is charged for just the hosts that it's installed on or can reach by moves that its contract counts, and each host's cores count once. A host that's off is never charged or moved through. A product's own bill lists just those hosts, and its lines add up to its cost.
+- **A link's preview is right.** It gives the bills without and with the link, and the hosts that each product would gain.
+- **A suggestion saves exactly what it says.** It takes away no recovery site, moves nothing to a host that's off, and names the workload whose site it would fill. The search isn't proved, so each change that it finds is priced and checked on every call, and dropped if it fails.
+- **A plan's figures are right** for the records that it would leave. It's accepted only if those are within the quotas, every workload has its recovery site and is on a host that's on, and the plan leaves out no saved cluster, site or `off`. It's saved only if its bill is the total that was sent, and the caller has the role for every change.
+- **A report reads the records as they were at one moment,** and the four routes in the table of reports save nothing.
+- **The checks of a caller's role** admit only platform staff to the infrastructure, only finance staff to contracts, and admins to both and to the accounts.
 
-- By the database, on every write: that each workload has its recovery site and is on a host that's on, that names refer to records, and the quotas.
-- By the server, on every report: that the records came in order of name, with no name twice.
+### Checked as it runs
 
-These are **only tested:**
+On every write, the database checks that names refer to records, that the quotas hold, and that each workload has its recovery site and is on a host that's on. On every report, the server checks that the records came in order of name, with no name twice.
 
-- That no better suggestion is missed, and their order. An empty list would pass the proofs. They're compared with trying every change, on 2,000 small random estates and 60 of up to 180 hosts.
-- That the database's rules on recovery and on hosts that are off, which are in SQL, are the ones that the proofs use. Both are compared with a plain version. The database gets drawn cuts and moves, 5,400 drawn edits of hosts, links and workloads, and racing pairs of edits that are only safe one at a time.
-- The SQL statements, the few lines of each handler around the proved code, and the JSON. On 200 drawn estates, every report is compared with the plain version through the routes. Each suggestion there is followed, and each previewed link that raises the bill is saved.
-- That the moves on a product's bill lead all the way back to the workload that it names.
-- That a token gets its own account's role, that each route asks for the right role, and that only an admin can tell who has an account.
-- That nothing is saved with a token once it has ended, on any route, even by a request that had already begun.
-- That no token works after a restore, and that the other records are as in the backup. test/restore.py runs the commands above, on archives and on plain SQL.
-- That an upgrade ends no token, and that a build from before hosts could be off then refuses to start. The tests try that build's migrations, and not the build itself.
-- That a PUT never removes a cluster or a recovery site by leaving it out, even if another write races it. Every kind of record is sent back with each choice of fields missing, and 200 drawn edits are compared with the plain version.
-- That a PUT never switches a host on by leaving `off` out, even in a race, and that hosts which were saved before that field existed are on.
-- That switching a host off and on again leaves the records and the bill as they were. It's tried for each host that's on in 25 drawn estates.
-- That no PUT or POST accepts a body with a field that it doesn't know, or one that isn't a JSON object. That no write accepts a query string or one of the three conditional headers, and no DELETE a body but `{}`.
-- That a refused write changes nothing. Each write is one transaction, and the tests read the records back after refusals.
-- That checking a write reads only a few rows for each record, even if most links lead to one site.
-- That `/healthz` follows the database within 15 s, whether that refuses connections, drops them or goes silent, and gives 200 while 60 plans wait.
-- That a bill never shows half of a write or of a plan, and that a plan is saved whole or not at all, even with crashes and lost replies.
-- The records that a plan leaves, which refusal it gets, and that its lines are in order with no product twice. 10,000 drawn plans are compared with a plain version. Another 300 go through both routes, which have to agree, and the records are read back.
-- That a plan leaves the agreed bill while others write. Plans race each other and single writes, and test/waiting_plan.py stops each halfway to send the other. A write that waited for a plan is still refused if the plan has made it unsafe.
+### Only tested
+
+Everything else is only tested. Many of the tests compare the server with a slow, plain version of the rules, on drawn estates, edits and plans. They cover these in particular:
+
+- No better suggestion is missed, and they come in the right order. An empty list would pass the proofs.
+- The moves on a product's bill lead all the way back to the workload that it names.
+- The database's rules, which are in SQL, are the ones that the proofs use, even when two writes race.
+- A plan leaves the right records, gets the right refusal, and saves nothing when it's previewed. Other writers wait for it, and it's saved and shown whole or not at all, even with crashes and lost replies.
+- A token gets its own account's role, and each route asks for the right role. Nothing is saved with a token that has ended, and no token works after a restore.
+- A PUT never removes a cluster or a recovery site, or switches a host on, by leaving a field out. Switching a host off and on again changes nothing.
+- A write with an unknown field, a query string or a condition is refused, and a refused write changes nothing.
+- `/healthz` follows the database within 15 s.
+- An upgrade ends no token, and a build from before hosts could be off then refuses to start. The tests try that build's migrations, and not the build itself.
+
+To check all of this, run `stet prove --thorough` and then `stet test --thorough --scripts`. The tests of the whole server are in src/scenes, with a file for each subject. The scripts in test/ run the built program, including this page's examples and its steps to restore.
+
+## How fast it is
 
 test/largest.py fills every quota and calls each report. On four cores, a bill, a preview or a change to a link then took 0.2 to 0.7 s, and 100 suggestions 5 to 13 s, depending on the machine. A dozen such requests for suggestions at once can all pass the limit of 30 s and get 504. The longest preview is about 50 MB. The server used 600 to 800 MB for 32 such bills at once.
 
